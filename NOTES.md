@@ -1,0 +1,54 @@
+# Notes
+
+## Open questions
+1. **Is it enough for a place to cover the minimum?** Not against someone who knows how the app
+   works. Say that a region has one area of five water holes and another of one, and the rhino's
+   minimum is three. If sightings in the large area were reported by that area, then every report
+   that named the region would come from the lone water hole. So the app sometimes widens further
+   than the brief asks: when too few water holes are left over to hide one another, the smallest
+   area (or region) that's large enough is reported along with them. The owner may prefer the
+   narrower reports, and the risk.
+2. **Should rangers see each other's exact sightings?** The brief doesn't say. They don't, so a lost
+   phone or a bribed ranger gives away one log and not all of them.
+3. **Is the list of water holes itself a secret?** It's taken to be public, as on a tourist map. The
+   app holds names and no coordinates.
+
+## Rules that must always hold
+Who may see and do what:
+- **Visitors** need no account. They see the map, the species and the public reports, and change
+  nothing.
+- **Rangers** also log sightings. They see their own, and correct or delete them until they're
+  released.
+- **Wardens** also see and correct every sighting. Only they keep the map and the species, release
+  sightings, change reports and manage accounts.
+
+What protects the animals:
+- A report's location always covers at least its species' minimum number of open water holes, even
+  after the minimum is raised or a water hole is closed.
+- A report's location never narrows, even if the minimum is lowered, or the report is withdrawn and
+  put back. A water hole that a report covers is never moved or taken off the map.
+- A report tells the truth: its species, day and number of animals are the sighting's, and its
+  location includes the water hole. A released sighting never changes.
+- Visitors see, find and count a report only once a warden has released it and its delay has passed.
+- Nothing that a visitor is sent depends on the exact water hole, the time of day, the ranger or the
+  field notes, beyond the blurred location itself.
+
+## Other rules
+- A species whose minimum is 1 is reported at the water hole itself.
+- No minimum can be more than the number of open water holes in the park.
+- A delay runs from the sighting, and a report appears at the first midnight after it has passed, so
+  that the moment doesn't give away the time of day. With no delay, it appears on release.
+- A report follows its species' current delay. Lengthening that can hide it again, and shortening it
+  can show it sooner.
+- Days and times are Namibia's (UTC+2), wherever the reader is.
+- A sighting can't be in the future, give or take a quarter of an hour for a phone's clock.
+- The story that visitors read can't name a place on the map. The warden has the last word on it.
+- A warden can choose a wider location than the app does, at release or later.
+- A warden can hold a sighting back, with a reason for its ranger. Correcting it puts it back in the
+  queue.
+- A closed water hole hides nothing and takes no new sightings. It can be reopened.
+- A place can be deleted only if nothing is listed or was seen in it, and no report covers it. A
+  species can be deleted only if it has no sightings.
+- A search for a place finds the reports inside it, and also those that were blurred to a wider
+  place around it. The page says how many are of each kind.
+- Nobody joins by themselves. A warden invites each ranger by email.
