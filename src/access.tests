@@ -12,6 +12,7 @@ test "each route keeps users apart" with scenarios {
   access_test.run(play, set_up_users, [
     :shared("/_calls/account/join"),
     :shared("/_calls/reset/*"),
+    :shared("/_calls/places/map"),
     :shared("/_calls/species/list"),
   ])
 }
@@ -40,7 +41,11 @@ fn set_up_users(name: Str) -> Customer {
   Customer {
     people: [user],
     staff: [copy warden],  // They may see every user's data.
-    staff_only: ["/_calls/people/*", "/_calls/species/add"],
+    staff_only: [
+      "/_calls/people/*",
+      "/_calls/places/* except /_calls/places/map",
+      "/_calls/species/add",
+    ],
     refused: [(signed_out, "/_calls/account/my_name")],
     leavers: [(leaver, warden.new_call(Server.people.set_disabled(leaver_id, true)))],
   }

@@ -5,6 +5,7 @@ part rules
 import server/members
 import server/saved_state
 import server/store
+import ../share/park { Park }
 import ../share/wildlife { Species }
 import ./roles { Role }
 
@@ -15,6 +16,7 @@ pub type UserName = Text
 pub type State {
   // By user id. Show these to other staff, and not email addresses.
   pub names: store.Table<Text, UserName> = store.Table(),
+  pub park: Park = Park {},
   pub species: store.Table<Int, Species> = store.Table(),
   last_public_id: Int = 0,
 }

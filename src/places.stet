@@ -1,0 +1,63 @@
+// The map. Anyone can read it, and wardens keep it.
+import calls { Edit }
+import unicode
+import server/backend { Staff, User }
+import ../share/park { Park, Place, PlaceName, Site }
+import ./state { State }
+
+export query map(_user: User?, db: State) -> Park by anyone { db.park }
+
+// Adds a region to the park, an area to a region or a water hole to an area, and returns its id.
+export mutation add(_: Staff, edit db: State, parent_id: Int, name: PlaceName) -> Int {
+  parent = db.park.place(parent_id) else fail gone()
+  id = db.new_public_id()
+  place = parent.child(id) else fail calls.invalid("Nothing can be listed inside a water hole.")
+  check_name_is_free(db.park, place, name)
+  db.park.sites.push(Site { place, name })
+  id
+}
+
+export mutation rename(_: Staff, edit db: State, id: Int, name: Edit<PlaceName>) -> PlaceName {
+  at = position_of(db.park, id)
+  new_name = name.over(db.park.sites[at].name)
+  check_name_is_free(db.park, db.park.sites[at].place, new_name)
+  db.park.sites[at].name = new_name
+  new_name
+}
+
+// For a water hole that has dried up, or has filled again.
+export mutation set_closed(_: Staff, edit db: State, id: Int, is_closed: Bool) {
+  at = position_of(db.park, id)
+  if db.park.sites[at].place is not :hole(_, _, _) {
+    fail calls.invalid("Only a water hole can be closed.")
+  }
+
+  db.park.sites[at].is_closed = is_closed
+}
+
+// For a place that was listed by mistake.
+export mutation delete(_: Staff, edit db: State, id: Int) {
+  at = position_of(db.park, id)
+  site = copy db.park.sites[at]
+  if not db.park.sites_in(site.place).is_empty() {
+    fail calls.invalid("Delete what's in {site.name} first.")
+  }
+
+  _ = db.park.sites.remove(at)
+}
+
+pub fn gone() -> calls.CallError { calls.not_found("That place is no longer on the map.") }
+
+fn position_of(park: Park, id: Int) -> Size {
+  park.sites.find_where(site => site.place.id() == id) else fail gone()
+}
+
+// An area may share its name with one of its water holes, as many do.
+fn check_name_is_free(park: Park, place: Place, name: Str) {
+  for other in park.sites {
+    is_rival = other.place != place and other.place.kind() == place.kind()
+    if is_rival and unicode.name_key(other.name) == unicode.name_key(name) {
+      fail calls.invalid("Another {place.kind()} already has that name.", field: "name")
+    }
+  }
+}

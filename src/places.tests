@@ -1,0 +1,66 @@
+import server/scenarios { anonymous }
+import ./main { play }
+import ./people { invited }
+import ./world { small_world }
+
+with scenarios
+
+test "a warden lists water holes within areas within regions, and anyone can read the map" {
+  play(() => {
+    world = small_world()
+    park = anonymous().send(Server.places.map())
+    expect park.sites_in(:park).map(site => (site.name, park.cover(site.place)))
+      == [("West", 5), ("East", 4)]
+    expect world.warden.send(Server.places.add(world.id_of("Chudop"), "Puddle")) fails e
+      and e.message == "Nothing can be listed inside a water hole."
+    expect world.warden.send(Server.places.add(999, "Puddle")) fails e and e.kind is :not_found
+  })
+}
+
+test "a water hole can't be listed twice, though it can share its area's name" {
+  play(() => {
+    world = small_world()
+    (warden, andoni, taken) =
+      (copy world.warden, world.id_of("Andoni"), "Another water hole already has that name.")
+    expect warden.send(Server.places.add(andoni, " chudop")) fails e and e.message == taken
+    renaming = Server.places.rename(world.id_of("Tsumcor"), Edit.of("Tsumcor", "Chudop"))
+    expect warden.send(renaming) fails e and e.message == taken
+    _ = warden.send(Server.places.add(andoni, "Andoni"))
+  })
+}
+
+test "a closed water hole isn't counted until it's reopened" {
+  play(() => {
+    world = small_world()
+    for (is_closed, cover) in [(true, 8), (false, 9)] {
+      world.warden.send(Server.places.set_closed(world.id_of("Chudop"), is_closed))
+      expect world.park().cover(:park) == cover
+    }
+
+    expect world.warden.send(Server.places.set_closed(world.id_of("East"), true)) fails e
+      and e.message == "Only a water hole can be closed."
+  })
+}
+
+test "a place is deleted only once it's empty" {
+  play(() => {
+    world = small_world()
+    deleting = Server.places.delete(world.id_of("Andoni"))
+    expect world.warden.send(deleting) fails e and e.message == "Delete what's in Andoni first."
+    world.warden.send(Server.places.delete(world.id_of("Tsumcor")))
+    world.warden.send(deleting)
+    expect world.park().sites.size == 13
+  })
+}
+
+test "a ranger can't change the map" {
+  play(() => {
+    (world, (ranger, _)) = (small_world(), invited("ndapewa"))
+    id = world.id_of("Chudop")
+    expect ranger.send(Server.places.add(0, "North")) fails e and e.kind is :forbidden
+    expect ranger.send(Server.places.rename(id, Edit.of("Chudop", "Mine"))) fails e
+      and e.kind is :forbidden
+    expect ranger.send(Server.places.set_closed(id, true)) fails e and e.kind is :forbidden
+    expect ranger.send(Server.places.delete(id)) fails e and e.kind is :forbidden
+  })
+}

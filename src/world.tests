@@ -1,0 +1,39 @@
+// The small park that most scenes begin with. Its 9 water holes are:
+//
+//     West   Dolomite: Klippan, Rateldraf, Duineveld     Otjovasandu: Renostervlei, Jakkalswater
+//     East   Namutoni: Chudop, Koinachas, Kalkheuwel     Andoni: Tsumcor
+import server/scenarios { TestClient }
+import ../share/park { Park, PlaceName }
+import ./account { signed_in }
+import ./places
+import ./species { elephant, rhino }
+
+pub data World { warden: TestClient, rhino_id: Int, elephant_id: Int }
+
+// A rhino is delayed 14 days and hides among 3 water holes. An elephant isn't protected.
+pub fn small_world() -> World {
+  warden = signed_in("warden")
+  (west, east) = (add_place(warden, 0, "West"), add_place(warden, 0, "East"))
+  add_area(warden, west, "Dolomite", ["Klippan", "Rateldraf", "Duineveld"])
+  add_area(warden, west, "Otjovasandu", ["Renostervlei", "Jakkalswater"])
+  add_area(warden, east, "Namutoni", ["Chudop", "Koinachas", "Kalkheuwel"])
+  add_area(warden, east, "Andoni", ["Tsumcor"])
+  rhino_id = warden.send(Server.species.add(rhino))
+  elephant_id = warden.send(Server.species.add(elephant))
+  World { warden, rhino_id, elephant_id }
+}
+
+pub fn World.park(self) -> Park { @warden.send(Server.places.map()) }
+
+pub fn World.id_of(self, name: Str) -> Int {
+  (@park().sites.first_where(site => site.name == name) else panic("no such place")).place.id()
+}
+
+fn add_area(warden: TestClient, region_id: Int, name: PlaceName, holes: [PlaceName]) {
+  area_id = add_place(warden, region_id, name)
+  for hole in holes { _ = add_place(warden, area_id, hole) }
+}
+
+fn add_place(warden: TestClient, parent_id: Int, name: PlaceName) -> Int {
+  warden.send(Server.places.add(parent_id, name))
+}
