@@ -1,0 +1,61 @@
+import ./park { hole, park_of }
+
+test "a location is widened just until it covers the minimum" {
+  park = park_of([[3, 3], [4, 4]])
+  expect blur(park, hole(111), 1) == hole(111)
+  expect blur(park, hole(111), each(2, 3)) == some(:area(1, 11))
+  expect blur(park, hole(111), each(4, 6)) == some(:region(1))
+  expect blur(park, hole(111), each(7, 14)) == some(:park)
+  expect blur(park, hole(111), 15) is none
+  expect blur(park, hole(211), 4) == some(:area(2, 21))
+}
+
+test "a lone water hole borrows the smallest area that can hide it" {
+  park = park_of([[5, 1, 3]])
+  expect blur(park, hole(121), 3) == some(:region(1))
+  expect blur(park, hole(131), 3) == some(:region(1))
+  expect blur(park, hole(111), 3) == some(:area(1, 11))
+}
+
+test "small areas that can hide one another borrow nothing" {
+  park = park_of([[3, 1, 2]])
+  expect blur(park, hole(each(121, 131)), 3) == some(:region(1))
+  expect blur(park, hole(111), 3) == some(:area(1, 11))
+}
+
+test "a small region borrows another, and of two equals it's the first" {
+  park = park_of([[3], [3], [2]])
+  expect blur(park, hole(each(111, 311)), 3) == some(:park)
+  expect blur(park, hole(211), 3) == some(:area(2, 21))
+}
+
+test "a closed water hole hides nothing, and isn't named" {
+  var park = park_of([[2, 1], [2]])
+  park.sites[2].is_closed = true
+  expect blur(park, hole(111), 1) == some(:area(1, 11))
+  expect blur(park, hole(112), 2) == some(:region(1))
+}
+
+test "a place that's already wide stays as it is, and an empty park hides nothing" {
+  wide = each(Place.park, Place.region(1), Place.area(1, 11))
+  expect blur(park_of([[3, 3]]), wide, 1) == wide
+  expect blur(Park {}, wide, 1) is none
+}
+
+type HoleCount = Int where 0 <= it <= 5
+type SmallMinimum = Int where 1 <= it <= 12
+
+// The poacher knows the map and this code. They try every water hole, and keep those that would
+// have given the report that they've read.
+test "a poacher can't narrow a report down by elimination" (
+  west: [HoleCount; 3],
+  east: [HoleCount; 3],
+  north: HoleCount,
+  minimum: SmallMinimum,
+) {
+  park = park_of([west.map(n => Int(n)), east.map(n => Int(n)), [north]])
+  holes = park.sites.filter(site => site.is_open_hole())
+  reports = holes.filter_map(site => blur(park, site.place, minimum))
+  expect reports.size == if holes.size >= minimum { holes.size } else { 0 }
+  for report in reports { expect reports.count(other => other == report) >= minimum }
+}
