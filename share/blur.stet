@@ -4,7 +4,9 @@
 // report that named only the region would have to come from one of its small ones. So when the
 // small areas have too few water holes between them, one large area is their *companion*: it's
 // never named either. Regions within the park are treated in the same way.
-import ./park { Park, Place }
+part blur_proof
+
+import ./park { Park, Place, Site }
 import ./wildlife { Minimum }
 
 // Returns the narrowest place that may be published for `place`, or none if even the whole park is
