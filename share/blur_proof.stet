@@ -34,6 +34,7 @@ proof fn all_are_suspects(park: Park, part: Place, reported: Place, minimum: Min
       blur(park, site.place, minimum) == reported
     }
   }
+
   claim suspects(park, reported, minimum) >= park.cover(part)
 }
 

@@ -1,0 +1,38 @@
+// The park's clock, and when a sighting's delay has passed.
+import time { Date, TimeOfDay }
+import ./wildlife { DelayDays }
+
+// Namibia keeps Central Africa Time all year.
+const utc_offset = 2h
+
+pub fn today(now: Moment) -> Date { time.date(now + utc_offset) }
+pub fn time_of_day(now: Moment) -> TimeOfDay { time.time_of_day(now + utc_offset) }
+pub fn moment_of(day: Date, of_day: TimeOfDay) -> Moment { day.at(of_day) - utc_offset }
+
+// A report waits for the midnight after its delay has passed. If it appeared on the minute, anyone
+// who watched for it would learn what time the animal comes to drink.
+fn days_to_wait(delay: DelayDays) -> Int {
+  if delay == 0 { 0 } else { delay + 1 }
+}
+
+pub fn has_delay_passed(seen_on: Date, delay: DelayDays, on: Date) -> Bool {
+  days = on.day_number() - seen_on.day_number()
+  days >= days_to_wait(delay)
+}
+
+// Returns none if that's beyond the calendar's end.
+pub fn first_public_day(seen_on: Date, delay: DelayDays) -> Date? {
+  seen_on.plus_days(days_to_wait(delay))
+}
+
+// However late in the day an animal is seen, its whole delay is served, and at most a day more.
+pub proof fn delay_is_served(seen_at: Moment, delay: DelayDays, now: Moment) {
+  require 0 <= seen_at.ms() <= now.ms() <= time.max_millis - utc_offset.ms()
+
+  spec hours = (now.ms() - seen_at.ms()) / 3_600_000
+  claim if has_delay_passed(today(seen_at), delay, today(now)) {
+    hours >= delay * 24
+  } else {
+    hours < (delay + 1) * 24
+  }
+}
