@@ -1,9 +1,14 @@
 import server/access_test { Customer }
-import server/scenarios { anonymous }
+import server/scenarios { TestClient, anonymous }
 import server/two_worlds
+import ../share/calendar { day }
+import ../share/wildlife { Species }
 import ./account { joined, signed_in }
 import ./main { play }
 import ./people { invited }
+import ./sightings { Entry, at }
+import ./species { elephant }
+import ./places
 
 // This fails if a ranger can see or change what's another's, or use what's only for wardens. It
 // finds each export by itself. Whatever the app is meant to share is listed here.
@@ -14,6 +19,8 @@ test "each route keeps users apart" with scenarios {
     :shared("/_calls/reset/*"),
     :shared("/_calls/places/map"),
     :shared("/_calls/species/list"),
+    :shared_input("/_calls/sightings/*", "species_id"),
+    :shared_input("/_calls/sightings/*", "hole_id"),
   ])
 }
 
@@ -38,6 +45,8 @@ fn set_up_users(name: Str) -> Customer {
   (user, signed_out, warden) = (joined(name), joined("old-{name}"), signed_in("warden"))
   expect signed_out.post("/_calls/sign_out", "").status() == 204
   (leaver, leaver_id) = invited("left-{name}")
+  entry = own_entry(warden, name)
+  for ranger in [copy user, copy leaver] { _ = ranger.send(Server.sightings.add(entry)) }
   Customer {
     people: [user],
     staff: [copy warden],  // They may see every user's data.
@@ -49,4 +58,13 @@ fn set_up_users(name: Str) -> Customer {
     refused: [(signed_out, "/_calls/account/my_name")],
     leavers: [(leaver, warden.new_call(Server.people.set_disabled(leaver_id, true)))],
   }
+}
+
+// Lists a water hole and a species, and returns a sighting whose texts have the ranger's name.
+fn own_entry(warden: TestClient, name: Str) -> Entry {
+  label = "Number {warden.send(Server.species.list()).size}"
+  var hole_id = 0
+  for _ in 0..3 { hole_id = warden.send(Server.places.add(hole_id, label)) }
+  species_id = warden.send(Server.species.add(Species { ..elephant, name: label }))
+  Entry { species_id, hole_id, day: day("2027-02-01"), time: at(6, 0), notes: "notes of {name}" }
 }

@@ -16,7 +16,7 @@ pub fn invited(name: Str, role: Role = :ranger) -> (TestClient, Text) {
 
 fn id_of(staff: TestClient, name: Str) -> Text {
   everyone = staff.send(Server.people.list())
-  copy (everyone.first_where(it => it.email == "{name}@example.com") else panic("not listed")).id
+  copy (everyone.first_where(it => it.name == name) else panic("not listed")).id
 }
 
 test "a warden invites another, demotes them, and disables them" with scenarios, test_tabs {
@@ -53,7 +53,7 @@ test "a ranger can't invite anyone, give a role or disable an account" with scen
 test "a warden can disable another, even the first, but not themselves" with scenarios {
   play(() => {
     ((ann, ann_id), first) = (invited("ann", :warden), signed_in("warden"))
-    ann.send(Server.people.set_disabled(id_of(ann, "warden"), true))
+    ann.send(Server.people.set_disabled(id_of(ann, "Warden"), true))
     expect first.send(Server.people.list()) fails e and e.kind is :signed_out
     expect ann.send(Server.people.set_disabled(ann_id, true)) fails e and e.kind is :forbidden
   })

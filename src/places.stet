@@ -3,6 +3,7 @@ import calls { Edit }
 import unicode
 import server/backend { Staff, User }
 import ../share/park { Park, Place, PlaceName, Site }
+import ./access
 import ./state { State }
 
 export query map(_user: User?, db: State) -> Park by anyone { db.park }
@@ -36,11 +37,15 @@ export mutation set_closed(_: Staff, edit db: State, id: Int, is_closed: Bool) {
 }
 
 // For a place that was listed by mistake.
-export mutation delete(_: Staff, edit db: State, id: Int) {
+export mutation delete(staff: Staff, edit db: State, id: Int) {
   at = position_of(db.park, id)
   site = copy db.park.sites[at]
   if not db.park.sites_in(site.place).is_empty() {
     fail calls.invalid("Delete what's in {site.name} first.")
+  }
+
+  if access.log(db, access.warden(staff)).any(it => it.sighting.hole == site.place) {
+    fail calls.invalid("Animals have been seen at {site.name}. Close it instead.")
   }
 
   _ = db.park.sites.remove(at)

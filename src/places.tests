@@ -1,6 +1,5 @@
 import server/scenarios { anonymous }
 import ./main { play }
-import ./people { invited }
 import ./world { small_world }
 
 with scenarios
@@ -55,8 +54,8 @@ test "a place is deleted only once it's empty" {
 
 test "a ranger can't change the map" {
   play(() => {
-    (world, (ranger, _)) = (small_world(), invited("ndapewa"))
-    id = world.id_of("Chudop")
+    world = small_world()
+    (ranger, id) = (copy world.ranger, world.id_of("Chudop"))
     expect ranger.send(Server.places.add(0, "North")) fails e and e.kind is :forbidden
     expect ranger.send(Server.places.rename(id, Edit.of("Chudop", "Mine"))) fails e
       and e.kind is :forbidden

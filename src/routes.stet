@@ -6,6 +6,7 @@ import ./account_mail
 import ./people
 import ./places
 import ./reset
+import ./sightings
 import ./species
 import ./state { database }
 
@@ -22,6 +23,7 @@ pub fn add(edit router: backend.Router) {
   people.add_routes(edit router)
   places.add_routes(edit router)
   reset.add_routes(edit router)
+  sightings.add_routes(edit router)
   species.add_routes(edit router)
   backend.add_sign_out(edit router, database)
   router.background(() => account_mail.send_codes(database))

@@ -9,7 +9,7 @@ pub State is saved_state.Stored {
 
   fn rules(before: State, after: State, edit tx: saved_state.Tx) {
     // A new table won't compile until it's listed here.
-    State { names, park, species, last_public_id: _ } = after
+    State { names, park, species, sightings, last_public_id: _ } = after
     is_warden = tx.role >= Role.warden.rank()
 
     only_own_name = names.all_changes(before.names, (member_id, _, _) => member_id == tx.user_id)
@@ -21,6 +21,21 @@ pub State is saved_state.Stored {
       is_warden or (park == before.park and same_species),
     )
     proved require kept_by_wardens
+
+    is_ranger = tx.role >= Role.ranger.rank()
+    only_own_log = sightings.all_changes(before.sightings, (_, old_row, new_row) => {
+      match (old_row?.owner, new_row?.owner) {
+        (some(owner), none) => is_warden or (is_ranger and owner == tx.user_id)
+        (some(owner), some(new_owner)) =>
+          new_owner == owner and (is_warden or (is_ranger and owner == tx.user_id))
+        (none, new_owner) => is_ranger and new_owner == tx.user_id
+      }
+    })
+
+    tx.guard_rule(
+      "a sighting stays its ranger's, and only they or a warden change it",
+      only_own_log,
+    )
   }
 
   // These are also tested on all the saved rows when a new release starts.

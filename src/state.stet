@@ -3,15 +3,23 @@
 part rules
 
 import server/members
+import server/private_rows { Private }
 import server/saved_state
 import server/store
 import ../share/park { Park }
 import ../share/wildlife { Species }
+import ./records { Sighting }
 import ./roles { Role }
 
 // A form shows the message that follows each `where`.
 pub type UserName = Text
   where not it.is_blank() and it.char_count() <= 100, "Enter a name of up to 100 characters."
+
+pub data SightingIndexes { ranger: store.Index<Text> }
+
+pub SightingIndexes is store.Indexes<Text, Private<Sighting>> {
+  fn add_keys(edit self, _id: Text, sighting: Private<Sighting>) { @ranger.add(sighting.owner) }
+}
 
 pub type State {
   // By user id. Show these to other staff, and not email addresses.
@@ -19,6 +27,9 @@ pub type State {
   pub park: Park = Park {},
   pub species: store.Table<Int, Species> = store.Table(),
   last_public_id: Int = 0,
+  // Each belongs to the ranger who logged it. access.stet says who may look inside.
+  pub sightings: store.Table<Text, Private<Sighting>, store.InMemory, SightingIndexes> =
+    store.Table(),
 }
 
 pub State is store.Tables

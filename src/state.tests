@@ -1,11 +1,32 @@
 // These tests break each rule in rules.stet on purpose. The mutations never do, so nothing else
 // would notice if a rule were weakened or removed.
-import ../share/park { park_of }
+import ../share/calendar { day }
+import ../share/park { hole, park_of }
+import ./sightings { at }
 import ./species { rhino }
+
+const sighting = Sighting {
+  species_id: 1,
+  hole: hole(111),
+  day: day("1970-01-01"),
+  time: at(0, 0),
+  animals: 2,
+  story: "",
+  notes: "",
+  logged_at: Moment.epoch(),
+}
+
+// Ann and Bo have each logged a rhino.
+fn sample_state() -> State {
+  var db = State { park: park_of([[3, 3], [3]]) }
+  db.species.put(1, rhino)
+  for owner in ["ann", "bo"] { db.sightings.put("{owner}'s", Private(owner, sighting)) }
+  db
+}
 
 // Returns the rule that's broken if someone whose id is "ann" makes this edit.
 fn broken_by(role: Role, make_edit: fn(edit State)) -> Text? {
-  before = State {}
+  before = sample_state()
   var after = copy before, tx = saved_state.fake_tx("ann", Moment.epoch(), role.rank())
   make_edit(edit after)
   saved_state.run_rules(before, after, edit tx)
@@ -21,14 +42,30 @@ test "only a warden can set someone else's name" {
 
 test "only a warden changes the map or a species" {
   rule = "only a warden changes the map or a species"
-  expect broken_by(:warden, db => db.species.put(1, rhino)) is none
-  expect broken_by(:ranger, db => db.species.put(1, rhino)) == rule
-  expect broken_by(:warden, db => { db.park = park_of([[2]]) }) is none
-  expect broken_by(:ranger, db => { db.park = park_of([[2]]) }) == rule
+  expect broken_by(:warden, db => db.species.put(2, rhino)) is none
+  expect broken_by(:ranger, db => db.species.put(2, rhino)) == rule
+  expect broken_by(:warden, db => { db.park = park_of([[4, 3], [3]]) }) is none
+  expect broken_by(:ranger, db => { db.park = park_of([[4, 3], [3]]) }) == rule
 }
 
 test "each place is listed once, inside another" {
-  twice = Park { sites: park_of([[2]]).sites + park_of([[1]]).sites }
+  twice = Park { sites: sample_state().park.sites + park_of([[1]]).sites }
   expect broken_by(:warden, db => { db.park = twice })
     == "each place is listed once, inside another"
+}
+
+test "a sighting stays its ranger's, and only they or a warden change it" {
+  rule = "a sighting stays its ranger's, and only they or a warden change it"
+  more = Sighting { ..sighting, animals: 3 }
+  expect broken_by(:ranger, db => db.sightings.put(each("ann's", "new"), Private("ann", more)))
+    is none
+  expect broken_by(:ranger, db => db.sightings.remove("ann's")) is none
+  expect broken_by(:warden, db => db.sightings.put("bo's", Private("bo", more))) is none
+
+  expect broken_by(:visitor, db => db.sightings.put(each("ann's", "new"), Private("ann", more)))
+    == rule
+  expect broken_by(:ranger, db => db.sightings.put(each("bo's", "new"), Private("bo", more)))
+    == rule
+  expect broken_by(:ranger, db => db.sightings.remove("bo's")) == rule
+  expect broken_by(:warden, db => db.sightings.put("bo's", Private("ann", more))) == rule
 }

@@ -3,12 +3,15 @@
 //     West   Dolomite: Klippan, Rateldraf, Duineveld     Otjovasandu: Renostervlei, Jakkalswater
 //     East   Namutoni: Chudop, Koinachas, Kalkheuwel     Andoni: Tsumcor
 import server/scenarios { TestClient }
+import ../share/calendar { day }
 import ../share/park { Park, PlaceName }
 import ./account { signed_in }
+import ./people { invited }
 import ./places
+import ./sightings { Entry, at }
 import ./species { elephant, rhino }
 
-pub data World { warden: TestClient, rhino_id: Int, elephant_id: Int }
+pub data World { warden: TestClient, ranger: TestClient, rhino_id: Int, elephant_id: Int }
 
 // A rhino is delayed 14 days and hides among 3 water holes. An elephant isn't protected.
 pub fn small_world() -> World {
@@ -20,7 +23,7 @@ pub fn small_world() -> World {
   add_area(warden, east, "Andoni", ["Tsumcor"])
   rhino_id = warden.send(Server.species.add(rhino))
   elephant_id = warden.send(Server.species.add(elephant))
-  World { warden, rhino_id, elephant_id }
+  World { warden, ranger: invited("Ndapewa").0, rhino_id, elephant_id }
 }
 
 pub fn World.park(self) -> Park { @warden.send(Server.places.map()) }
@@ -28,6 +31,21 @@ pub fn World.park(self) -> Park { @warden.send(Server.places.map()) }
 pub fn World.id_of(self, name: Str) -> Int {
   (@park().sites.first_where(site => site.name == name) else panic("no such place")).place.id()
 }
+
+// Two rhinos, at dawn on the day that a scene starts.
+pub fn World.rhino_at(self, hole: Str) -> Entry {
+  Entry {
+    species_id: @rhino_id,
+    hole_id: @id_of(hole),
+    day: day("2027-03-01"),
+    time: at(6, 15),
+    animals: 2,
+    story: "A cow and her calf.",
+    notes: "Ear notch 17.",
+  }
+}
+
+pub fn World.log(self, entry: Entry) -> Text { @ranger.send(Server.sightings.add(entry)) }
 
 fn add_area(warden: TestClient, region_id: Int, name: PlaceName, holes: [PlaceName]) {
   area_id = add_place(warden, region_id, name)

@@ -1,0 +1,90 @@
+// How a ranger logs a sighting, and corrects or deletes it.
+import calls { Edit, Seen }
+import time { Date, TimeOfDay }
+import server/backend { Tx, User }
+import server/private_rows { Private }
+import ../share/calendar
+import ./access
+import ./records { FieldNotes, HeadCount, Sighting, Story }
+import ./state { State }
+
+// What a ranger fills in.
+pub data Entry {
+  species_id: Int,
+  hole_id: Int,
+  day: Date,
+  time: TimeOfDay,
+  animals: HeadCount = 1,
+  story: Story = "",
+  notes: FieldNotes = "",
+}
+
+pub fn Entry.of(sighting: Sighting) -> Entry {
+  Sighting { species_id, hole, day, time: at, animals, story, notes, .. } = sighting
+  Entry { species_id, hole_id: hole.id(), day, time: at, animals, story, notes }
+}
+
+// The form's first time comes from the phone, whose clock may be a little fast.
+const clock_slack = 15m
+
+export query entry(user: User, db: State, id: Text) -> Entry {
+  Entry.of(access.sighting(db, access.ranger(user), id).sighting)
+}
+
+export mutation add(user: User, edit db: State, edit tx: Tx, entry: Entry) -> Text {
+  ranger = access.ranger(user)
+  check_is_open(db, entry.hole_id)
+  id = tx.new_id()
+  db.sightings.insert(id, Private(ranger.id, checked(db, entry, tx.now)))
+  id
+}
+
+export mutation correct(
+  user: User,
+  edit db: State,
+  edit tx: Tx,
+  id: Text,
+  change: Edit<Entry>,
+) -> Entry {
+  saved = access.sighting(db, access.ranger(user), id)
+  corrected = change.over(Entry.of(saved.sighting))
+  if corrected.hole_id != saved.sighting.hole.id() { check_is_open(db, corrected.hole_id) }
+
+  sighting = Sighting { ..checked(db, corrected, tx.now), logged_at: saved.sighting.logged_at }
+  db.sightings.put(id, Private(saved.ranger_id, sighting))
+  corrected
+}
+
+export mutation delete(user: User, edit db: State, id: Text, seen: Seen<Entry>) {
+  saved = access.sighting(db, access.ranger(user), id)
+  seen.check_unchanged(Entry.of(saved.sighting))
+  db.sightings.remove(id)
+}
+
+fn check_is_open(db: State, hole_id: Int) {
+  if db.park.site(hole_id) is some(site) and site.is_closed {
+    fail calls.invalid(
+      "{site.name} has been closed. Ask the warden to reopen it.",
+      field: "hole_id",
+    )
+  }
+}
+
+fn checked(db: State, entry: Entry, now: Moment) -> Sighting {
+  Entry { species_id, hole_id, day, time: at, animals, story, notes } = entry
+  if not db.species.has(species_id) {
+    fail calls.invalid("Choose one of the park's species.", field: "species_id")
+  }
+
+  hole = db.park.place(hole_id) else :park
+  if hole is not :hole(_, _, _) {
+    fail calls.invalid("Choose one of the park's water holes.", field: "hole_id")
+  }
+
+  if calendar.moment_of(day, at) > now + clock_slack {
+    field = if day > calendar.today(now) { "day" } else { "time" }
+    fail calls.invalid("That's still in the future, by Namibian time.", field: field)
+  }
+
+  Sighting { species_id, hole, day, time: at, animals, story, notes, logged_at: now }
+}

@@ -1,0 +1,109 @@
+import server/scenarios { anonymous, kill, start }
+import ../share/calendar { day }
+import ./main { play }
+import ./people { invited }
+import ./world { small_world }
+import ./places
+
+with scenarios
+
+test "a ranger logs, corrects and deletes a sighting" {
+  play(() => {
+    world = small_world()
+    (ranger, first) = (copy world.ranger, world.rhino_at("Klippan"))
+    id = ranger.send(Server.sightings.add(first))
+    expect ranger.send(Server.sightings.entry(id)) == first
+
+    second = Entry { ..first, animals: 3 }
+    _ = ranger.send(Server.sightings.correct(id, Edit.of(first, second)))
+    expect ranger.send(Server.sightings.correct(id, Edit.of(first, Entry {
+      ..first,
+      animals: 4,
+    }))) fails e and e.code == "changed_elsewhere"
+
+    expect ranger.send(Server.sightings.delete(id, Seen.of(first))) fails e
+      and e.code == "changed_elsewhere"
+
+    ranger.send(Server.sightings.delete(id, Seen.of(second)))
+    expect ranger.send(Server.sightings.entry(id)) fails e and e.kind is :not_found
+  })
+}
+
+test "a sighting is seen by its ranger and the warden, and by nobody else" {
+  play(() => {
+    world = small_world()
+    logged = world.rhino_at("Klippan")
+    id = world.log(logged)
+    expect world.warden.send(Server.sightings.entry(id)) == logged
+
+    (other, _) = invited("tuli")
+    expect other.send(Server.sightings.entry(id)) fails e and e.kind is :not_found
+    expect other.send(Server.sightings.correct(id, Edit.of(logged, logged))) fails e
+      and e.kind is :not_found
+    expect other.send(Server.sightings.delete(id, Seen.of(logged))) fails e and e.kind is :not_found
+    expect anonymous().send(Server.sightings.entry(id)) fails e and e.kind is :signed_out
+  })
+}
+
+test "a ranger who is made a visitor loses their log" {
+  play(() => {
+    world = small_world()
+    (former, former_id) = invited("tuli")
+    id = former.send(Server.sightings.add(world.rhino_at("Klippan")))
+    world.warden.send(Server.people.set_role(former_id, :visitor))
+    expect former.send(Server.sightings.entry(id)) fails e and e.kind is :forbidden
+    expect former.send(Server.sightings.add(world.rhino_at("Klippan"))) fails e
+      and e.message == "Only rangers can use the patrol log."
+  })
+}
+
+// A scene starts on 2027-03-01, just after 11:00 in Namibia.
+test "a sighting needs a listed species, an open water hole and a time that has come" {
+  play(() => {
+    world = small_world()
+    world.warden.send(Server.places.set_closed(world.id_of("Chudop"), true))
+    good = world.rhino_at("Klippan")
+    mistakes = [
+      (Entry { ..good, species_id: 999 }, "Choose one of the park's species."),
+      (Entry { ..good, hole_id: 999 }, "Choose one of the park's water holes."),
+      (Entry { ..good, hole_id: world.id_of("West") }, "Choose one of the park's water holes."),
+      (world.rhino_at("Chudop"), "Chudop has been closed. Ask the warden to reopen it."),
+      (Entry { ..good, day: day("9999-12-31") }, "That's still in the future, by Namibian time."),
+      (Entry { ..good, time: at(11, 30) }, "That's still in the future, by Namibian time."),
+    ]
+
+    for (mistake, message) in mistakes {
+      expect world.log(mistake) fails e and e.message == message
+    }
+
+    _ = world.log(Entry { ..good, time: at(11, 10) })
+  })
+}
+
+test "a sighting is logged once, even if it's sent again after the server is killed" {
+  play(() => {
+    world = small_world()
+    (same_call, adding) = (
+      world.ranger.with_header("idempotency-key", "k1"),
+      Server.sightings.add(world.rhino_at("Klippan")),
+    )
+    id = same_call.send(adding)
+    kill()
+    start([])
+    expect same_call.send(adding) == id
+    expect world.ranger.send(Server.sightings.entry(id)).animals == 2
+  })
+}
+
+test "a water hole where something was seen stays on the map" {
+  play(() => {
+    world = small_world()
+    _ = world.log(world.rhino_at("Klippan"))
+    expect world.warden.send(Server.places.delete(world.id_of("Klippan"))) fails e
+      and e.message == "Animals have been seen at Klippan. Close it instead."
+  })
+}
+
+pub fn at(hour: Int, minute: Int) -> TimeOfDay {
+  TimeOfDay.of(hour, minute, 0) else panic("not a time")
+}
