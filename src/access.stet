@@ -30,7 +30,7 @@ pub fn open(reader: Ranger, stored: Private<Sighting>) -> read Sighting? {
   stored.read(private_rows.read_as(if reader.is_warden { stored.owner } else { reader.id }))
 }
 
-// A sighting that the caller may see. Whoever may see one may also correct it.
+// A sighting that the caller may see. They may also change it, until it's released.
 pub data Logged { id: Text, ranger_id: Text, sighting: Sighting }
 
 // Another ranger's sighting gets the same answer as one that doesn't exist.
@@ -38,15 +38,28 @@ pub fn sighting(db: State, reader: Ranger, id: Str) -> Logged {
   find(db, reader, id) else fail calls.not_found("That sighting isn't in your log.")
 }
 
-// Every sighting that the caller may see, in the order that they were logged.
-pub fn log(db: State, reader: Ranger) -> List<Logged> {
-  ids = if reader.is_warden {
-    db.sightings.all().keys()
-  } else {
-    db.sightings.all_with_key(it => it.ranger, reader.id).keys()
+pub fn sighting_to_change(db: State, reader: Ranger, id: Str) -> Logged {
+  logged = sighting(db, reader, id)
+  if db.reports.has(id) {
+    fail calls.invalid("This sighting has already been released.")
   }
 
-  ids.filter_map(id => find(db, reader, id))
+  logged
+}
+
+// Every sighting that the caller may see, in the order that they were logged.
+pub fn log(db: State, reader: Ranger) -> List<Logged> {
+  ids_for(db, reader).filter_map(id => find(db, reader, id))
+}
+
+// Those of them that have no report.
+pub fn unreleased(db: State, reader: Ranger) -> List<Logged> {
+  ids_for(db, reader).filter(id => not db.reports.has(id)).filter_map(id => find(db, reader, id))
+}
+
+fn ids_for(db: State, reader: Ranger) -> List<Text> {
+  if reader.is_warden { return db.sightings.all().keys() }
+  db.sightings.all_with_key(it => it.ranger, reader.id).keys()
 }
 
 fn find(db: State, reader: Ranger, id: Str) -> Logged? {

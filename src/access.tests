@@ -53,6 +53,7 @@ fn set_up_users(name: Str) -> Customer {
     staff_only: [
       "/_calls/people/*",
       "/_calls/places/* except /_calls/places/map",
+      "/_calls/releases/*",
       "/_calls/species/add",
     ],
     refused: [(signed_out, "/_calls/account/my_name")],

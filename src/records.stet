@@ -6,6 +6,10 @@ pub type HeadCount = Int where 1 <= it <= 100_000, "Enter how many you saw, from
 pub type Story = Text where it.char_count() <= 400, "Keep the story to 400 characters."
 pub type FieldNotes = Text where it.char_count() <= 2_000, "Keep the notes to 2,000 characters."
 
+pub type Reason = Text
+  where not it.is_blank() and it.char_count() <= 400,
+    "Tell the ranger why, in up to 400 characters."
+
 // What a ranger saw, and exactly where. `story` is their suggestion for what visitors will read.
 pub data Sighting {
   species_id: Int,
@@ -16,4 +20,21 @@ pub data Sighting {
   story: Story,
   notes: FieldNotes,
   logged_at: Moment,
+  held_because: Reason? = none,
+}
+
+// What a warden has released of a sighting. It has no water hole, time of day or ranger, so nothing
+// that's worked out from reports can give those away.
+pub data Report {
+  species_id: Int,
+  place: Place,
+  day: Date,
+  animals: HeadCount,
+  story: Story,
+  is_withdrawn: Bool = false,
+}
+
+pub fn Report.is_true_to(self, sighting: Sighting) -> Bool {
+  (@species_id, @day, @animals) == (sighting.species_id, sighting.day, sighting.animals)
+    and @place.contains(sighting.hole)
 }

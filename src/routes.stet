@@ -5,6 +5,7 @@ import ./account
 import ./account_mail
 import ./people
 import ./places
+import ./releases
 import ./reset
 import ./sightings
 import ./species
@@ -22,6 +23,7 @@ pub fn add(edit router: backend.Router) {
   account.add_routes(edit router)
   people.add_routes(edit router)
   places.add_routes(edit router)
+  releases.add_routes(edit router)
   reset.add_routes(edit router)
   sightings.add_routes(edit router)
   species.add_routes(edit router)

@@ -9,7 +9,7 @@ pub State is saved_state.Stored {
 
   fn rules(before: State, after: State, edit tx: saved_state.Tx) {
     // A new table won't compile until it's listed here.
-    State { names, park, species, sightings, last_public_id: _ } = after
+    State { names, park, species, sightings, reports, last_public_id: _ } = after
     is_warden = tx.role >= Role.warden.rank()
 
     only_own_name = names.all_changes(before.names, (member_id, _, _) => member_id == tx.user_id)
@@ -36,6 +36,33 @@ pub State is saved_state.Stored {
       "a sighting stays its ranger's, and only they or a warden change it",
       only_own_log,
     )
+
+    same_reports = reports.all_changes(before.reports, (_, _, _) => false)
+    kept_releases = tx.keeps_rule(
+      "only a warden releases a sighting or changes a report",
+      is_warden or same_reports,
+    )
+    proved require kept_releases
+
+    never_narrows = reports.all_changes(before.reports, (_, old_report, new_report) => {
+      previous = old_report else return true
+      new_report is some(report) and report.place.contains(previous.place)
+    })
+
+    kept_wide = tx.keeps_rule("a report's location never narrows", never_narrows)
+    proved require kept_wide
+
+    is_frozen = sightings.all_changes(before.sightings, (id, _, _) => not before.reports.has(id))
+    kept_frozen = tx.keeps_rule("a released sighting never changes", is_frozen)
+    proved require kept_frozen
+
+    is_true = reports.all_changes(before.reports, (id, _, new_report) => {
+      report = new_report else return true
+      stored = sightings.get(id) else return false
+      stored.read(private_rows.read_as(stored.owner)) is some(seen) and report.is_true_to(seen)
+    })
+
+    tx.guard_rule("a report is true to its sighting", is_true)
   }
 
   // These are also tested on all the saved rows when a new release starts.

@@ -39,6 +39,7 @@ export mutation add(user: User, edit db: State, edit tx: Tx, entry: Entry) -> Te
   id
 }
 
+// A sighting that was held back returns to the wardens' queue.
 export mutation correct(
   user: User,
   edit db: State,
@@ -46,7 +47,7 @@ export mutation correct(
   id: Text,
   change: Edit<Entry>,
 ) -> Entry {
-  saved = access.sighting(db, access.ranger(user), id)
+  saved = access.sighting_to_change(db, access.ranger(user), id)
   corrected = change.over(Entry.of(saved.sighting))
   if corrected.hole_id != saved.sighting.hole.id() { check_is_open(db, corrected.hole_id) }
 
@@ -56,7 +57,7 @@ export mutation correct(
 }
 
 export mutation delete(user: User, edit db: State, id: Text, seen: Seen<Entry>) {
-  saved = access.sighting(db, access.ranger(user), id)
+  saved = access.sighting_to_change(db, access.ranger(user), id)
   seen.check_unchanged(Entry.of(saved.sighting))
   db.sightings.remove(id)
 }

@@ -8,7 +8,7 @@ import server/saved_state
 import server/store
 import ../share/park { Park }
 import ../share/wildlife { Species }
-import ./records { Sighting }
+import ./records { Report, Sighting }
 import ./roles { Role }
 
 // A form shows the message that follows each `where`.
@@ -30,6 +30,8 @@ pub type State {
   // Each belongs to the ranger who logged it. access.stet says who may look inside.
   pub sightings: store.Table<Text, Private<Sighting>, store.InMemory, SightingIndexes> =
     store.Table(),
+  // By the id of the sighting. A report is never removed, so its location can't start afresh.
+  pub reports: store.Table<Text, Report> = store.Table(),
 }
 
 pub State is store.Tables
@@ -39,6 +41,11 @@ pub State is store.Tables
 pub fn State.new_public_id(edit self) -> Int {
   @last_public_id += 1
   @last_public_id
+}
+
+// For the id in a sighting or a report, whose species is never deleted.
+pub fn State.species_with_id(self, id: Int) -> Species {
+  @species.get(id) else panic("a species that has been seen stays listed")
 }
 
 pub const database = saved_state.Database<State>.new()

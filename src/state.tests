@@ -1,7 +1,7 @@
 // These tests break each rule in rules.stet on purpose. The mutations never do, so nothing else
 // would notice if a rule were weakened or removed.
 import ../share/calendar { day }
-import ../share/park { hole, park_of }
+import ../share/park { Place, hole, park_of }
 import ./sightings { at }
 import ./species { rhino }
 
@@ -16,11 +16,15 @@ const sighting = Sighting {
   logged_at: Moment.epoch(),
 }
 
-// Ann and Bo have each logged a rhino.
+const report = Report { species_id: 1, place: :region(1), day: sighting.day, animals: 2, story: "" }
+
+// Ann and Bo have each logged a rhino. An earlier one of Ann's has been released.
 fn sample_state() -> State {
   var db = State { park: park_of([[3, 3], [3]]) }
   db.species.put(1, rhino)
   for owner in ["ann", "bo"] { db.sightings.put("{owner}'s", Private(owner, sighting)) }
+  db.sightings.put("released", Private("ann", sighting))
+  db.reports.put("released", report)
   db
 }
 
@@ -68,4 +72,37 @@ test "a sighting stays its ranger's, and only they or a warden change it" {
     == rule
   expect broken_by(:ranger, db => db.sightings.remove("bo's")) == rule
   expect broken_by(:warden, db => db.sightings.put("bo's", Private("ann", more))) == rule
+}
+
+test "only a warden releases a sighting or changes a report" {
+  (id, wider) = (each("ann's", "released"), Report { ..report, place: :park })
+  expect broken_by(:warden, db => db.reports.put(id, wider)) is none
+  expect broken_by(:ranger, db => db.reports.put(id, wider))
+    == "only a warden releases a sighting or changes a report"
+}
+
+test "a report's location never narrows" {
+  rule = "a report's location never narrows"
+  place = each(Place.area(1, 11), Place.region(2))
+  expect broken_by(:warden, db => db.reports.put("released", Report { ..report, place })) == rule
+  expect broken_by(:warden, db => db.reports.remove("released")) == rule
+}
+
+test "a released sighting never changes" {
+  rule = "a released sighting never changes"
+  moved = Private("ann", Sighting { ..sighting, hole: hole(112) })
+  expect broken_by(:warden, db => db.sightings.put("released", moved)) == rule
+  expect broken_by(:ranger, db => db.sightings.remove("released")) == rule
+}
+
+test "a report is true to its sighting" {
+  rule = "a report is true to its sighting"
+  untrue = each(
+    Report { ..report, place: :region(2) },
+    Report { ..report, animals: 3 },
+    Report { ..report, species_id: 2 },
+    Report { ..report, day: day("1969-01-01") },
+  )
+  expect broken_by(:warden, db => db.reports.put("ann's", untrue)) == rule
+  expect broken_by(:warden, db => db.reports.put("nobody's", report)) == rule
 }

@@ -2,12 +2,14 @@
 //
 //     West   Dolomite: Klippan, Rateldraf, Duineveld     Otjovasandu: Renostervlei, Jakkalswater
 //     East   Namutoni: Chudop, Koinachas, Kalkheuwel     Andoni: Tsumcor
+import calls { Seen }
 import server/scenarios { TestClient }
 import ../share/calendar { day }
 import ../share/park { Park, PlaceName }
 import ./account { signed_in }
 import ./people { invited }
 import ./places
+import ./releases { Pending }
 import ./sightings { Entry, at }
 import ./species { elephant, rhino }
 
@@ -46,6 +48,18 @@ pub fn World.rhino_at(self, hole: Str) -> Entry {
 }
 
 pub fn World.log(self, entry: Entry) -> Text { @ranger.send(Server.sightings.add(entry)) }
+
+pub fn World.queue(self) -> List<Pending> { @warden.send(Server.releases.queue()) }
+
+pub fn World.seen(self, id: Str) -> Seen<Pending> {
+  Seen.of(@queue().first_where(it => it.id == id) else panic("it isn't in the queue"))
+}
+
+// Releases a sighting with its ranger's story.
+pub fn World.release(self, id: Str, place: Str) {
+  seen = @seen(id)
+  @warden.send(Server.releases.release(seen, @id_of(place), seen.value.entry.story))
+}
 
 fn add_area(warden: TestClient, region_id: Int, name: PlaceName, holes: [PlaceName]) {
   area_id = add_place(warden, region_id, name)

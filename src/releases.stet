@@ -1,0 +1,66 @@
+// A warden's decision on each sighting: to release it, or to hold it back.
+import calls { Seen }
+import server/backend { Staff }
+import server/private_rows { Private }
+import ../share/blur { blur }
+import ./access
+import ./access { Logged }
+import ./places
+import ./records { Reason, Report, Sighting, Story }
+import ./sightings { Entry }
+import ./state { State }
+import ./stories
+
+// All that the decision depends on. It's refused if any of this has changed since it was shown.
+pub data Pending { key id: Text, entry: Entry, delay_days: Int, minimum: Int, held_because: Text? }
+
+pub fn Pending.of(db: State, logged: Logged) -> Pending {
+  species = db.species_with_id(logged.sighting.species_id)
+  Pending {
+    id: logged.id,
+    entry: Entry.of(logged.sighting),
+    delay_days: species.delay_days,
+    minimum: species.minimum,
+    held_because: logged.sighting.held_because,
+  }
+}
+
+// The sightings that are waiting for a decision, oldest first.
+export query queue(staff: Staff, db: State) -> List<Pending> {
+  unreleased = access.unreleased(db, access.warden(staff))
+  unreleased.filter(it => it.sighting.held_because is none).map(it => Pending.of(db, it))
+}
+
+// `place_id` is the location to publish, which may be wider than the species needs.
+export mutation release(
+  staff: Staff,
+  edit db: State,
+  seen: Seen<Pending>,
+  place_id: Int,
+  story: Story,
+) {
+  Logged { id, sighting, .. } = undecided(staff, db, seen)
+  place = db.park.place(place_id) else fail places.gone()
+  narrowest = blur(db.park, sighting.hole, db.species_with_id(sighting.species_id).minimum)
+    else fail calls.invalid("The park has too few open water holes to hide this animal.")
+  if not place.contains(narrowest) {
+    message = "To hide this animal, choose {db.park.name_of(narrowest)} or a place around it."
+    fail calls.invalid(message, field: "place_id")
+  }
+
+  stories.check_names_no_place(db.park, story)
+  Sighting { species_id, day, animals, .. } = sighting
+  db.reports.insert(id, Report { species_id, place, day, animals, story })
+}
+
+// Takes a sighting out of the queue, until it's corrected or a warden releases it after all.
+export mutation hold(staff: Staff, edit db: State, seen: Seen<Pending>, reason: Reason) {
+  Logged { id, ranger_id, sighting } = undecided(staff, db, seen)
+  db.sightings.put(id, Private(ranger_id, Sighting { ..sighting, held_because: reason }))
+}
+
+fn undecided(staff: Staff, db: State, seen: Seen<Pending>) -> Logged {
+  logged = access.sighting_to_change(db, access.warden(staff), seen.value.id)
+  seen.check_unchanged(Pending.of(db, logged))
+  logged
+}
