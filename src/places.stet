@@ -5,6 +5,7 @@ import server/backend { Staff, User }
 import ../share/park { Park, Place, PlaceName, Site }
 import ./access
 import ./state { State }
+import ./widening
 
 export query map(_user: User?, db: State) -> Park by anyone { db.park }
 
@@ -34,6 +35,10 @@ export mutation set_closed(_: Staff, edit db: State, id: Int, is_closed: Bool) {
   }
 
   db.park.sites[at].is_closed = is_closed
+  if is_closed {
+    check_every_species_can_hide(db)
+    widening.widen_reports(edit db, none)
+  }
 }
 
 // For a place that was listed by mistake.
@@ -48,7 +53,21 @@ export mutation delete(staff: Staff, edit db: State, id: Int) {
     fail calls.invalid("Animals have been seen at {site.name}. Close it instead.")
   }
 
+  if site.place is :hole(_, _, _) and db.has_report_over(site.place) {
+    fail calls.invalid("Released reports hide among {site.name}. Close it instead.")
+  }
+
   _ = db.park.sites.remove(at)
+  check_every_species_can_hide(db)
+}
+
+fn check_every_species_can_hide(db: State) {
+  open_holes = db.park.cover(:park)
+  if db.species.all().values().first_where(it => it.minimum > open_holes) is some(species) {
+    fail calls.invalid(
+      "That would leave too few water holes to hide {species.name}. Lower its minimum first."
+    )
+  }
 }
 
 pub fn gone() -> calls.CallError { calls.not_found("That place is no longer on the map.") }

@@ -63,3 +63,13 @@ test "a ranger can't change the map" {
     expect ranger.send(Server.places.delete(id)) fails e and e.kind is :forbidden
   })
 }
+
+test "a water hole that a report hides among can't be deleted" {
+  play(() => {
+    world = small_world()
+    world.release(world.log(world.rhino_at("Chudop")), "East")
+    expect world.warden.send(Server.places.delete(world.id_of("Tsumcor"))) fails e
+      and e.message == "Released reports hide among Tsumcor. Close it instead."
+    world.warden.send(Server.places.delete(world.id_of("Klippan")))
+  })
+}

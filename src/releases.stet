@@ -10,6 +10,7 @@ import ./records { Reason, Report, Sighting, Story }
 import ./sightings { Entry }
 import ./state { State }
 import ./stories
+import ./widening
 
 // All that the decision depends on. It's refused if any of this has changed since it was shown.
 pub data Pending { key id: Text, entry: Entry, delay_days: Int, minimum: Int, held_because: Text? }
@@ -42,7 +43,7 @@ export mutation release(
   Logged { id, sighting, .. } = undecided(staff, db, seen)
   place = db.park.place(place_id) else fail places.gone()
   narrowest = blur(db.park, sighting.hole, db.species_with_id(sighting.species_id).minimum)
-    else fail calls.invalid("The park has too few open water holes to hide this animal.")
+    else fail widening.park_too_small()
   if not place.contains(narrowest) {
     message = "To hide this animal, choose {db.park.name_of(narrowest)} or a place around it."
     fail calls.invalid(message, field: "place_id")

@@ -52,6 +52,14 @@ pub State is saved_state.Stored {
     kept_wide = tx.keeps_rule("a report's location never narrows", never_narrows)
     proved require kept_wide
 
+    keeps_holes = park == before.park or before.park.sites.all(site => {
+      site.place is not :hole(_, _, _)
+        or park.place(site.place.id()) == site.place
+        or not before.has_report_over(site.place)
+    })
+
+    tx.guard_rule("a water hole that a report covers stays on the map", keeps_holes)
+
     is_frozen = sightings.all_changes(before.sightings, (id, _, _) => not before.reports.has(id))
     kept_frozen = tx.keeps_rule("a released sighting never changes", is_frozen)
     proved require kept_frozen
@@ -69,5 +77,22 @@ pub State is saved_state.Stored {
   fn invariants(before: State, after: State, edit checks: saved_state.Checks) {
     is_well_formed = after.park == before.park or after.park.is_well_formed()
     checks.guard_rule("each place is listed once, inside another", is_well_formed)
+
+    // A change to the map or to a species can uncover a report that the change didn't touch.
+    is_same_ground =
+      after.park == before.park and after.species.all_changes(before.species, (_, _, _) => false)
+    are_hidden = if is_same_ground {
+      after.reports.all_changes(before.reports, (_, _, new_report) => {
+        after.hides(new_report else return true)
+      })
+    } else {
+      after.reports.all().values().all(report => after.hides(report))
+    }
+
+    checks.guard_rule("every report covers its species' minimum", are_hidden)
   }
+}
+
+fn State.hides(self, report: Report) -> Bool {
+  @species.get(report.species_id) is some(species) and @park.cover(report.place) >= species.minimum
 }

@@ -1,9 +1,11 @@
 // The park's species. Anyone can read the list, and wardens keep it.
-import calls
+import calls { Edit }
 import unicode
 import server/backend { Staff, User }
 import ../share/wildlife { Species }
+import ./access
 import ./state { State }
+import ./widening
 
 pub data Listed { key id: Int, species: Species }
 
@@ -16,14 +18,44 @@ export query list(_user: User?, db: State) -> List<Listed> by anyone {
 // allow(mass-assignment): a warden sets every field of a species.
 export mutation add(_: Staff, edit db: State, species: Species) -> Int {
   id = db.new_public_id()
-  check_name_is_free(db, id, species.name)
+  check_can_list(db, id, species)
   db.species.insert(id, species)
   id
 }
 
-fn check_name_is_free(db: State, id: Int, name: Str) {
+// allow(mass-assignment): as for `add`.
+export mutation change(_: Staff, edit db: State, id: Int, species: Edit<Species>) -> Species {
+  saved = db.species.get(id) else fail gone()
+  changed = species.over(saved)
+  check_can_list(db, id, changed)
+  db.species.put(id, changed)
+  if changed.minimum > saved.minimum { widening.widen_reports(edit db, id) }
+  changed
+}
+
+// For a species that was listed by mistake.
+export mutation delete(staff: Staff, edit db: State, id: Int) {
+  saved = db.species.get(id) else fail gone()
+  is_seen = db.reports.all().any(row => row.value().species_id == id)
+    or access.unreleased(db, access.warden(staff)).any(it => it.sighting.species_id == id)
+  if is_seen {
+    fail calls.invalid("{saved.name} has been seen, so it has to stay on the list.")
+  }
+
+  db.species.remove(id)
+}
+
+fn gone() -> calls.CallError { calls.not_found("That species is no longer listed.") }
+
+fn check_can_list(db: State, id: Int, species: Species) {
+  open_holes = db.park.cover(:park)
+  if species.minimum > open_holes {
+    message = "The park has only {open_holes.with_noun("open water hole", "open water holes")}."
+    fail calls.invalid(message, field: "minimum")
+  }
+
   for row in db.species.all() {
-    if row.key() != id and unicode.name_key(row.value().name) == unicode.name_key(name) {
+    if row.key() != id and unicode.name_key(row.value().name) == unicode.name_key(species.name) {
       fail calls.invalid("There's already a species with that name.", field: "name")
     }
   }

@@ -6,7 +6,7 @@ import server/members
 import server/private_rows { Private }
 import server/saved_state
 import server/store
-import ../share/park { Park }
+import ../share/park { Park, Place }
 import ../share/wildlife { Species }
 import ./records { Report, Sighting }
 import ./roles { Role }
@@ -26,7 +26,7 @@ pub type State {
   pub names: store.Table<Text, UserName> = store.Table(),
   pub park: Park = Park {},
   pub species: store.Table<Int, Species> = store.Table(),
-  last_public_id: Int = 0,
+  pub last_public_id: Int = 0,
   // Each belongs to the ranger who logged it. access.stet says who may look inside.
   pub sightings: store.Table<Text, Private<Sighting>, store.InMemory, SightingIndexes> =
     store.Table(),
@@ -46,6 +46,10 @@ pub fn State.new_public_id(edit self) -> Int {
 // For the id in a sighting or a report, whose species is never deleted.
 pub fn State.species_with_id(self, id: Int) -> Species {
   @species.get(id) else panic("a species that has been seen stays listed")
+}
+
+pub fn State.has_report_over(self, place: Place) -> Bool {
+  @reports.all().values().any(report => report.place.contains(place))
 }
 
 pub const database = saved_state.Database<State>.new()

@@ -106,3 +106,22 @@ test "a report is true to its sighting" {
   expect broken_by(:warden, db => db.reports.put("ann's", untrue)) == rule
   expect broken_by(:warden, db => db.reports.put("nobody's", report)) == rule
 }
+
+test "a water hole that a report covers stays on the map" {
+  expect broken_by(:warden, db => db.park.sites.retain(site => site.place != hole(211))) is none
+  expect broken_by(:warden, db => db.park.sites.retain(site => site.place != hole(123)))
+    == "a water hole that a report covers stays on the map"
+}
+
+test "every report covers its species' minimum" {
+  rule = "every report covers its species' minimum"
+  expect broken_by(:warden, db => db.reports.put("bo's", Report { ..report, place: :area(1, 11) }))
+    is none
+  expect broken_by(:warden, db => db.reports.put("bo's", Report { ..report, place: hole(111) }))
+    == rule
+
+  expect broken_by(:warden, db => db.species.put(1, Species { ..rhino, minimum: 6 })) is none
+  expect broken_by(:warden, db => db.species.put(1, Species { ..rhino, minimum: 7 })) == rule
+  expect broken_by(:warden, db => db.species.remove(1)) == rule
+  expect broken_by(:warden, db => for edit site in db.park.sites { site.is_closed = true }) == rule
+}

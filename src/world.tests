@@ -2,10 +2,11 @@
 //
 //     West   Dolomite: Klippan, Rateldraf, Duineveld     Otjovasandu: Renostervlei, Jakkalswater
 //     East   Namutoni: Chudop, Koinachas, Kalkheuwel     Andoni: Tsumcor
-import calls { Seen }
+import calls { Edit, Seen }
 import server/scenarios { TestClient }
 import ../share/calendar { day }
 import ../share/park { Park, PlaceName }
+import ../share/wildlife { Minimum, Species }
 import ./account { signed_in }
 import ./people { invited }
 import ./places
@@ -48,6 +49,16 @@ pub fn World.rhino_at(self, hole: Str) -> Entry {
 }
 
 pub fn World.log(self, entry: Entry) -> Text { @ranger.send(Server.sightings.add(entry)) }
+
+pub fn World.set_rhino_minimum(self, minimum: Minimum) {
+  @change_rhino(it => Species { ..it, minimum })
+}
+
+pub fn World.change_rhino(self, change: fn(Species) -> Species) {
+  listed = @warden.send(Server.species.list())
+  saved = copy (listed.first_where(it => it.id == @rhino_id) else never).species
+  _ = @warden.send(Server.species.change(@rhino_id, Edit.of(saved, change(saved))))
+}
 
 pub fn World.queue(self) -> List<Pending> { @warden.send(Server.releases.queue()) }
 
