@@ -19,6 +19,7 @@ test "each route keeps users apart" with scenarios {
     :shared("/_calls/reset/*"),
     :shared("/_calls/places/map"),
     :shared("/_calls/species/list"),
+    :shared("/_calls/visitors/browse"),
     :shared_input("/_calls/sightings/*", "species_id"),
     :shared_input("/_calls/sightings/*", "hole_id"),
   ])

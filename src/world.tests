@@ -48,6 +48,11 @@ pub fn World.rhino_at(self, hole: Str) -> Entry {
   }
 }
 
+// The same, a month earlier, so that the delay has passed.
+pub fn World.old_rhino_at(self, hole: Str) -> Entry {
+  Entry { ..@rhino_at(hole), day: day("2027-02-01") }
+}
+
 pub fn World.log(self, entry: Entry) -> Text { @ranger.send(Server.sightings.add(entry)) }
 
 pub fn World.set_rhino_minimum(self, minimum: Minimum) {
