@@ -6,6 +6,7 @@ import ./account_mail
 import ./people
 import ./places
 import ./releases
+import ./reports
 import ./reset
 import ./sightings
 import ./species
@@ -25,6 +26,7 @@ pub fn add(edit router: backend.Router) {
   people.add_routes(edit router)
   places.add_routes(edit router)
   releases.add_routes(edit router)
+  reports.add_routes(edit router)
   reset.add_routes(edit router)
   sightings.add_routes(edit router)
   species.add_routes(edit router)
