@@ -1,10 +1,13 @@
 // A warden's decision on each sighting: to release it, or to hold it back.
 import calls { Seen }
+import time { Date }
 import server/backend { Staff }
 import server/private_rows { Private }
 import ../share/blur { blur }
+import ../share/calendar
 import ./access
 import ./access { Logged }
+import ./account
 import ./places
 import ./records { Reason, Report, Sighting, Story }
 import ./sightings { Entry }
@@ -13,13 +16,23 @@ import ./stories
 import ./widening
 
 // All that the decision depends on. It's refused if any of this has changed since it was shown.
-pub data Pending { key id: Text, entry: Entry, delay_days: Int, minimum: Int, held_because: Text? }
+pub data Pending {
+  key id: Text,
+  entry: Entry,
+  ranger: Text,
+  logged_on: Date,
+  delay_days: Int,
+  minimum: Int,
+  held_because: Text?,
+}
 
 pub fn Pending.of(db: State, logged: Logged) -> Pending {
   species = db.species_with_id(logged.sighting.species_id)
   Pending {
     id: logged.id,
     entry: Entry.of(logged.sighting),
+    ranger: account.name_of(db, logged.ranger_id),
+    logged_on: calendar.today(logged.sighting.logged_at),
     delay_days: species.delay_days,
     minimum: species.minimum,
     held_because: logged.sighting.held_because,

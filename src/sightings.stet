@@ -27,10 +27,6 @@ pub fn Entry.of(sighting: Sighting) -> Entry {
 // The form's first time comes from the phone, whose clock may be a little fast.
 const clock_slack = 15m
 
-export query entry(user: User, db: State, id: Text) -> Entry {
-  Entry.of(access.sighting(db, access.ranger(user), id).sighting)
-}
-
 export mutation add(user: User, edit db: State, edit tx: Tx, entry: Entry) -> Text {
   ranger = access.ranger(user)
   check_is_open(db, entry.hole_id)

@@ -1,5 +1,6 @@
 import server/scenarios { anonymous, kill, start }
 import ../share/calendar { day }
+import ./log
 import ./main { play }
 import ./people { invited }
 import ./world { small_world }
@@ -12,7 +13,7 @@ test "a ranger logs, corrects and deletes a sighting" {
     world = small_world()
     (ranger, first) = (copy world.ranger, world.rhino_at("Klippan"))
     id = ranger.send(Server.sightings.add(first))
-    expect ranger.send(Server.sightings.entry(id)) == first
+    expect ranger.send(Server.log.detail(id)).sighting.entry == first
 
     second = Entry { ..first, animals: 3 }
     _ = ranger.send(Server.sightings.correct(id, Edit.of(first, second)))
@@ -25,7 +26,7 @@ test "a ranger logs, corrects and deletes a sighting" {
       and e.code == "changed_elsewhere"
 
     ranger.send(Server.sightings.delete(id, Seen.of(second)))
-    expect ranger.send(Server.sightings.entry(id)) fails e and e.kind is :not_found
+    expect ranger.send(Server.log.detail(id)) fails e and e.kind is :not_found
   })
 }
 
@@ -34,14 +35,14 @@ test "a sighting is seen by its ranger and the warden, and by nobody else" {
     world = small_world()
     logged = world.rhino_at("Klippan")
     id = world.log(logged)
-    expect world.warden.send(Server.sightings.entry(id)) == logged
+    expect world.warden.send(Server.log.detail(id)).sighting.entry == logged
 
     (other, _) = invited("tuli")
-    expect other.send(Server.sightings.entry(id)) fails e and e.kind is :not_found
+    expect other.send(Server.log.detail(id)) fails e and e.kind is :not_found
     expect other.send(Server.sightings.correct(id, Edit.of(logged, logged))) fails e
       and e.kind is :not_found
     expect other.send(Server.sightings.delete(id, Seen.of(logged))) fails e and e.kind is :not_found
-    expect anonymous().send(Server.sightings.entry(id)) fails e and e.kind is :signed_out
+    expect anonymous().send(Server.log.detail(id)) fails e and e.kind is :signed_out
   })
 }
 
@@ -51,7 +52,7 @@ test "a ranger who is made a visitor loses their log" {
     (former, former_id) = invited("tuli")
     id = former.send(Server.sightings.add(world.rhino_at("Klippan")))
     world.warden.send(Server.people.set_role(former_id, :visitor))
-    expect former.send(Server.sightings.entry(id)) fails e and e.kind is :forbidden
+    expect former.send(Server.log.detail(id)) fails e and e.kind is :forbidden
     expect former.send(Server.sightings.add(world.rhino_at("Klippan"))) fails e
       and e.message == "Only rangers can use the patrol log."
   })
@@ -91,7 +92,7 @@ test "a sighting is logged once, even if it's sent again after the server is kil
     kill()
     start([])
     expect same_call.send(adding) == id
-    expect world.ranger.send(Server.sightings.entry(id)).animals == 2
+    expect world.ranger.send(Server.log.detail(id)).sighting.entry.animals == 2
   })
 }
 
