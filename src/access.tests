@@ -56,6 +56,7 @@ fn set_up_users(name: Str) -> Customer {
       "/_calls/places/* except /_calls/places/map",
       "/_calls/releases/*",
       "/_calls/reports/*",
+      "/_calls/sample/*",
       "/_calls/species/* except /_calls/species/list",
     ],
     refused: [(signed_out, "/_calls/account/my_name")],

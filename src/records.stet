@@ -34,6 +34,11 @@ pub data Report {
   is_withdrawn: Bool = false,
 }
 
+pub fn Report.of(sighting: Sighting, place: Place, story: Story) -> Report {
+  Sighting { species_id, day, animals, .. } = sighting
+  Report { species_id, place, day, animals, story }
+}
+
 pub fn Report.is_true_to(self, sighting: Sighting) -> Bool {
   (@species_id, @day, @animals) == (sighting.species_id, sighting.day, sighting.animals)
     and @place.contains(sighting.hole)

@@ -63,8 +63,7 @@ export mutation release(
   }
 
   stories.check_names_no_place(db.park, story)
-  Sighting { species_id, day, animals, .. } = sighting
-  db.reports.insert(id, Report { species_id, place, day, animals, story })
+  db.reports.insert(id, Report.of(sighting, place, story))
 }
 
 // Takes a sighting out of the queue, until it's corrected or a warden releases it after all.

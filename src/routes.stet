@@ -9,6 +9,7 @@ import ./places
 import ./releases
 import ./reports
 import ./reset
+import ./sample
 import ./sightings
 import ./species
 import ./state { database }
@@ -30,6 +31,7 @@ pub fn add(edit router: backend.Router) {
   releases.add_routes(edit router)
   reports.add_routes(edit router)
   reset.add_routes(edit router)
+  sample.add_routes(edit router)
   sightings.add_routes(edit router)
   species.add_routes(edit router)
   visitors.add_routes(edit router)
