@@ -37,3 +37,24 @@ fieldset[name=code] { display: contents }
 .species > p { flex: 1 }
 .protection { display: flex; flex-wrap: wrap; gap: 0.4rem; margin: 0; padding: 0; list-style: none }
 .protection li { margin: 0 }
+
+/* The visitors' screen */
+.banner { padding: 2rem 2rem 4.5rem; border-radius: calc(var(--radius) * 2); background: url(./dunes.svg) right bottom / max(100%, 60rem) auto no-repeat, var(--sand) }
+.banner h1 { font-size: clamp(1.7rem, 4vw, 2.5rem) }
+.banner p { max-width: 36rem }
+.filters { display: flex; flex-wrap: wrap; gap: 0.5rem }
+.filters > input { flex: 3 1 16rem }
+.filters > select { flex: 1 1 9rem; width: 9rem }
+.stats { grid-template-columns: repeat(3, 1fr) }
+
+.reports { margin: 0; padding: 0; list-style: none }
+.report { display: flex; gap: 0.9rem; margin: 0 }
+.reports .report { padding-block: 0.9rem }
+.reports .report + .report { border-top: 1px solid var(--border) }
+.report-text { display: grid; flex: 1; gap: 0.25rem; min-width: 0; overflow-wrap: anywhere }
+.report-title { display: flex; flex-wrap: wrap; align-items: baseline; justify-content: space-between; column-gap: 1rem }
+.report-title h3 { font-size: 1.15rem }
+.report-title time, .location { font-size: 0.875rem }
+.location { display: flex; align-items: center; gap: 0.35rem; color: var(--water) }
+.location.blurred { color: var(--primary-text) }
+.location svg { flex: none }

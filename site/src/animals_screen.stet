@@ -1,8 +1,8 @@
 // The park's species, and how each is protected.
-import icons { Icon }
 import ../../share/wildlife { Species }
 import ../../src/species
 import ./layout { Shell }
+import ./parts { Protection }
 import ./spoor { Emblem }
 
 view AnimalsScreen() at "/animals" in Shell {
@@ -31,21 +31,3 @@ view SpeciesCard(species: Species) {
   </li>
 }
 
-pub view Protection(species: Species) {
-  <ul class="protection">
-    <li class="badge" class.warning={species.delay_days > 0}>
-      <Icon name={icons.hourglass}/>
-      match species.delay_days {
-        0 => "No delay"
-        else => "Delayed {species.delay_days.with_noun("day", "days")}"
-      }
-    </li>
-    <li class="badge" class.warning={species.minimum > 1}>
-      <Icon name={icons.droplets}/>
-      match species.minimum {
-        1 => "Exact water hole"
-        else => "Hidden among {species.minimum} water holes"
-      }
-    </li>
-  </ul>
-}

@@ -38,6 +38,7 @@ pub view Shell(children: view()) in Layout {
     <header>
       <a class="brand" href="/"><Track spoor={:three_toes}/>"Spoor"</a>
       <nav>
+        <NavLink section="" icon={icons.binoculars}>"Sightings"</NavLink>
         <NavLink section="animals" icon={icons.paw_print}>"Animals"</NavLink>
         if @role == :warden {
           <NavLink section="people" icon={icons.users}>"People"</NavLink>

@@ -1,0 +1,99 @@
+// What a visitor's screens show.
+import test_tabs { BrowserTab, css, open_tab }
+import server/scenarios
+import ../share/calendar { day }
+import ./log { log_one_of_each }
+import ./main { play }
+import ./sightings { Entry }
+import ./world { World, small_world }
+
+with scenarios, test_tabs
+
+// Three reports are public: 2 rhinos in the East from February 1, 9 elephants at Chudop from
+// February 28, and 4 at Klippan from March 1. Four more sightings of rhinos aren't.
+fn busy_world() -> World {
+  world = small_world()
+  log_one_of_each(world)
+  for (hole, animals, seen_on) in [("Chudop", 9, "2027-02-28"), ("Klippan", 4, "2027-03-01")] {
+    herd = Entry {
+      ..world.rhino_at(hole),
+      species_id: world.elephant_id,
+      animals,
+      day: day(seen_on),
+      story: "A mud bath.",
+    }
+
+    world.release(world.log(herd), hole)
+  }
+
+  world
+}
+
+fn totals(tab: BrowserTab) -> List<Text> { tab.texts(css(".stats dd")) }
+
+test "a park with no reports says so" {
+  play(() => {
+    tab = open_tab("/")
+    expect tab.is_visible("No reports are public yet. Do come back.")
+      and totals(tab) == ["0", "0", "0"]
+  })
+}
+
+test "a visitor reads the public reports, newest first, and nothing private" {
+  play(() => {
+    _ = busy_world()
+    tab = open_tab("/")
+    expect totals(tab) == ["3", "15", "2"]
+    expect tab.texts(css(".report h3")) == ["Elephant × 4", "Elephant × 9", "Black rhino × 2"]
+    expect tab.texts(css(".report time")) == ["Mar 1, 2027", "Feb 28, 2027", "Feb 1, 2027"]
+    expect tab.texts(css(".report .location"))
+      == ["Klippan water hole", "Chudop water hole", "East region, among 4 water holes"]
+    expect not tab.screen().contains(each("Ndapewa", "Ear notch", "07:00", "Review"))
+  })
+}
+
+// The rhinos were at Tsumcor.
+test "every water hole in a blurred place finds its reports alike" {
+  play(() => {
+    _ = busy_world()
+    (tab, hole) = (open_tab("/"), each("Tsumcor", "Koinachas"))
+    tab.type("Place", "· {hole}")
+    expect totals(tab) == ["1", "2", "1"]
+    expect tab.is_visible(
+      "Known to be from {hole} water hole: 0. Blurred to a wider place, so perhaps from elsewhere: 1."
+    )
+
+    tab.click("Clear")
+    tab.type("Search", hole)
+    expect tab.is_visible("No public reports match.")
+  })
+}
+
+test "a search by animal, period and words lasts through a reload" {
+  play(() => {
+    _ = busy_world()
+    tab = open_tab("/")
+    tab.type("Animal", "Black rhino")
+    expect totals(tab) == ["1", "2", "1"]
+    tab.type("When", "Last 7 days")
+    expect totals(tab) == ["0", "0", "0"]
+    tab.type("Animal", "All animals")
+    tab.type("Search", "mud east")
+    tab.reload()
+    expect totals(tab) == ["1", "9", "1"]
+  })
+}
+
+test "a long list is in pages, and a new search starts at the first" {
+  play(() => {
+    world = small_world()
+    for animals in 1..=13 {
+      world.release(world.log(Entry { ..world.old_rhino_at("Chudop"), animals }), "East")
+    }
+
+    tab = open_tab("/?page=2")
+    expect tab.texts(css(".report h3")) == ["Black rhino × 13"] and totals(tab) == ["13", "91", "1"]
+    tab.type("Animal", "Black rhino")
+    expect tab.count(css(".report")) == 12
+  })
+}
