@@ -10,6 +10,10 @@
 }
 
 h1 { font-size: 2rem }
+main h2 { font-family: var(--font-heading); font-size: 1.3rem }
+.with-aside { display: grid; grid-template-columns: minmax(0, 1fr) 24rem; align-items: start; gap: 2rem 3rem }
+.with-aside > section { margin: 0; scroll-margin-top: 5rem }
+@media (width < 60rem) { .with-aside { grid-template-columns: minmax(0, 1fr) } }
 .brand { font-family: var(--font-heading); font-size: 1.35rem }
 .brand .track { color: var(--primary-text) }
 
@@ -42,6 +46,7 @@ fieldset[name=code] { display: contents }
 .banner { padding: 2rem 2rem 4.5rem; border-radius: calc(var(--radius) * 2); background: url(./dunes.svg) right bottom / max(100%, 60rem) auto no-repeat, var(--sand) }
 .banner h1 { font-size: clamp(1.7rem, 4vw, 2.5rem) }
 .banner p { max-width: 36rem }
+@media (width < 60rem) { .banner { padding: 1.25rem 1.25rem 5.5rem; background-size: max(100%, 36rem) auto } }
 .filters { display: flex; flex-wrap: wrap; gap: 0.5rem }
 .filters > input { flex: 3 1 16rem }
 .filters > select { flex: 1 1 9rem; width: 9rem }
@@ -51,6 +56,7 @@ fieldset[name=code] { display: contents }
 .report { display: flex; gap: 0.9rem; margin: 0 }
 .reports .report { padding-block: 0.9rem }
 .reports .report + .report { border-top: 1px solid var(--border) }
+.report-text > * { margin: 0 }
 .report-text { display: grid; flex: 1; gap: 0.25rem; min-width: 0; overflow-wrap: anywhere }
 .report-title { display: flex; flex-wrap: wrap; align-items: baseline; justify-content: space-between; column-gap: 1rem }
 .report-title h3 { font-size: 1.15rem }
@@ -58,3 +64,32 @@ fieldset[name=code] { display: contents }
 .location { display: flex; align-items: center; gap: 0.35rem; color: var(--water) }
 .location.blurred { color: var(--primary-text) }
 .location svg { flex: none }
+
+/* The map */
+.map { display: grid; grid-template-columns: repeat(auto-fit, minmax(min(17rem, 100%), 1fr)); gap: 0.75rem }
+.map-region { display: flex; flex-direction: column; gap: 0.5rem; padding: 0.6rem; border-radius: calc(var(--radius) * 2); background: var(--sand) }
+.map-area { display: grid; gap: 0.3rem; padding: 0.45rem; border-radius: calc(var(--radius) * 1.5); background: var(--card) }
+.map-holes { display: flex; flex-wrap: wrap; gap: 0.3rem }
+.map-place { display: flex; justify-content: space-between; gap: 0.4rem; padding: 0.2rem 0.45rem; border-radius: var(--radius); font-weight: 600; overflow-wrap: anywhere }
+.map-region > .map-place { font-family: var(--font-heading); font-size: 1.1rem }
+.map-place b { color: var(--primary-text); font-variant-numeric: tabular-nums }
+.map-holes .map-place { padding-inline: 0.55rem; border-radius: 1rem; background: var(--muted); color: var(--muted-foreground); font-size: 0.8rem; font-weight: 400 }
+.map-holes .has-reports { background: color-mix(in srgb, var(--water) 15%, transparent); color: var(--foreground) }
+.map-holes .map-place b { color: var(--water) }
+.map .map-place:hover { box-shadow: inset 0 0 0 1px var(--primary) }
+.map .map-place[aria-pressed=true] { background: var(--primary); color: var(--primary-foreground) }
+.map .map-place[aria-pressed=true] b { color: inherit }
+
+/* Charts */
+.bars { display: grid; gap: 0.15rem; margin: 0; padding: 0; list-style: none }
+.bars li { margin: 0 }
+.bars button { display: grid; grid-template-columns: auto 1fr auto; align-items: center; gap: 0 0.7rem; width: 100%; padding: 0.35rem; border-radius: var(--radius) }
+.bars button[aria-pressed=true] { background: var(--selected) }
+.bars .emblem { grid-row: span 2 }
+.bars small { color: var(--muted-foreground) }
+.bar-name { color: var(--foreground); font-weight: 500 }
+.bar { grid-column: 2 / -1; min-width: 0.4rem; height: 0.4rem; border-radius: 0.2rem; background: currentColor }
+.weeks { display: grid; grid-auto-columns: 1fr; grid-auto-flow: column; gap: 0.25rem; height: 8.5rem; margin: 0; padding: 1.5rem 0 0; border-bottom: 1px solid var(--border); list-style: none }
+.weeks li { display: flex; flex-direction: column; justify-content: end; min-height: 0; margin: 0; color: var(--muted-foreground); text-align: center }
+.weeks .column { flex: none; border-radius: 0.2rem 0.2rem 0 0; background: var(--chart-1) }
+.weeks-axis { margin-top: -0.75rem }

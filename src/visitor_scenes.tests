@@ -97,3 +97,35 @@ test "a long list is in pages, and a new search starts at the first" {
     expect tab.count(css(".report")) == 12
   })
 }
+
+test "the map counts a blurred report in its region and at no water hole, and is a filter" {
+  play(() => {
+    _ = busy_world()
+    tab = open_tab("/")
+    expect tab.texts(css(".has-reports span"))
+      == ["West", "Dolomite", "Klippan", "East", "Namutoni", "Chudop"]
+    expect tab.texts(css(".has-reports b")) == ["1", "1", "1", "2", "1", "1"]
+
+    tab.click("Namutoni area: 1 report")
+    expect totals(tab) == ["2", "11", "2"] and tab.is_visible("Klippan water hole: 1 report")
+    tab.click("Namutoni area: 1 report")
+    expect totals(tab) == ["3", "15", "2"]
+  })
+}
+
+// March 1 is a Monday.
+test "the charts count reports by animal and by week" {
+  play(() => {
+    _ = busy_world()
+    tab = open_tab("/")
+    expect tab.texts(css(".bar-name")) == ["Elephant", "Black rhino"]
+    expect tab.texts(css(".bars small")) == ["2 reports, 13 animals", "1 report, 2 animals"]
+    expect tab.attribute(css(".spoor-three_toes .bar"), "style") is some(bar)
+      and bar.contains("50%")
+    expect tab.texts(css(".weeks small")).join("") == "000000010011"
+
+    tab.click(css(".bar-name", text: "Elephant"))
+    expect totals(tab) == ["2", "13", "1"]
+      and tab.texts(css(".weeks small")).join("") == "000000000011"
+  })
+}

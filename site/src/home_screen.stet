@@ -5,6 +5,8 @@ import ../../src/places
 import ../../src/search { Findings, Period, Search, SearchText }
 import ../../src/species { Listed }
 import ../../src/visitors
+import ./charts { SpeciesBars, WeekColumns }
+import ./count_map { CountMap }
 import ./layout { Shell }
 import ./parts { ReportText, species_in, title_of }
 import ./spoor { Emblem }
@@ -47,18 +49,32 @@ view HomeScreen(
     </search>
     <Totals findings={@findings} park={@park} place_id={@place}/>
 
-    <section class="feed">
-      <h2 id="reports">"Reports"</h2>
-      if @findings.reports.is_empty() {
-        <p class="empty">
-          if @is_narrowed { "No public reports match." } else { "No reports are public yet. Do come back." }
-        </p>
+    if not @park.sites.is_empty() {
+      <section>
+        <hgroup>
+          <h2>"Where"</h2>
+          <p>"A blurred report is counted in its area or region, and at none of their water holes."</p>
+        </hgroup>
+        <CountMap park={@park} tallies={@findings.by_place} chosen_id={@place} on.choose={(@place, @page) = (value, 1)}/>
+      </section>
+    }
+    <div class="with-aside">
+      <section id="reports" class="stack">
+        <h2>"Reports"</h2>
+        <Feed findings={@findings} park={@park} listed={@listed} is_narrowed={@is_narrowed} on.page={@page = value; Window.scroll_to("reports")}/>
+      </section>
+      if not @findings.by_species.is_empty() {
+        <section class="stack">
+          <h2>"By animal"</h2>
+          <SpeciesBars listed={@listed} tallies={@findings.by_species} chosen_id={@animal} on.choose={(@animal, @page) = (value, 1)}/>
+          <hgroup>
+            <h2>"By week"</h2>
+            <p>"Recent weeks fill up as delays pass."</p>
+          </hgroup>
+          <WeekColumns weeks={@findings.by_week}/>
+        </section>
       }
-      <Feed findings={@findings} park={@park} listed={@listed}/>
-      if @findings.page_count > 1 {
-        <Pagination page={@findings.page} page_count={@findings.page_count} on.change={@page = value}/>
-      }
-    </section>
+    </div>
   </main>
 }
 
@@ -103,7 +119,12 @@ view Totals(findings: Findings, park: Park, place_id: Int) {
   }
 }
 
-view Feed(findings: Findings, park: Park, listed: List<Listed>) {
+view Feed(findings: Findings, park: Park, listed: List<Listed>, is_narrowed: Bool, on.page: Int) {
+  if findings.reports.is_empty() {
+    <p class="empty">
+      if is_narrowed { "No public reports match." } else { "No reports are public yet. Do come back." }
+    </p>
+  }
   <ul class="reports">
     for i, report in findings.reports key i {
       species = species_in(listed, report.species_id)
@@ -113,4 +134,7 @@ view Feed(findings: Findings, park: Park, listed: List<Listed>) {
       </li>
     }
   </ul>
+  if findings.page_count > 1 {
+    <Pagination page={findings.page} page_count={findings.page_count} on.change={on.page(value)}/>
+  }
 }
