@@ -74,11 +74,16 @@ fieldset[name=code] { display: contents }
 .map-region > .map-place { font-family: var(--font-heading); font-size: 1.1rem }
 .map-place b { color: var(--primary-text); font-variant-numeric: tabular-nums }
 .map-holes .map-place { padding-inline: 0.55rem; border-radius: 1rem; background: var(--muted); color: var(--muted-foreground); font-size: 0.8rem; font-weight: 400 }
-.map-holes .has-reports { background: color-mix(in srgb, var(--water) 15%, transparent); color: var(--foreground) }
+.map-holes :is(.has-reports, .has-water) { background: color-mix(in srgb, var(--water) 15%, transparent); color: var(--foreground) }
 .map-holes .map-place b { color: var(--water) }
 .map .map-place:hover { box-shadow: inset 0 0 0 1px var(--primary) }
 .map .map-place[aria-pressed=true] { background: var(--primary); color: var(--primary-foreground) }
 .map .map-place[aria-pressed=true] b { color: inherit }
+
+.map-place small { color: var(--muted-foreground); font: 0.8rem/1.9 var(--font-sans); white-space: nowrap }
+.add-place { --gap: 0.25rem; flex-wrap: nowrap; max-width: 22rem }
+.add-place > div { flex: 1; min-width: 0 }
+.map .add-place input:not(:focus, :hover) { border-color: var(--border); border-style: dashed; background: none }
 
 /* Charts */
 .bars { display: grid; gap: 0.15rem; margin: 0; padding: 0; list-style: none }

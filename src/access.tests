@@ -52,6 +52,7 @@ fn set_up_users(name: Str) -> Customer {
     people: [user],
     staff: [copy warden],  // They may see every user's data.
     staff_only: [
+      "/_calls/account/check_is_warden",
       "/_calls/people/*",
       "/_calls/places/* except /_calls/places/map",
       "/_calls/releases/*",

@@ -17,6 +17,11 @@ export query me(user: User?, db: State) -> Me? by anyone {
   user.map(it => Me { name: name_of(db, it.id), role: roles.with_rank(it.role) })
 }
 
+// The wardens' screens wait for this, since most of what they show is public.
+export query check_is_warden(user: User) {
+  if user.role < Role.warden.rank() { fail calls.forbidden("Only a warden can open this page.") }
+}
+
 export query my_name(user: User, db: State) -> Text { name_of(db, user.id) }
 
 // The page calls this twice: the first call mails a code, and the second brings it. Without that, a

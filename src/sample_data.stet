@@ -4,21 +4,33 @@ import ../share/wildlife { Species }
 import ./records { HeadCount, Story }
 
 pub const regions: List<(PlaceName, List<(PlaceName, List<PlaceName>)>)> = [
-  ("Western Etosha", [
-    ("Dolomite Hills", ["Klippan", "Rateldraf", "Duineveld", "Dolomietpunt", "Okawao"]),
-    ("Otjovasandu", ["Renostervlei", "Jakkalswater"]),
-    ("Olifantsrus", ["Tobieroen", "Teespoed", "Duiwelsvuur", "Nomab"]),
-  ]),
-  ("Central Etosha", [
-    ("Okaukuejo Plains", ["Okaukuejo", "Nebrownii", "Gemsbokvlakte", "Olifantsbad", "Okondeka", "Ombika"]),
-    ("Pan's Edge", ["Salvadora", "Sueda", "Charitsaub", "Homob"]),
-    ("Halali Woods", ["Moringa", "Rietfontein", "Goas", "Nuamses"]),
-  ]),
-  ("Eastern Etosha", [
-    ("Namutoni", ["Chudop", "Koinachas", "Klein Namutoni", "Kalkheuwel", "Ngobib"]),
-    ("Fischer's Pan", ["Twee Palms", "Aroe", "Groot Okevi"]),
-    ("Andoni Flats", ["Tsumcor", "Andoni"]),
-  ]),
+  (
+    "Western Etosha",
+    [
+      ("Dolomite Hills", ["Klippan", "Rateldraf", "Duineveld", "Dolomietpunt", "Okawao"]),
+      ("Otjovasandu", ["Renostervlei", "Jakkalswater"]),
+      ("Olifantsrus", ["Tobieroen", "Teespoed", "Duiwelsvuur", "Nomab"]),
+    ],
+  ),
+  (
+    "Central Etosha",
+    [
+      (
+        "Okaukuejo Plains",
+        ["Okaukuejo", "Nebrownii", "Gemsbokvlakte", "Olifantsbad", "Okondeka", "Ombika"],
+      ),
+      ("Pan's Edge", ["Salvadora", "Sueda", "Charitsaub", "Homob"]),
+      ("Halali Woods", ["Moringa", "Rietfontein", "Goas", "Nuamses"]),
+    ],
+  ),
+  (
+    "Eastern Etosha",
+    [
+      ("Namutoni", ["Chudop", "Koinachas", "Klein Namutoni", "Kalkheuwel", "Ngobib"]),
+      ("Fischer's Pan", ["Twee Palms", "Aroe", "Groot Okevi"]),
+      ("Andoni Flats", ["Tsumcor", "Andoni"]),
+    ],
+  ),
 ]
 
 pub data Animal { species: Species, percent_of_days: Int, stories: List<(HeadCount, Story)> }
@@ -103,6 +115,10 @@ pub const animals: List<Animal> = [
       minimum: 1,
     },
     percent_of_days: 40,
-    stories: [(12, "Standing knee-deep in the water to cool off."), (2, "Two bulls sparring in the dust."), (25, "")],
+    stories: [
+      (12, "Standing knee-deep in the water to cool off."),
+      (2, "Two bulls sparring in the dust."),
+      (25, ""),
+    ],
   },
 ]

@@ -30,4 +30,3 @@ view SpeciesCard(species: Species) {
     <Protection species={species}/>
   </li>
 }
-

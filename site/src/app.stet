@@ -6,6 +6,7 @@ import ./layout { Shell }
 import ./account_screen
 import ./animals_screen
 import ./home_screen
+import ./park_screen
 import ./people_screen
 import ./reset_screens
 import ./sign_in { SignInForm }

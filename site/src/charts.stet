@@ -5,8 +5,14 @@ import ../../src/species { Listed }
 import ./parts { species_in }
 import ./spoor { Emblem }
 
-pub view SpeciesBars(listed: List<Listed>, tallies: Map<Int, Tally>, chosen_id: Int?, on.choose: Int?) {
-  live most_first = tallies.map((id, tally) => (id, tally)).sorted_by(((_, tally)) => -tally.reports)
+pub view SpeciesBars(
+  listed: List<Listed>,
+  tallies: Map<Int, Tally>,
+  chosen_id: Int?,
+  on.choose: Int?,
+) {
+  live most_first =
+    tallies.map((id, tally) => (id, tally)).sorted_by(((_, tally)) => -tally.reports)
   live most = @most_first.first()?.1.reports else 1
 
   <ul class="bars">
@@ -49,4 +55,6 @@ pub view WeekColumns(weeks: List<Week>) {
   }
 }
 
-fn percent(part: Int, whole: Int) -> Int { if whole == 0 { 0 } else { part * 100 / whole } }
+fn percent(part: Int, whole: Int) -> Int {
+  if whole == 0 { 0 } else { part * 100 / whole }
+}

@@ -1,5 +1,5 @@
-// The park as boxes within boxes, with how many reports are known to be in each. It's a diagram, and
-// the app has no coordinates.
+// The park as boxes within boxes, with how many reports are known to be in each. It's a diagram,
+// and the app has no coordinates.
 import ../../share/park { Park, Place, Site, whole_park_id }
 import ../../src/search { Tally }
 import ./parts { title_of }
@@ -10,13 +10,31 @@ pub view CountMap(park: Park, tallies: Map<Int, Tally>, chosen_id: Int, on.choos
   <div class="map">
     for region in park.sites_in(:park) {
       <div class="map-region">
-        <PlaceButton park={park} site={region} counts={@counts} chosen_id={chosen_id} on.choose={on.choose(value)}/>
+        <PlaceButton
+          park={park}
+          site={region}
+          counts={@counts}
+          chosen_id={chosen_id}
+          on.choose={on.choose(value)}
+        />
         for area in park.sites_in(region.place) {
           <div class="map-area">
-            <PlaceButton park={park} site={area} counts={@counts} chosen_id={chosen_id} on.choose={on.choose(value)}/>
+            <PlaceButton
+              park={park}
+              site={area}
+              counts={@counts}
+              chosen_id={chosen_id}
+              on.choose={on.choose(value)}
+            />
             <div class="map-holes wide-only">
               for hole in park.sites_in(area.place) if not hole.is_closed {
-                <PlaceButton park={park} site={hole} counts={@counts} chosen_id={chosen_id} on.choose={on.choose(value)}/>
+                <PlaceButton
+                  park={park}
+                  site={hole}
+                  counts={@counts}
+                  chosen_id={chosen_id}
+                  on.choose={on.choose(value)}
+                />
               }
             </div>
           </div>

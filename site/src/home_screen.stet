@@ -28,15 +28,25 @@ view HomeScreen(
     period: @period,
     page: @page,
   })
-  live is_narrowed = @words != "" or @animal is not none or @place != whole_park_id or @period != :any_time
 
-  fn clear() { (@words, @animal, @place, @period, @page) = ("", none, whole_park_id, :any_time, 1) }
+  live is_narrowed =
+    @words != "" or @animal is not none or @place != whole_park_id or @period != :any_time
+
+  fn clear() {
+    (@words, @animal, @place, @period, @page) = ("", none, whole_park_id, :any_time, 1)
+  }
 
   <title>"Sightings"</title>
   <main class="flow">
     <Banner/>
     <search class="filters" on.input={@page = 1}>
-      <input type="search" aria-label="Search" placeholder="Search stories, animals and places" maxlength="200" value={edit @words}/>
+      <input
+        type="search"
+        aria-label="Search"
+        placeholder="Search stories, animals and places"
+        maxlength="200"
+        value={edit @words}
+      />
       <select aria-label="Animal" value={edit @animal}>
         <option value="">"All animals"</option>
         for it in @listed { <option value={it.id}>{it.species.name}</option> }
@@ -53,20 +63,41 @@ view HomeScreen(
       <section>
         <hgroup>
           <h2>"Where"</h2>
-          <p>"A blurred report is counted in its area or region, and at none of their water holes."</p>
+          <p>
+            "A blurred report is counted in its area or region, and at none of their water holes."
+          </p>
         </hgroup>
-        <CountMap park={@park} tallies={@findings.by_place} chosen_id={@place} on.choose={(@place, @page) = (value, 1)}/>
+        <CountMap
+          park={@park}
+          tallies={@findings.by_place}
+          chosen_id={@place}
+          on.choose={(@place, @page) = (value, 1)}
+        />
       </section>
     }
     <div class="with-aside">
       <section id="reports" class="stack">
         <h2>"Reports"</h2>
-        <Feed findings={@findings} park={@park} listed={@listed} is_narrowed={@is_narrowed} on.page={@page = value; Window.scroll_to("reports")}/>
+        <Feed
+          findings={@findings}
+          park={@park}
+          listed={@listed}
+          is_narrowed={@is_narrowed}
+          on.page={
+            @page = value
+            Window.scroll_to("reports")
+          }
+        />
       </section>
       if not @findings.by_species.is_empty() {
         <section class="stack">
           <h2>"By animal"</h2>
-          <SpeciesBars listed={@listed} tallies={@findings.by_species} chosen_id={@animal} on.choose={(@animal, @page) = (value, 1)}/>
+          <SpeciesBars
+            listed={@listed}
+            tallies={@findings.by_species}
+            chosen_id={@animal}
+            on.choose={(@animal, @page) = (value, 1)}
+          />
           <hgroup>
             <h2>"By week"</h2>
             <p>"Recent weeks fill up as delays pass."</p>
@@ -122,7 +153,11 @@ view Totals(findings: Findings, park: Park, place_id: Int) {
 view Feed(findings: Findings, park: Park, listed: List<Listed>, is_narrowed: Bool, on.page: Int) {
   if findings.reports.is_empty() {
     <p class="empty">
-      if is_narrowed { "No public reports match." } else { "No reports are public yet. Do come back." }
+      if is_narrowed {
+        "No public reports match."
+      } else {
+        "No reports are public yet. Do come back."
+      }
     </p>
   }
   <ul class="reports">
@@ -130,7 +165,14 @@ view Feed(findings: Findings, park: Park, listed: List<Listed>, is_narrowed: Boo
       species = species_in(listed, report.species_id)
       <li class="report">
         <Emblem spoor={species.spoor}/>
-        <ReportText park={park} name={species.name} animals={report.animals} place={report.place} day={report.day} story={report.story}/>
+        <ReportText
+          park={park}
+          name={species.name}
+          animals={report.animals}
+          place={report.place}
+          day={report.day}
+          story={report.story}
+        />
       </li>
     }
   </ul>

@@ -41,6 +41,7 @@ pub view Shell(children: view()) in Layout {
         <NavLink section="" icon={icons.binoculars}>"Sightings"</NavLink>
         <NavLink section="animals" icon={icons.paw_print}>"Animals"</NavLink>
         if @role == :warden {
+          <NavLink section="park" icon={icons.map}>"Park"</NavLink>
           <NavLink section="people" icon={icons.users}>"People"</NavLink>
         }
       </nav>
@@ -52,6 +53,12 @@ pub view Shell(children: view()) in Layout {
 
 // For a screen that's just a form or a short list.
 pub view NarrowPage(children: view()) in Shell { <main class="flow narrow">children()</main> }
+
+pub view WardenPage(children: view()) in Shell {
+  live _allowed = await Server.account.check_is_warden()
+
+  children()
+}
 
 view NavLink(section: Str, icon: icons.Drawing, children: view()) {
   live is_current = (router.segments().first() else "") == section

@@ -38,7 +38,9 @@ view Location(park: Park, place: Place) {
     <Icon name={if @is_exact { icons.map_pin } else { icons.circle_dashed }}/>
     <span>
       {title_of(park, place)}
-      if not @is_exact { <span class="muted">", among {holes(park.cover(place))}"</span> }
+      if not @is_exact {
+        <span class="muted">", among {holes(park.cover(place))}"</span>
+      }
     </span>
   </p>
 }

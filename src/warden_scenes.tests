@@ -1,0 +1,68 @@
+// How a warden sets up the park, through the page.
+import test_tabs { BrowserTab, css, open_tab }
+import server/scenarios
+import ./account { signed_in }
+import ./main { play }
+import ./visitors { public_places }
+import ./world { small_world }
+
+with scenarios, test_tabs
+
+fn add_place(tab: BrowserTab, field: Str, name: Str) {
+  tab.type(field, name)
+  tab.click("Add: {field}")
+}
+
+test "a warden draws a map from nothing, and renames and deletes a water hole" {
+  play(() => {
+    tab = signed_in("warden").open_tab("/park")
+    add_place(tab, "New region", "West")
+    add_place(tab, "New area in West", "Dolomite")
+    for name in ["Klipan", "Okawao", "okawao"] {
+      add_place(tab, "New water hole in Dolomite", name)
+    }
+
+    expect tab.is_visible("Another water hole already has that name.")
+    expect tab.texts(css(".map-place small")) == ["2 water holes", "2 water holes"]
+
+    tab.click("Edit Klipan water hole")
+    tab.type("Name", "Klippan")
+    tab.click("Rename")
+    tab.click("Edit Okawao water hole")
+    tab.click("Delete")
+    tab.click("Delete it")
+    expect tab.texts(css(".map-place span")) == ["West", "Dolomite", "Klippan"]
+  })
+}
+
+test "a warden closes a water hole, which widens a report, and reopens it" {
+  play(() => {
+    world = small_world()
+    world.set_rhino_minimum(4)
+    world.release(world.log(world.old_rhino_at("Chudop")), "East")
+    tab = world.warden.open_tab("/park")
+    for button in ["Edit Tsumcor water hole", "Close water hole", "Close it"] { tab.click(button) }
+    expect tab.has_text(css("hgroup"), "Open: 8 water holes.") and tab.is_visible("closed")
+    expect public_places() == ["The whole park"]
+
+    for button in ["Edit Tsumcor water hole", "Reopen"] { tab.click(button) }
+    expect tab.has_text(css("hgroup"), "Open: 9 water holes.")
+  })
+}
+
+test "the sample park is offered only while there's no map" {
+  play(() => {
+    tab = signed_in("warden").open_tab("/park")
+    tab.click("Load a sample park")
+    expect tab.has_text(css("hgroup"), "Open: 35 water holes.")
+    expect not tab.is_visible("Load a sample park")
+  })
+}
+
+test "a warden's screens refuse a ranger, and ask a visitor to sign in" {
+  play(() => {
+    (world, address) = (small_world(), each("/park", "/people"))
+    expect world.ranger.open_tab(address).is_visible("Only a warden can open this page.")
+    expect open_tab(address, browser: "visitor").is_visible("Sign in")
+  })
+}
