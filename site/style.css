@@ -14,6 +14,7 @@ main h2 { font-family: var(--font-heading); font-size: 1.3rem }
 .with-aside { display: grid; grid-template-columns: minmax(0, 1fr) 24rem; align-items: start; gap: 2rem 3rem }
 .with-aside > section { margin: 0; scroll-margin-top: 5rem }
 @media (width < 60rem) { .with-aside { grid-template-columns: minmax(0, 1fr) } }
+.pair { display: grid; grid-template-columns: repeat(auto-fit, minmax(9rem, 1fr)); align-items: start; gap: 1rem }
 .brand { font-family: var(--font-heading); font-size: 1.35rem }
 .brand .track { color: var(--primary-text) }
 
@@ -41,6 +42,9 @@ fieldset[name=code] { display: contents }
 .species > p { flex: 1 }
 .protection { display: flex; flex-wrap: wrap; gap: 0.4rem; margin: 0; padding: 0; list-style: none }
 .protection li { margin: 0 }
+
+.spoor-choices { display: grid; grid-template-columns: repeat(auto-fill, minmax(11rem, 1fr)); gap: 0.5rem }
+.spoor-choices label { display: flex; align-items: center; gap: 0.5rem; margin: 0 }
 
 /* The visitors' screen */
 .banner { padding: 2rem 2rem 4.5rem; border-radius: calc(var(--radius) * 2); background: url(./dunes.svg) right bottom / max(100%, 60rem) auto no-repeat, var(--sand) }

@@ -19,6 +19,7 @@ test "each route keeps users apart" with scenarios {
     :shared("/_calls/reset/*"),
     :shared("/_calls/places/map"),
     :shared("/_calls/species/list"),
+    :shared("/_calls/species/one"),
     :shared("/_calls/visitors/browse"),
     :shared_input("/_calls/sightings/*", "species_id"),
     :shared_input("/_calls/sightings/*", "hole_id"),
@@ -58,7 +59,7 @@ fn set_up_users(name: Str) -> Customer {
       "/_calls/releases/*",
       "/_calls/reports/*",
       "/_calls/sample/*",
-      "/_calls/species/* except /_calls/species/list",
+      "/_calls/species/* except /_calls/species/list /_calls/species/one",
     ],
     refused: [(signed_out, "/_calls/account/my_name")],
     leavers: [(leaver, warden.new_call(Server.people.set_disabled(leaver_id, true)))],

@@ -15,6 +15,10 @@ export query list(_user: User?, db: State) -> List<Listed> by anyone {
   listed.sorted_by(it => unicode.name_key(it.species.name))
 }
 
+export query one(_user: User?, db: State, id: Int) -> Species by anyone {
+  db.species.get(id) else fail gone()
+}
+
 // allow(mass-assignment): a warden sets every field of a species.
 export mutation add(_: Staff, edit db: State, species: Species) -> Int {
   id = db.new_public_id()

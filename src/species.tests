@@ -55,6 +55,6 @@ test "a visitor reads how each species is protected" with scenarios, test_tabs {
     tab.reload()
     expect tab.texts(css(".species h2")) == ["Black rhino", "Elephant"]
     expect tab.texts(css(".protection li"))
-      == ["Delayed 14 days", "Hidden among 3 water holes", "No delay", "Exact water hole"]
+      == ["Delayed 14 days", "Among 3+ water holes", "No delay", "Exact water hole"]
   })
 }

@@ -59,9 +59,52 @@ test "the sample park is offered only while there's no map" {
   })
 }
 
+test "a warden adds a species, and sees first where it will be reported" {
+  play(() => {
+    tab = small_world().warden.open_tab("/animals")
+    tab.click("Add a species")
+    tab.type("Name", "Cheetah")
+    tab.type("Delay in days", "5")
+    tab.type("Water holes to hide among", "10")
+    tab.click("Add species")
+    expect tab.is_visible("The park has only 9 open water holes.")
+
+    tab.type("Water holes to hide among", "2")
+    expect tab.texts(css(".preview li span")) == ["3 water holes", "2 water holes", "4 water holes"]
+    expect tab.texts(css(".preview small")) == ["For sightings in Namutoni, Andoni"]
+    tab.click("Paw")
+    tab.click("Add species")
+    expect tab.texts(css(".species h2")) == ["Black rhino", "Cheetah", "Elephant"]
+    expect tab.is_visible("Among 2+ water holes") and tab.count(css(".spoor-paw")) == 1
+  })
+}
+
+test "a warden is warned before a change to a species moves its reports" {
+  play(() => {
+    world = small_world()
+    world.release(world.log(world.old_rhino_at("Chudop")), "East")
+    tab = world.warden.open_tab("/animals")
+    tab.click("Edit Black rhino")
+    expect tab.count(css(".alert")) == 0
+    tab.type("Delay in days", "13")
+    tab.type("Water holes to hide among", "5")
+    expect tab.count(css(".alert")) == 2
+    tab.click("Save")
+    expect tab.is_visible("Delayed 13 days") and public_places() == ["The whole park"]
+  })
+}
+
+test "a warden deletes a species" {
+  play(() => {
+    tab = small_world().warden.open_tab("/animals")
+    for button in ["Edit Elephant", "Delete", "Delete it"] { tab.click(button) }
+    expect tab.texts(css(".species h2")) == ["Black rhino"]
+  })
+}
+
 test "a warden's screens refuse a ranger, and ask a visitor to sign in" {
   play(() => {
-    (world, address) = (small_world(), each("/park", "/people"))
+    (world, address) = (small_world(), each("/park", "/people", "/animals/new"))
     expect world.ranger.open_tab(address).is_visible("Only a warden can open this page.")
     expect open_tab(address, browser: "visitor").is_visible("Sign in")
   })

@@ -9,6 +9,7 @@ import ./home_screen
 import ./park_screen
 import ./people_screen
 import ./reset_screens
+import ./species_screens
 import ./sign_in { SignInForm }
 
 // The page's settings, which an ordinary app leaves as they are.

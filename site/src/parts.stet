@@ -58,7 +58,7 @@ pub view Protection(species: Species) {
       <Icon name={icons.droplets}/>
       match species.minimum {
         1 => "Exact water hole"
-        else => "Hidden among {species.minimum} water holes"
+        else => "Among {species.minimum}+ water holes"
       }
     </li>
   </ul>
