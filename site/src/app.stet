@@ -5,7 +5,9 @@ import site
 import ./layout { Shell }
 import ./account_screen
 import ./animals_screen
+import ./entry_screens
 import ./home_screen
+import ./log_screen
 import ./park_screen
 import ./people_screen
 import ./reset_screens

@@ -5,6 +5,7 @@ import router
 import widgets/dialog
 import widgets/toasts
 import ../../src/account { Me }
+import ../../src/log
 import ./sign_in { SignInAgain }
 import ./spoor { Track }
 
@@ -40,6 +41,9 @@ pub view Shell(children: view()) in Layout {
       <nav>
         <NavLink section="" icon={icons.binoculars}>"Sightings"</NavLink>
         <NavLink section="animals" icon={icons.paw_print}>"Animals"</NavLink>
+        if @role != :visitor {
+          <NavLink section="log" icon={icons.notebook_pen}>"Log"</NavLink>
+        }
         if @role == :warden {
           <NavLink section="park" icon={icons.map}>"Park"</NavLink>
           <NavLink section="people" icon={icons.users}>"People"</NavLink>
@@ -53,6 +57,13 @@ pub view Shell(children: view()) in Layout {
 
 // For a screen that's just a form or a short list.
 pub view NarrowPage(children: view()) in Shell { <main class="flow narrow">children()</main> }
+
+// These two refuse anyone who shouldn't be on the screens inside them.
+pub view RangerPage(children: view()) in Shell {
+  live _allowed = await Server.log.to_do()
+
+  children()
+}
 
 pub view WardenPage(children: view()) in Shell {
   live _allowed = await Server.account.check_is_warden()

@@ -1,9 +1,11 @@
 // Small pieces that several screens draw.
 import icons { Icon }
 import locale
-import time { Date }
+import time { Date, TimeOfDay }
+import ../../share/calendar
 import ../../share/park { Park, Place }
-import ../../share/wildlife { Species }
+import ../../share/wildlife { DelayDays, Species }
+import ../../src/log { Status }
 import ../../src/species { Listed }
 
 // The list of species may arrive a moment after a sighting that names a new one.
@@ -13,6 +15,8 @@ pub fn species_in(listed: [Listed], id: Int) -> Species {
 }
 
 pub fn holes(count: Int) -> Text { count.with_noun("water hole", "water holes") }
+
+pub fn clock_time(at: TimeOfDay) -> Text { "{at.hour.zero_pad(2)}:{at.minute.zero_pad(2)}" }
 
 // An area may have the same name as a water hole, so this says which is meant.
 pub fn title_of(park: Park, place: Place) -> Text {
@@ -62,4 +66,38 @@ pub view Protection(species: Species) {
       }
     </li>
   </ul>
+}
+
+// Says when a sighting that isn't released yet could appear.
+pub view PublicDay(seen_on: Date, delay: DelayDays) {
+  var today = calendar.today(Clock.now())
+
+  <p class="with-icon">
+    <Icon name={icons.hourglass}/>
+    if calendar.first_public_day(seen_on, delay) is some(first) and first > @today {
+      "Once released, it's public from {locale.date(first)}."
+    } else {
+      "It's public as soon as it's released."
+    }
+  </p>
+}
+
+pub table status_label(status: Status) -> Str {
+  :waiting   => "Waiting"
+  :held      => "Held back"
+  :delayed   => "Delayed"
+  :public    => "Public"
+  :withdrawn => "Withdrawn"
+}
+
+pub view StatusBadge(status: Status) {
+  <span
+    class="badge"
+    class.danger={status == :held}
+    class.warning={status == :delayed}
+    class.success={status == :public}
+    class.primary={status == :waiting}
+  >
+    {status_label(status)}
+  </span>
 }

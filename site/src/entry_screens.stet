@@ -1,0 +1,167 @@
+// Where a ranger logs a sighting, or corrects one.
+import editing { Draft }
+import icons { Icon }
+import router
+import time { TimeOfDay }
+import widgets/toasts
+import ../../share/blur { blur }
+import ../../share/calendar
+import ../../share/park { Park }
+import ../../src/log
+import ../../src/places
+import ../../src/sightings { Entry }
+import ../../src/species { Listed }
+import ./layout { Field, RangerPage }
+import ./parts { PublicDay, ReportText, species_in }
+import ./spoor { Emblem }
+
+view NewEntryScreen() at "/log/new" in RangerPage {
+  live park = await Server.places.map()
+  live listed = await Server.species.list()
+  var opened_at = Clock.now()
+  var draft = Draft<Entry>.blank().preset((edit entry) => {
+    entry.day.set(calendar.today(@opened_at))
+    entry.time.set(TimeOfDay { ..calendar.time_of_day(@opened_at), second: 0, ms: 0 })
+  })
+
+  <title>"Log a sighting"</title>
+  <main class="flow">
+    <h1>"Log a sighting"</h1>
+    if @listed.is_empty() {
+      <p class="empty">"The warden has to list the park's water holes and animals first."</p>
+    } else {
+      <div class="with-aside">
+        <form
+          class="card"
+          edits={edit @draft}
+          key={0}
+          on.submit={
+            _ = await Server.sightings.add(form)
+            form.reset()
+            toasts.show("Logged, and waiting for the warden.", kind: :success)
+            router.push("/log")
+          }
+        >
+          <EntryFields entry={edit @draft} park={@park} listed={@listed}/>
+          <footer>
+            <button type="button" on.click={router.push("/log")}>"Cancel"</button>
+            <button class="primary">"Log it"</button>
+          </footer>
+        </form>
+        <Preview entry={@draft.value()} park={@park} listed={@listed}/>
+      </div>
+    }
+  </main>
+}
+
+view CorrectEntryScreen(id: Text) at "/log/{id}/correct" in RangerPage {
+  live park = await Server.places.map()
+  live listed = await Server.species.list()
+  live detail = await Server.log.detail(id)
+  var draft = Draft.of(@detail.sighting.entry)
+
+  <title>"Correct a sighting"</title>
+  <main class="flow">
+    <h1>"Correct a sighting"</h1>
+    <div class="with-aside">
+      <form
+        class="card"
+        edits={edit @draft}
+        key={id}
+        on.submit={
+          await Server.sightings.correct(id, form)
+          router.push("/log/{id}")
+        }
+      >
+        <EntryFields entry={edit @draft} park={@park} listed={@listed}/>
+        <footer>
+          <button type="button" on.click={router.push("/log/{id}")}>"Cancel"</button>
+          <button class="primary">"Save"</button>
+        </footer>
+      </form>
+      <Preview entry={@draft.value()} park={@park} listed={@listed}/>
+    </div>
+  </main>
+}
+
+view EntryFields(edit entry: Draft<Entry>, park: Park, listed: List<Listed>) {
+  <div class="pair">
+    <div>
+      <label>
+        "Species"
+        <select value={edit @entry.species_id} required>
+          <option value="">"Choose…"</option>
+          for it in listed { <option value={it.id}>{it.species.name}</option> }
+        </select>
+      </label>
+    </div>
+    <Field label="How many" type="number" min="1" value={edit @entry.animals} required/>
+  </div>
+  <div>
+    <label>
+      "Water hole"
+      <select value={edit @entry.hole_id} required>
+        <option value="">"Choose…"</option>
+        <HoleOptions park={park} chosen_id={@entry.hole_id.value()}/>
+      </select>
+    </label>
+  </div>
+  <div class="pair">
+    <Field label="Day" type="date" value={edit @entry.day} required/>
+    <Field label="Time in Namibia" type="time" value={edit @entry.time} required/>
+  </div>
+  <div>
+    <label>
+      "Story for visitors"
+      <textarea
+        value={edit @entry.story}
+        placeholder="What were they doing? Leave out places and landmarks."
+      ></textarea>
+    </label>
+  </div>
+  <div>
+    <label>
+      <span class="with-icon"><Icon name={icons.lock}/>"Field notes"</span>
+      <textarea
+        value={edit @entry.notes}
+        placeholder="Only you and the wardens can read these."
+      ></textarea>
+    </label>
+  </div>
+}
+
+// A closed water hole is offered only if it's already chosen.
+view HoleOptions(park: Park, chosen_id: Int?) {
+  for area in park.sites if area.place is :area(_, _) {
+    <optgroup label="{area.name}, {park.name_of(area.place.parent())}">
+      for hole in park.sites_in(area.place) if not hole.is_closed or hole.place.id() == chosen_id {
+        <option value={hole.place.id()}>{hole.name}</option>
+      }
+    </optgroup>
+  }
+}
+
+view Preview(entry: Entry?, park: Park, listed: List<Listed>) {
+  <section class="stack preview">
+    <h2>"What visitors will see"</h2>
+    if entry is some(it) and park.place(it.hole_id) is some(hole) {
+      species = species_in(listed, it.species_id)
+      place = blur(park, hole, species.minimum) else return
+      <div class="report">
+        <Emblem spoor={species.spoor}/>
+        <ReportText
+          park={park}
+          name={species.name}
+          animals={it.animals}
+          place={place}
+          day={it.day}
+          story={it.story}
+        />
+      </div>
+      <PublicDay seen_on={it.day} delay={species.delay_days}/>
+    } else {
+      <p class="muted">"Fill in the sighting, and its report will appear here."</p>
+    }
+    <p class="muted">"They never see the time, your name or your field notes."</p>
+  </section>
+}

@@ -1,0 +1,88 @@
+// What a ranger does, through the page.
+import test_tabs { BrowserTab, css, open_blank_tab }
+import server/scenarios { wait }
+import ./log { log_one_of_each }
+import ./main { play }
+import ./world { small_world }
+
+with scenarios, test_tabs
+
+fn fill_in_rhino(tab: BrowserTab) {
+  tab.type("Species", "Black rhino")
+  tab.type("Water hole", "Chudop")
+  tab.type("How many", "2")
+  tab.type("Story for visitors", "A cow and her calf.")
+  tab.type("Field notes", "Ear notch 17.")
+}
+
+test "a ranger abroad logs a sighting in Namibian time, and sees what visitors will" {
+  play(() => {
+    world = small_world()
+    world.ranger.open_tab("/", browser: "phone").close()
+    tab = open_blank_tab(browser: "phone")
+    tab.set_time_zone("Pacific/Honolulu")
+    tab.visit("/log")
+    expect tab.is_visible("Nothing has been logged yet.")
+    tab.click("Log a sighting")
+    expect tab.value("Day") == "2027-03-01" and tab.value("Time in Namibia").starts_with("11:0")
+
+    fill_in_rhino(tab)
+    expect tab.texts(css(".preview .location")) == ["East region, among 4 water holes"]
+    expect tab.is_visible("Once released, it's public from Mar 16, 2027.")
+    tab.type("Time in Namibia", "06:15")
+    tab.click("Log it")
+    expect tab.address() == "/log" and tab.is_visible("Mar 1, 2027, 06:15")
+    expect world.queue().map(it => it.entry) == [world.rhino_at("Chudop")]
+  })
+}
+
+test "a day that hasn't come is explained, and what was typed stays" {
+  play(() => {
+    tab = small_world().ranger.open_tab("/log/new")
+    fill_in_rhino(tab)
+    tab.type("Day", "2027-03-02")
+    tab.click("Log it")
+    expect tab.is_visible("That's still in the future, by Namibian time.")
+    expect tab.value("Field notes") == "Ear notch 17."
+  })
+}
+
+test "a sighting is logged once, whatever the network does" {
+  play(() => {
+    world = small_world()
+    tab = world.ranger.open_tab("/log/new")
+    fill_in_rhino(tab)
+    tab.set_network(each(:lost_request(1), :lost_reply(1), :repeat(5s)))
+    tab.click("Log it")
+    wait(45s)
+    expect world.queue().size == 1 and tab.address() == "/log"
+  })
+}
+
+test "the log lists each sighting with its status, and can be searched" {
+  play(() => {
+    world = small_world()
+    log_one_of_each(world)
+    tab = world.ranger.open_tab("/log")
+    expect tab.texts(css("tbody .badge"))
+      == ["Waiting", "Held back", "Delayed", "Public", "Withdrawn"]
+    tab.type("Search", "tsumcor")
+    wait(1s)
+    expect tab.texts(css("tbody td"))
+      == ["Black rhino", "2", "Tsumcor", "Feb 1, 2027, 07:00", "Public", "East"]
+    expect tab.address() == "/log"
+  })
+}
+
+test "a correction that comes after the release is refused" {
+  play(() => {
+    world = small_world()
+    id = world.log(world.rhino_at("Chudop"))
+    tab = world.ranger.open_tab("/log/{id}/correct")
+    tab.type("Water hole", "Klippan")
+    world.release(id, "East")
+    wait(2s)
+    tab.click("Save")
+    expect tab.is_visible("This sighting has already been released.")
+  })
+}
