@@ -106,3 +106,15 @@ fieldset[name=code] { display: contents }
 .weeks li { display: flex; flex-direction: column; justify-content: end; min-height: 0; margin: 0; color: var(--muted-foreground); text-align: center }
 .weeks .column { flex: none; border-radius: 0.2rem 0.2rem 0 0; background: var(--chart-1) }
 .weeks-axis { margin-top: -0.75rem }
+
+/* A sighting beside its report */
+.count { min-width: 1.2rem; padding-inline: 0.3rem; border-radius: 0.6rem; background: var(--primary); color: var(--primary-foreground); font-size: 0.75rem; line-height: 1.2rem; text-align: center }
+.case { display: grid; grid-template-columns: repeat(auto-fit, minmax(min(22rem, 100%), 1fr)); gap: 0; padding: 0; overflow: clip }
+.case > :not(dialog) { align-content: start; max-width: none; margin: 0; padding: 1.25rem }
+.case > .record { background: var(--sand) }
+.record h2 a { color: inherit; text-decoration: none }
+.record h2 a:hover { text-decoration: underline }
+.facts { display: grid; grid-template-columns: auto 1fr; gap: 0.4rem 1.25rem; margin: 0 }
+.facts dt { color: var(--muted-foreground); font-weight: 400 }
+.facts > * { margin: 0 }
+.facts dd { white-space: pre-wrap; overflow-wrap: anywhere }

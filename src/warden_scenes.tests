@@ -104,7 +104,7 @@ test "a warden deletes a species" {
 
 test "a warden's screens refuse a ranger, and ask a visitor to sign in" {
   play(() => {
-    (world, address) = (small_world(), each("/park", "/people", "/animals/new"))
+    (world, address) = (small_world(), each("/park", "/people", "/animals/new", "/review"))
     expect world.ranger.open_tab(address).is_visible("Only a warden can open this page.")
     expect open_tab(address, browser: "visitor").is_visible("Sign in")
   })

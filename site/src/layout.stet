@@ -39,14 +39,17 @@ pub view Shell(children: view()) in Layout {
     <header>
       <a class="brand" href="/"><Track spoor={:three_toes}/>"Spoor"</a>
       <nav>
-        <NavLink section="" icon={icons.binoculars}>"Sightings"</NavLink>
-        <NavLink section="animals" icon={icons.paw_print}>"Animals"</NavLink>
+        <NavLink to="/" icon={icons.binoculars}>"Sightings"</NavLink>
+        <NavLink to="/animals" icon={icons.paw_print}>"Animals"</NavLink>
         if @role != :visitor {
-          <NavLink section="log" icon={icons.notebook_pen}>"Log"</NavLink>
+          <NavLink to="/log" icon={icons.notebook_pen}>
+            "Log" if @role == :ranger { <ToDo/> }
+          </NavLink>
         }
         if @role == :warden {
-          <NavLink section="park" icon={icons.map}>"Park"</NavLink>
-          <NavLink section="people" icon={icons.users}>"People"</NavLink>
+          <NavLink to="/review" icon={icons.stamp}>"Review" <ToDo/></NavLink>
+          <NavLink to="/park" icon={icons.map}>"Park"</NavLink>
+          <NavLink to="/people" icon={icons.users}>"People"</NavLink>
         }
       </nav>
       <AccountLinks me={@me}/>
@@ -71,12 +74,19 @@ pub view WardenPage(children: view()) in Shell {
   children()
 }
 
-view NavLink(section: Str, icon: icons.Drawing, children: view()) {
-  live is_current = (router.segments().first() else "") == section
+view NavLink(to: Href, icon: icons.Drawing, children: view()) {
+  live is_current = "/{router.segments().first() else ""}" == "{to}"
 
-  <a href="/{section}" aria-current={if @is_current { "page" }}>
+  <a href={to} aria-current={if @is_current { "page" }}>
     <Icon name={icon}/>children()
   </a>
+}
+
+// How many sightings need this person.
+view ToDo() {
+  live count = Server.log.to_do()
+
+  if @count is some(count) and count > 0 { <b class="count">{count}</b> }
 }
 
 view AccountLinks(me: Me?) {

@@ -1,0 +1,39 @@
+// The wardens' queue of sightings to release.
+import ../../src/places
+import ../../src/releases
+import ../../src/species
+import ./field_record { FieldRecord }
+import ./layout { WardenPage }
+import ./parts { species_in }
+import ./release_form { ReleaseForm }
+
+const shown_at_once = 20
+
+view ReviewScreen() at "/review" in WardenPage {
+  live park = await Server.places.map()
+  live listed = await Server.species.list()
+  live queue = await Server.releases.queue()
+
+  <title>"Review"</title>
+  <main class="flow">
+    <header>
+      <hgroup>
+        <h1>"Review"</h1>
+        <p>"Once you release a sighting, its location can be widened but never narrowed."</p>
+      </hgroup>
+    </header>
+    if @queue.is_empty() { <p class="empty">"No sightings are waiting."</p> }
+    for sighting in @queue[..min(@queue.size, shown_at_once)] {
+      species = species_in(@listed, sighting.entry.species_id)
+      <article class="card case">
+        <FieldRecord sighting={sighting} species={species} park={@park}/>
+        <ReleaseForm sighting={sighting} species={species} park={@park}/>
+      </article>
+    }
+    if @queue.size > shown_at_once {
+      <p class="muted">
+        "And {@queue.size - shown_at_once} more, which will appear as you clear these."
+      </p>
+    }
+  </main>
+}

@@ -1,0 +1,93 @@
+// How a warden releases sightings, through the page.
+import test_tabs { css }
+import server/scenarios { becomes_true, wait }
+import ./main { play }
+import ./people { invited }
+import ./visitors { public_places }
+import ./world { small_world }
+
+with scenarios, test_tabs
+
+test "a new sighting reaches the warden's queue, with the locations that may be published" {
+  play(() => {
+    world = small_world()
+    tab = world.warden.open_tab("/review")
+    expect tab.is_visible("No sightings are waiting.")
+
+    _ = world.log(world.rhino_at("Chudop"))
+    expect becomes_true(5s, () => tab.is_visible("Black rhino × 2"))
+    expect tab.texts(css("nav .count")) == ["1"]
+    expect tab.texts(css(".facts dd"))
+      == ["Chudop, Namutoni, East", "Mar 1, 2027, 06:15", "Ndapewa", "Ear notch 17."]
+    expect tab.texts(css("option"))
+      == ["East region (4 water holes)", "The whole park (9 water holes)"]
+    expect tab.has_text(
+      css("form"),
+      "Namutoni area is large enough, but naming it would single out",
+    )
+    expect tab.is_visible("Once released, it's public from Mar 16, 2027.")
+  })
+}
+
+test "a warden is warned of an old date and of a story that names a place, and then releases" {
+  play(() => {
+    world = small_world()
+    _ = world.log(world.old_rhino_at("Chudop"))
+    tab = world.warden.open_tab("/review")
+    expect tab.has_text(css(".alert"), "This was logged 28 days after it was seen.")
+    expect tab.is_visible("It's public as soon as it's released.")
+
+    tab.type("Story for visitors", "Heading for Koinachas.")
+    tab.click("Release Black rhino at Chudop")
+    expect tab.is_visible("The story names Koinachas. Leave places out of it.")
+    tab.type("Story for visitors", "On the move.")
+    tab.type(css("select"), "The whole park (9 water holes)")
+    tab.click("Release Black rhino at Chudop")
+    expect tab.is_visible("No sightings are waiting.") and public_places() == ["The whole park"]
+    tab.click("Sightings")
+    expect tab.is_visible("On the move.")
+  })
+}
+
+test "a release that's overtaken by a higher minimum is refused, and can be made again" {
+  play(() => {
+    world = small_world()
+    _ = world.log(world.old_rhino_at("Chudop"))
+    tab = invited("Selma", :warden).0.open_tab("/review")
+    tab.set_network(:late_request(2s))
+    tab.click("Release Black rhino at Chudop")
+    world.set_rhino_minimum(5)
+    wait(3s)
+    tab.set_network(:ok)
+    wait(5s)
+    expect tab.has_text(css("body"), "changed since") and public_places().is_empty()
+
+    tab.click("Release Black rhino at Chudop")
+    expect public_places() == ["The whole park"]
+  })
+}
+
+test "a release is made once, even if its reply is lost" {
+  play(() => {
+    world = small_world()
+    _ = world.log(world.old_rhino_at("Chudop"))
+    tab = world.warden.open_tab("/review")
+    tab.set_network(:lost_reply(1))
+    tab.click("Release Black rhino at Chudop")
+    wait(45s)
+    expect public_places() == ["East"] and not tab.screen().contains("already been released")
+  })
+}
+
+test "a sighting that's held back leaves the queue, and its ranger is told" {
+  play(() => {
+    world = small_world()
+    _ = world.log(world.rhino_at("Chudop"))
+    tab = world.warden.open_tab("/review")
+    tab.click("Hold back Black rhino at Chudop")
+    tab.type("Tell Ndapewa why", "Was it two?")
+    tab.click("Hold it back")
+    expect tab.is_visible("No sightings are waiting.") and tab.count(css("nav .count")) == 0
+    expect world.ranger.open_tab("/").texts(css("nav .count")) == ["1"]
+  })
+}
