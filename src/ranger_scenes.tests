@@ -3,7 +3,9 @@ import test_tabs { BrowserTab, css, open_blank_tab }
 import server/scenarios { wait }
 import ./log { log_one_of_each }
 import ./main { play }
+import ./people { invited }
 import ./world { small_world }
+import ./releases
 
 with scenarios, test_tabs
 
@@ -84,5 +86,37 @@ test "a correction that comes after the release is refused" {
     wait(2s)
     tab.click("Save")
     expect tab.is_visible("This sighting has already been released.")
+  })
+}
+
+test "a ranger reads why a sighting was held back, corrects it, and then deletes it" {
+  play(() => {
+    world = small_world()
+    id = world.log(world.rhino_at("Chudop"))
+    world.warden.send(Server.releases.hold(world.seen(id), "Was it two?"))
+    tab = world.ranger.open_tab("/log")
+    tab.click("Black rhino")
+    expect tab.is_visible("The warden says: Was it two?") and not tab.is_visible("Release")
+
+    tab.click("Correct")
+    tab.type("How many", "1")
+    tab.click("Save")
+    expect tab.is_visible("Black rhino × 1") and tab.is_visible("Waiting")
+
+    for button in ["Delete", "Delete it"] { tab.click(button) }
+    expect tab.is_visible("Nothing has been logged yet.")
+  })
+}
+
+test "a ranger sees when their released sighting will appear, and can no longer change it" {
+  play(() => {
+    world = small_world()
+    id = world.log(world.rhino_at("Chudop"))
+    world.release(id, "East")
+    tab = world.ranger.open_tab("/log/{id}")
+    expect tab.has_text(css("hgroup"), "Visitors will see its report from Mar 16, 2027.")
+    expect tab.texts(css(".location")) == ["East region, among 4 water holes"]
+    for button in ["Correct", "Delete", "Withdraw"] { expect not tab.is_visible(button) }
+    expect invited("Tuli").0.open_tab("/log/{id}").is_visible("That sighting isn't in your log.")
   })
 }

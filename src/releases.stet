@@ -5,6 +5,7 @@ import server/backend { Staff }
 import server/private_rows { Private }
 import ../share/blur { blur }
 import ../share/calendar
+import ../share/wildlife { DelayDays, Minimum }
 import ./access
 import ./access { Logged }
 import ./account
@@ -21,8 +22,8 @@ pub data Pending {
   entry: Entry,
   ranger: Text,
   logged_on: Date,
-  delay_days: Int,
-  minimum: Int,
+  delay_days: DelayDays,
+  minimum: Minimum,
   held_because: Text?,
 }
 

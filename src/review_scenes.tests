@@ -91,3 +91,25 @@ test "a sighting that's held back leaves the queue, and its ranger is told" {
     expect world.ranger.open_tab("/").texts(css("nav .count")) == ["1"]
   })
 }
+
+test "a warden widens a report, withdraws it and puts it back" {
+  play(() => {
+    world = small_world()
+    id = world.log(world.old_rhino_at("Chudop"))
+    tab = world.warden.open_tab("/log/{id}")
+    tab.click("Release Black rhino at Chudop")
+    tab.click("Widen or reword")
+    tab.type(css("select"), "The whole park (9 water holes)")
+    tab.click("Save")
+    expect tab.texts(css(".location")) == ["The whole park, among 9 water holes"]
+
+    tab.click("Widen or reword")
+    expect tab.texts(css("option")) == ["The whole park (9 water holes)"]
+    tab.click("Cancel")
+    tab.click("Withdraw")
+    expect tab.is_visible("Withdrawn") and public_places().is_empty()
+    wait(1s)
+    tab.click("Put back")
+    expect tab.is_visible("Public") and public_places() == ["The whole park"]
+  })
+}

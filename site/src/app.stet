@@ -13,6 +13,7 @@ import ./people_screen
 import ./reset_screens
 import ./species_screens
 import ./review_screen
+import ./sighting_screen
 import ./sign_in { SignInForm }
 
 // The page's settings, which an ordinary app leaves as they are.
