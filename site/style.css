@@ -15,9 +15,11 @@ main h2 { font-family: var(--font-heading); font-size: 1.3rem }
 .with-aside > section { margin: 0; scroll-margin-top: 5rem }
 @media (width < 60rem) { .with-aside { grid-template-columns: minmax(0, 1fr) } }
 .pair { display: grid; grid-template-columns: repeat(auto-fit, minmax(9rem, 1fr)); align-items: start; gap: 1rem }
-.with-icon { display: inline-flex; align-items: center; gap: 0.4rem }
+.with-icon { display: inline-flex; vertical-align: middle; align-items: center; gap: 0.4rem }
 .with-icon > svg { flex: none }
 .with-aside > .preview { padding: 1.25rem; border: 0; border-radius: calc(var(--radius) * 2); background: var(--sand) }
+.preview .list small { display: block; white-space: normal }
+.preview .list li > span { white-space: nowrap }
 .preview .report { padding: 1rem; border-radius: var(--radius); background: var(--card) }
 .brand { font-family: var(--font-heading); font-size: 1.35rem }
 .brand .track { color: var(--primary-text) }
@@ -75,6 +77,7 @@ fieldset[name=code] { display: contents }
 
 /* The map */
 .map { display: grid; grid-template-columns: repeat(auto-fit, minmax(min(17rem, 100%), 1fr)); gap: 0.75rem }
+section:has(> .map) { margin-bottom: 1.5rem }
 .map-region { display: flex; flex-direction: column; gap: 0.5rem; padding: 0.6rem; border-radius: calc(var(--radius) * 2); background: var(--sand) }
 .map-area { display: grid; gap: 0.3rem; padding: 0.45rem; border-radius: calc(var(--radius) * 1.5); background: var(--card) }
 .map-holes { display: flex; flex-wrap: wrap; gap: 0.3rem }
@@ -109,12 +112,16 @@ fieldset[name=code] { display: contents }
 
 /* A sighting beside its report */
 .count { min-width: 1.2rem; padding-inline: 0.3rem; border-radius: 0.6rem; background: var(--primary); color: var(--primary-foreground); font-size: 0.75rem; line-height: 1.2rem; text-align: center }
+@media (width < 48rem) {
+  .shell nav a { position: relative }
+  .shell nav .count { position: absolute; top: 0.15rem; inset-inline-start: calc(50% + 0.5rem) }
+}
 .case { display: grid; grid-template-columns: repeat(auto-fit, minmax(min(22rem, 100%), 1fr)); gap: 0; padding: 0; overflow: clip }
 .case > :not(dialog) { align-content: start; max-width: none; margin: 0; padding: 1.25rem }
 .case > .record { background: var(--sand) }
 .record h2 a { color: inherit; text-decoration: none }
 .record h2 a:hover { text-decoration: underline }
-.facts { display: grid; grid-template-columns: auto 1fr; gap: 0.4rem 1.25rem; margin: 0 }
+.facts { display: grid; align-items: baseline; grid-template-columns: auto 1fr; gap: 0.4rem 1.25rem; margin: 0 }
 .facts dt { color: var(--muted-foreground); font-weight: 400 }
 .facts > * { margin: 0 }
 .facts dd { white-space: pre-wrap; overflow-wrap: anywhere }

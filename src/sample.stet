@@ -14,7 +14,8 @@ import ./state { State }
 
 const days_of_patrols = 84
 
-// The last few days' sightings are left for the warden to release.
+// The last few days' sightings are left for the warden to release. Every animal is seen on the
+// last.
 const days_unreleased = 2
 
 export mutation load(_: Staff, edit db: State, edit tx: Tx) {
@@ -28,7 +29,7 @@ export mutation load(_: Staff, edit db: State, edit tx: Tx) {
     species_id = db.new_public_id()
     db.species.insert(species_id, animal.species)
     for days_ago in 1..=days_of_patrols {
-      if dice.below(100) >= animal.percent_of_days { continue }
+      if days_ago > 1 and dice.below(100) >= animal.percent_of_days { continue }
       day = calendar.today(tx.now - 24h * days_ago)
       sighting = invent(edit dice, animal, species_id, holes[dice.below(holes.size)], day)
       add_sighting(edit db, edit tx, sighting, is_released: days_ago > days_unreleased)

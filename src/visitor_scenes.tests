@@ -129,3 +129,12 @@ test "the charts count reports by animal and by week" {
       and tab.texts(css(".weeks small")).join("") == "000000000011"
   })
 }
+
+test "a report that's blurred to the whole park is counted in no region" {
+  play(() => {
+    busy_world().set_rhino_minimum(9)
+    tab = open_tab("/")
+    expect tab.texts(css(".map-region > .has-reports b")) == ["1", "1"]
+    expect tab.is_visible("1 more could be from anywhere in the park.")
+  })
+}

@@ -109,3 +109,15 @@ test "a warden's screens refuse a ranger, and ask a visitor to sign in" {
     expect open_tab(address, browser: "visitor").is_visible("Sign in")
   })
 }
+
+test "a warden is asked before making another" {
+  play(() => {
+    world = small_world()
+    tab = world.warden.open_tab("/people")
+    for (answer, role) in [("Cancel", "ranger"), ("OK", "warden")] {
+      tab.click("Make Ndapewa@example.com warden")
+      tab.click(answer)
+      expect world.ranger.send(Server.account.me())?.role.name == role
+    }
+  })
+}

@@ -42,6 +42,9 @@ pub view CountMap(park: Park, tallies: Map<Int, Tally>, chosen_id: Int, on.choos
       </div>
     }
   </div>
+  if tallies.get(whole_park_id) is some(anywhere) {
+    <p class="muted">"{anywhere.reports} more could be from anywhere in the park."</p>
+  }
 }
 
 // A report counts toward its own place and those around it, and never toward one inside it.

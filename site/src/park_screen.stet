@@ -16,11 +16,13 @@ view ParkScreen() at "/park" in WardenPage {
     <header>
       <hgroup>
         <h1>"The park"</h1>
-        <p>"Open: {holes(@park.cover(:park))}. Choose a place to rename, close or delete it."</p>
+        if not @park.sites.is_empty() {
+          <p>"Open: {holes(@park.cover(:park))}. Choose a place to rename, close or delete it."</p>
+        }
       </hgroup>
     </header>
     if @park.sites.is_empty() { <FirstSteps/> }
-    <div class="map editing">
+    <div class="map">
       for region in @park.sites_in(:park) {
         <Region park={@park} region={region} on.open={@open_id = value}/>
       }
@@ -40,7 +42,7 @@ view FirstSteps() {
     </p>
     <button on.click={await Server.sample.load()}>"Load a sample park"</button>
     <small>
-      "The sample is for trying the app. Its made-up reports can be withdrawn, but not deleted."
+      "The sample is for trying the app. Its reports can be withdrawn, but not deleted."
     </small>
   </div>
 }

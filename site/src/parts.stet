@@ -96,7 +96,7 @@ pub view StatusBadge(status: Status) {
     class.danger={status == :held}
     class.warning={status == :delayed}
     class.success={status == :public}
-    class.primary={status == :waiting}
+    class.hue-1={status == :waiting}
   >
     {status_label(status)}
   </span>

@@ -1,5 +1,6 @@
 // The wardens' list of accounts.
 import avatar { Avatar }
+import widgets/dialog
 import widgets/toasts
 import ../../src/people { Person }
 import ../../src/roles { Role }
@@ -70,11 +71,19 @@ view PersonButtons(person: Person) {
   live other_role = if person.role == :ranger { Role.warden } else { Role.ranger }
   live verb = if person.is_disabled { "Enable" } else { "Disable" }
 
+  fn change_role() {
+    role = @other_role
+    detail = "They'll see the exact water hole of every sighting."
+    if role != :warden or await dialog.confirm("Make {person.name} a warden?", detail: detail) {
+      await Server.people.set_role(person.id, role)
+    }
+  }
+
   <span class="row">
     <button
       class="ghost small"
       aria-label="Make {person.email} {@other_role.name}"
-      on.click={await Server.people.set_role(person.id, @other_role)}
+      on.click={await change_role()}
     >
       "Make {@other_role.name}"
     </button>

@@ -22,7 +22,18 @@ view ReviewScreen() at "/review" in WardenPage {
         <p>"Once you release a sighting, its location can be widened but never narrowed."</p>
       </hgroup>
     </header>
-    if @queue.is_empty() { <p class="empty">"No sightings are waiting."</p> }
+    if @listed.is_empty() {
+      <p class="empty">
+        <span>
+          "Before rangers can log anything, "
+          <a href="/park">"list the park's water holes"</a>
+          " and then "
+          <a href="/animals">"its animals"</a> "."
+        </span>
+      </p>
+    } else if @queue.is_empty() {
+      <p class="empty">"No sightings are waiting."</p>
+    }
     for sighting in @queue[..min(@queue.size, shown_at_once)] {
       species = species_in(@listed, sighting.entry.species_id)
       <article class="card case">

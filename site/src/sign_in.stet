@@ -11,7 +11,7 @@ view SignInScreen() at "/sign-in" in Shell {
   task leave_once_signed_in {
     run while @me is not none
 
-    router.replace("/")
+    router.replace(if @me?.role == :warden { "/review" } else { "/log" })
   }
 
   <title>"Sign in"</title>
