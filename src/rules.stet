@@ -60,7 +60,10 @@ pub State is saved_state.Stored {
 
     tx.guard_rule("a water hole that a report covers stays on the map", keeps_holes)
 
-    is_frozen = sightings.all_changes(before.sightings, (id, _, _) => not before.reports.has(id))
+    is_frozen = sightings.all_changes(before.sightings, (id, old_row, _) => {
+      old_row is none or not before.reports.has(id)
+    })
+
     kept_frozen = tx.keeps_rule("a released sighting never changes", is_frozen)
     proved require kept_frozen
 
@@ -71,6 +74,11 @@ pub State is saved_state.Stored {
     })
 
     tx.guard_rule("a report is true to its sighting", is_true)
+
+    // `invariants` guards this one, and here it's proved that no mutation trips that guard.
+    if not tx.skips_proof {
+      proved require if before.hides_every_report() { after.hides_every_report() }
+    }
   }
 
   // These are also tested on all the saved rows when a new release starts.
@@ -90,9 +98,23 @@ pub State is saved_state.Stored {
     }
 
     checks.guard_rule("every report covers its species' minimum", are_hidden)
+    proved require if before.hides_every_report() and checks.have_passed() {
+      after.hides_every_report()
+    }
   }
 }
 
 fn State.hides(self, report: Report) -> Bool {
   @species.get(report.species_id) is some(species) and @park.cover(report.place) >= species.minimum
 }
+
+pub spec fn State.hides_every_report(self) -> Bool {
+  every id: Text {
+    if @reports.row(id) is some(report) {
+      @species.row(report.species_id) is some(species)
+        and @park.cover(report.place) >= species.minimum
+    }
+  }
+}
+
+pub proof fn new_state_hides_every_report() { claim State {}.hides_every_report() }
