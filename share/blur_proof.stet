@@ -1,4 +1,4 @@
-// The proof that knowing how `blur` works doesn't help a poacher.
+// Proofs that `blur` hides an animal even from someone who knows how it works.
 part of blur
 
 // How many open water holes would be published as `reported`.
@@ -48,4 +48,31 @@ proof fn too_few_have_company(park: Park, whole: Place, minimum: Minimum) {
 proof fn the_stranded_are_suspects(park: Park, whole: Place, minimum: Minimum) {
   require whole is :region(_) | :park and blur(park, whole, minimum) == whole
   claim suspects(park, whole, minimum) >= stranded(park, whole, minimum)
+}
+
+// The rest would be true of a `blur` that always gave the whole park. This says that where every
+// area is large enough, nothing is widened beyond its area.
+pub proof fn large_areas_are_named(park: Park, seen_at: Site, minimum: Minimum) {
+  require park.sites.has(seen_at) and seen_at.is_open_hole()
+  require every site in park.sites {
+    if site.is_open_hole() { park.cover(site.place.parent()) >= minimum }
+  }
+
+  claim blur(park, seen_at.place, minimum)
+    == if minimum == 1 { seen_at.place } else { seen_at.place.parent() }
+
+  prove every site in park.sites {
+    if site.is_open_hole() { park.cover(part_of(:park, site.place)) >= minimum }
+  } by {
+    region_covers_its_area(park, site.place)
+  }
+
+  prove stranded(park, :park, minimum) == 0
+  prove stranded(park, part_of(:park, seen_at.place), minimum) == 0
+}
+
+proof fn region_covers_its_area(park: Park, hole: Place) {
+  claim if hole is :hole(_, _, _) {
+    park.cover(part_of(:park, hole)) >= park.cover(hole.parent())
+  }
 }
