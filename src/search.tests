@@ -83,3 +83,34 @@ test "the order of logging makes no difference to what's sent" (seed: Int) {
   expect second == first and second.by_place.keys() == first.by_place.keys()
   expect second.by_species.keys() == first.by_species.keys()
 }
+
+test "a report from either end of the calendar is counted like any other" {
+  odd = PublicReport { ..sample[0], day: day(each("0000-01-01", "9999-12-31")) }
+  expect found(Search {}, [odd]).total.reports == 1
+}
+
+type SiteNumber = Int where 0 <= it < 14
+
+// Two places overlap if some water hole is in both, which this works out from the map.
+test "the counts for a place agree with a count made water hole by water hole" (
+  drawn: List<(SiteNumber, Date, u8)>,
+  asked: SiteNumber,
+) {
+  sites = park_of([[3, 3], [3]]).sites
+  reports = drawn.map(((at, seen_on, animals)) => PublicReport {
+    species_id: 1,
+    place: sites[at].place,
+    day: seen_on,
+    animals,
+    story: "",
+  })
+
+  place = sites[asked].place
+  expected = reports.filter(report => sites.any(site => {
+    around = site.place.outward()
+    site.is_open_hole() and around.has(place) and around.has(report.place)
+  }))
+
+  expect found(Search { place_id: place.id() }, reports).total
+    == Tally { reports: expected.size, animals: expected.sum(report => report.animals) }
+}
