@@ -9,27 +9,22 @@ pub State is saved_state.Stored {
 
   fn rules(before: State, after: State, edit tx: saved_state.Tx) {
     // A new table won't compile until it's listed here.
-    State { names, park, species, sightings, reports, last_public_id: _ } = after
+    State { names, park: _, species: _, sightings, reports, last_public_id: _ } = after
     is_warden = tx.role >= Role.warden.rank()
+
+    // ## Who may change what
 
     only_own_name = names.all_changes(before.names, (member_id, _, _) => member_id == tx.user_id)
     tx.guard_rule("only a warden can set someone else's name", is_warden or only_own_name)
 
-    same_species = species.all_changes(before.species, (_, _, _) => false)
     kept_by_wardens = tx.keeps_rule(
       "only a warden changes the map or a species",
-      is_warden or (park == before.park and same_species),
+      is_warden or after.has_same_ground(before),
     )
     proved require kept_by_wardens
 
-    is_ranger = tx.role >= Role.ranger.rank()
     only_own_log = sightings.all_changes(before.sightings, (_, old_row, new_row) => {
-      match (old_row?.owner, new_row?.owner) {
-        (some(owner), none) => is_warden or (is_ranger and owner == tx.user_id)
-        (some(owner), some(new_owner)) =>
-          new_owner == owner and (is_warden or (is_ranger and owner == tx.user_id))
-        (none, new_owner) => is_ranger and new_owner == tx.user_id
-      }
+      may_change_sighting(tx.user_id, tx.role, old_row?.owner, new_row?.owner)
     })
 
     tx.guard_rule(
@@ -37,34 +32,20 @@ pub State is saved_state.Stored {
       only_own_log,
     )
 
-    same_reports = reports.all_changes(before.reports, (_, _, _) => false)
     kept_releases = tx.keeps_rule(
       "only a warden releases a sighting or changes a report",
-      is_warden or same_reports,
+      is_warden or reports.all_changes(before.reports, (_, _, _) => false),
     )
     proved require kept_releases
 
-    never_narrows = reports.all_changes(before.reports, (_, old_report, new_report) => {
-      previous = old_report else return true
-      new_report is some(report) and report.place.contains(previous.place)
-    })
+    // ## What protects the animals
 
-    kept_wide = tx.keeps_rule("a report's location never narrows", never_narrows)
+    kept_wide = tx.keeps_rule("a report's location never narrows", never_narrows(before, after))
     proved require kept_wide
 
-    keeps_holes = park == before.park or before.park.sites.all(site => {
-      site.place is not :hole(_, _, _)
-        or park.place(site.place.id()) == site.place
-        or not before.has_report_over(site.place)
-    })
+    tx.guard_rule("a water hole that a report covers stays on the map", keeps_holes(before, after))
 
-    tx.guard_rule("a water hole that a report covers stays on the map", keeps_holes)
-
-    is_frozen = sightings.all_changes(before.sightings, (id, old_row, _) => {
-      old_row is none or not before.reports.has(id)
-    })
-
-    kept_frozen = tx.keeps_rule("a released sighting never changes", is_frozen)
+    kept_frozen = tx.keeps_rule("a released sighting never changes", keeps_released(before, after))
     proved require kept_frozen
 
     is_true = reports.all_changes(before.reports, (id, _, new_report) => {
@@ -86,29 +67,63 @@ pub State is saved_state.Stored {
     is_well_formed = after.park == before.park or after.park.is_well_formed()
     checks.guard_rule("each place is listed once, inside another", is_well_formed)
 
-    // A change to the map or to a species can uncover a report that the change didn't touch.
-    is_same_ground =
-      after.park == before.park and after.species.all_changes(before.species, (_, _, _) => false)
-    are_hidden = if is_same_ground {
-      after.reports.all_changes(before.reports, (_, _, new_report) => {
-        after.hides(new_report else return true)
-      })
-    } else {
-      after.reports.all().values().all(report => after.hides(report))
-    }
-
-    checks.guard_rule("every report covers its species' minimum", are_hidden)
+    checks.guard_rule("every report covers its species' minimum", stays_hidden(before, after))
     proved require if before.hides_every_report() and checks.have_passed() {
       after.hides_every_report()
     }
   }
 }
 
+// Whether the map and the species are as they were.
+fn State.has_same_ground(self, before: State) -> Bool {
+  @park == before.park and @species.all_changes(before.species, (_, _, _) => false)
+}
+
+// An owner is none before a sighting is logged, and after it's deleted.
+fn may_change_sighting(user_id: Str, rank: Int, old_owner: Text?, new_owner: Text?) -> Bool {
+  if rank < Role.ranger.rank() { return false }
+  owner = old_owner else return new_owner == user_id
+  (new_owner is none or new_owner == owner) and (owner == user_id or rank >= Role.warden.rank())
+}
+
+// Removing a report counts as narrowing it, since the sighting could then be released afresh.
+fn never_narrows(before: State, after: State) -> Bool {
+  after.reports.all_changes(before.reports, (_, old_report, new_report) => {
+    previous = old_report else return true
+    new_report is some(report) and report.place.contains(previous.place)
+  })
+}
+
+fn keeps_holes(before: State, after: State) -> Bool {
+  after.park == before.park or before.park.sites.all(site => {
+    site.place is not :hole(_, _, _)
+      or after.park.place(site.place.id()) == site.place
+      or not before.has_report_over(site.place)
+  })
+}
+
+fn keeps_released(before: State, after: State) -> Bool {
+  after.sightings.all_changes(before.sightings, (id, old_row, _) => {
+    old_row is none or not before.reports.has(id)
+  })
+}
+
+// A change to the map or to a species can uncover a report that the change didn't touch.
+fn stays_hidden(before: State, after: State) -> Bool {
+  if not after.has_same_ground(before) {
+    return after.reports.all().values().all(report => after.hides(report))
+  }
+
+  after.reports.all_changes(before.reports, (_, _, new_report) => {
+    after.hides(new_report else return true)
+  })
+}
+
 fn State.hides(self, report: Report) -> Bool {
   @species.get(report.species_id) is some(species) and @park.cover(report.place) >= species.minimum
 }
 
-pub spec fn State.hides_every_report(self) -> Bool {
+spec fn State.hides_every_report(self) -> Bool {
   every id: Text {
     if @reports.row(id) is some(report) {
       @species.row(report.species_id) is some(species)
