@@ -42,10 +42,14 @@ What protects the animals:
   can show it sooner.
 - Days and times are Namibia's (UTC+2), wherever the reader is.
 - A sighting can't be in the future, give or take a quarter of an hour for a phone's clock.
-- The story that visitors read can't name a place on the map. The warden has the last word on it.
+- A story that names a place on the map is refused when it's released or reworded. The warden has
+  the last word on it.
 - A warden can choose a wider location than the app does, at release or later.
 - A warden can hold a sighting back, with a reason for its ranger. Correcting it puts it back in the
   queue.
+- A warden can withdraw a report from public view, and put it back.
+- No two species share a name, and nor do two places of the same kind.
+- A warden can load a sample park, but only while there's no map.
 - A closed water hole hides nothing and takes no new sightings. It can be reopened.
 - A place can be deleted only if nothing is listed or was seen in it, and no report covers it. A
   species can be deleted only if it has no sightings.
