@@ -54,3 +54,18 @@ test "a ranger's log and count have only their own sightings, and a warden's hav
     expect readers.map(reader => reader.send(Server.log.to_do())) == [0, 1, 2]
   })
 }
+
+test "each column sorts the log its own way" {
+  play(() => {
+    (world, (other, _)) = (small_world(), invited("Anna"))
+    world.release(world.log(Entry { ..world.rhino_at("Chudop"), time: at(5, 0) }), "East")
+    _ = world.log(Entry { ..world.old_rhino_at("Klippan"), species_id: world.elephant_id })
+    _ = other.send(Server.sightings.add(world.rhino_at("Tsumcor")))
+    orders = [
+      ("day", "KCT"), ("hole", "CKT"), ("species", "CTK"), ("ranger", "TKC"), ("status", "KTC"),
+    ]
+    for (sort, initials) in orders {
+      expect holes(world.warden, Query { sort }).map(hole => Text(hole[..1])).join("") == initials
+    }
+  })
+}

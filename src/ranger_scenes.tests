@@ -6,6 +6,7 @@ import ./main { play }
 import ./people { invited }
 import ./world { small_world }
 import ./releases
+import ./places
 
 with scenarios, test_tabs
 
@@ -35,6 +36,22 @@ test "a ranger abroad logs a sighting in Namibian time, and sees what visitors w
     tab.click("Log it")
     expect tab.address() == "/log" and tab.is_visible("Mar 1, 2027, 06:15")
     expect world.queue().map(it => it.entry) == [world.rhino_at("Chudop")]
+  })
+}
+
+test "a closed water hole is offered only to a sighting that's already there" {
+  play(() => {
+    world = small_world()
+    id = world.log(world.rhino_at("Chudop"))
+    world.warden.send(Server.places.set_closed(world.id_of("Chudop"), true))
+    tab = world.ranger.open_tab("/log/new")
+    expect tab.count(css("optgroup option")) == 8
+
+    tab.visit("/log/{id}/correct")
+    expect tab.count(css("optgroup option")) == 9
+    tab.type("How many", "3")
+    tab.click("Save")
+    expect tab.is_visible("Black rhino × 3")
   })
 }
 

@@ -123,6 +123,10 @@ test "the charts count reports by animal and by week" {
     expect tab.attribute(css(".spoor-three_toes .bar"), "style") is some(bar)
       and bar.contains("50%")
     expect tab.texts(css(".weeks small")).join("") == "000000010011"
+    for (week, height) in [(8, "100%"), (9, " 0%")] {
+      column = tab.attribute(css(".weeks li:nth-child({week}) .column"), "style") else ""
+      expect column.contains(height)
+    }
 
     tab.click(css(".bar-name", text: "Elephant"))
     expect totals(tab) == ["2", "13", "1"]
