@@ -13,6 +13,7 @@ import ./world { World, small_world }
 import ./releases
 import ./reports { Wording }
 import ./places
+import ./sample
 
 with scenarios
 
@@ -26,6 +27,7 @@ fn pry(world: World, outsiders: [TestClient]) {
   wording = Wording { place_id: world.id_of("East"), story: "Two." }
   for outsider in outsiders {
     _ = outsider.post_call(Server.reports.revise("a guess", Edit.of(wording, wording)))
+    _ = outsider.post_call(Server.sample.load())
     for site in world.park().sites {
       _ = outsider.send(Server.visitors.browse(Search { place_id: site.place.id() }))
       _ = outsider.send(Server.visitors.browse(Search { words: site.name }))
