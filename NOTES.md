@@ -6,8 +6,10 @@
    minimum is three. If sightings in the large area were reported by that area, then every report
    that named the region would come from the lone water hole. So the app sometimes widens further
    than the brief asks: when too few water holes are left over to hide one another, the smallest
-   area (or region) that's large enough is reported along with them. The owner may prefer the
-   narrower reports, and the risk.
+   area (or region) that's large enough is reported along with them. That goes on even if all of
+   those water holes are closed, since what was seen there can still be published, and they may
+   fill again. So an area that has dried up costs a neighbor its name for as long as its water
+   holes are on the map. The owner may prefer the narrower reports, and the risk.
 2. **Should rangers see each other's exact sightings?** The brief doesn't say. They don't, so a lost
    phone or a bribed ranger gives away one log and not all of them.
 3. **Is the list of water holes itself a secret?** It's taken to be public, as on a tourist map. The
@@ -25,6 +27,8 @@ Who may see and do what:
 What protects the animals:
 - A report's location always covers at least its species' minimum number of open water holes, even
   after the minimum is raised or a water hole is closed.
+- A location can't be narrowed down by elimination: at least the minimum number of open water holes
+  would have given the same report, even if the animal's own has since closed.
 - A report's location never narrows, even if the minimum is lowered, or the report is withdrawn and
   put back. A water hole that a report covers is never moved or taken off the map.
 - A report tells the truth: its species, day and number of animals are the sighting's, and its
@@ -50,7 +54,8 @@ What protects the animals:
 - A warden can withdraw a report from public view, and put it back.
 - No two species share a name, and nor do two places of the same kind.
 - A warden can load a sample park, but only while there's no map.
-- A closed water hole hides nothing and takes no new sightings. It can be reopened.
+- A closed water hole hides nothing and takes no new sightings, though earlier ones can still be
+  released. It can be reopened.
 - A place can be deleted only if nothing is listed or was seen in it, and no report covers it. A
   species can be deleted only if it has no sightings.
 - A search for a place finds the reports inside it, and also those that were blurred to a wider

@@ -4,6 +4,9 @@
 // report that named only the region would have to come from one of its small ones. So when the
 // small areas have too few water holes between them, one large area is their *companion*: it's
 // never named either. Regions within the park are treated in the same way.
+//
+// A closed water hole hides nothing, but it still has to be hidden, since what was seen there can
+// be published after it has closed.
 part blur_proof
 
 import ./park { Park, Place, Site }
@@ -37,19 +40,26 @@ fn is_unnamed(park: Park, part: Place, minimum: Minimum) -> Bool {
   park.cover(part) < minimum or companion(park, part.parent(), minimum) == part
 }
 
-// How many of a place's open water holes are in parts of it that are too small to name.
-fn stranded(park: Park, whole: Place, minimum: Minimum) -> Size {
-  park.sites.count(site => {
-    site.is_open_hole()
-      and whole.contains(site.place)
-      and park.cover(part_of(whole, site.place)) < minimum
-  })
+// Whether this is a water hole, open or closed, in a part of `whole` that's too small to name.
+fn is_stranded(park: Park, whole: Place, site: Site, minimum: Minimum) -> Bool {
+  site.is_hole() and whole.contains(site.place) and park.cover(part_of(whole, site.place)) < minimum
+}
+
+// Whether a place has stranded water holes, and too few of them are open to hide one another.
+fn needs_company(park: Park, whole: Place, minimum: Minimum) -> Bool {
+  minimum > 1
+    and park.sites.any(site => is_stranded(park, whole, site, minimum))
+    and open_stranded(park, whole, minimum) < minimum
+}
+
+fn open_stranded(park: Park, whole: Place, minimum: Minimum) -> Size {
+  park.sites.count(site => not site.is_closed and is_stranded(park, whole, site, minimum))
 }
 
 // Returns the part of `whole` that has to keep its stranded water holes company, if they need any.
 // It's the smallest that's large enough, so that the fewest reports lose detail.
 fn companion(park: Park, whole: Place, minimum: Minimum) -> Place? {
-  if not (0 < stranded(park, whole, minimum) < minimum) { return none }
+  if not needs_company(park, whole, minimum) { return none }
 
   large_parts = park.sites
     .filter(site => site.is_open_hole() and whole.contains(site.place))

@@ -6,9 +6,11 @@ spec fn suspects(park: Park, reported: Place?, minimum: Minimum) -> Int {
   park.sites.count(site => site.is_open_hole() and blur(park, site.place, minimum) == reported)
 }
 
-// Whichever open water hole an animal is seen at, enough of them would have given the same report.
+// Whichever water hole a rare animal is seen at, even one that has since closed, enough open ones
+// would have given the same report.
 pub proof fn elimination_leaves_enough(park: Park, seen_at: Site, minimum: Minimum) {
-  require park.sites.has(seen_at) and seen_at.is_open_hole() and park.cover(:park) >= minimum
+  require park.sites.has(seen_at) and seen_at.is_hole() and park.cover(:park) >= minimum
+  require minimum > 1 or not seen_at.is_closed
   claim suspects(park, blur(park, seen_at.place, minimum), minimum) >= minimum
 
   reported = blur(park, seen_at.place, minimum) else never
@@ -20,7 +22,7 @@ pub proof fn elimination_leaves_enough(park: Park, seen_at: Site, minimum: Minim
         all_are_suspects(park, part, reported, minimum)
       } else {
         prove park.cover(part_of(reported, seen_at.place)) < minimum
-        prove stranded(park, reported, minimum) > 0
+        prove is_stranded(park, reported, seen_at, minimum)
         too_few_have_company(park, reported, minimum)
         the_stranded_are_suspects(park, reported, minimum)
       }
@@ -40,14 +42,12 @@ proof fn all_are_suspects(park: Park, part: Place, reported: Place, minimum: Min
 
 proof fn too_few_have_company(park: Park, whole: Place, minimum: Minimum) {
   require park.cover(whole) >= minimum
-  claim if 0 < stranded(park, whole, minimum) < minimum {
-    companion(park, whole, minimum) is not none
-  }
+  claim if needs_company(park, whole, minimum) { companion(park, whole, minimum) is not none }
 }
 
 proof fn the_stranded_are_suspects(park: Park, whole: Place, minimum: Minimum) {
   require whole is :region(_) | :park and blur(park, whole, minimum) == whole
-  claim suspects(park, whole, minimum) >= stranded(park, whole, minimum)
+  claim suspects(park, whole, minimum) >= open_stranded(park, whole, minimum)
 }
 
 // The rest would be true of a `blur` that always gave the whole park. This says that where every
@@ -55,20 +55,20 @@ proof fn the_stranded_are_suspects(park: Park, whole: Place, minimum: Minimum) {
 pub proof fn large_areas_are_named(park: Park, seen_at: Site, minimum: Minimum) {
   require park.sites.has(seen_at) and seen_at.is_open_hole()
   require every site in park.sites {
-    if site.is_open_hole() { park.cover(site.place.parent()) >= minimum }
+    if site.is_hole() { park.cover(site.place.parent()) >= minimum }
   }
 
   claim blur(park, seen_at.place, minimum)
     == if minimum == 1 { seen_at.place } else { seen_at.place.parent() }
 
   prove every site in park.sites {
-    if site.is_open_hole() { park.cover(part_of(:park, site.place)) >= minimum }
+    if site.is_hole() { park.cover(part_of(:park, site.place)) >= minimum }
   } by {
     region_covers_its_area(park, site.place)
   }
 
-  prove stranded(park, :park, minimum) == 0
-  prove stranded(park, part_of(:park, seen_at.place), minimum) == 0
+  prove not needs_company(park, :park, minimum)
+  prove not needs_company(park, part_of(:park, seen_at.place), minimum)
 }
 
 proof fn region_covers_its_area(park: Park, hole: Place) {

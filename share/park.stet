@@ -76,7 +76,8 @@ pub fn Place.outward(self) -> List<Place> {
 // A place on the map. Only a water hole is ever closed.
 pub data Site { key place: Place, name: PlaceName, is_closed: Bool = false }
 
-pub fn Site.is_open_hole(self) -> Bool { @place is :hole(_, _, _) and not @is_closed }
+pub fn Site.is_hole(self) -> Bool { @place is :hole(_, _, _) }
+pub fn Site.is_open_hole(self) -> Bool { @is_hole() and not @is_closed }
 
 // The park itself has no site.
 pub data Park { sites: List<Site> = [] }

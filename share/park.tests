@@ -15,6 +15,10 @@ pub fn park_of(sizes: [List<Int>]) -> Park {
   Park { sites }
 }
 
+pub fn with_closed(park: Park, ids: [Int]) -> Park {
+  Park { sites: park.sites.map(site => Site { ..site, is_closed: ids.has(site.place.id()) }) }
+}
+
 pub fn hole(id: Int) -> Place { :hole(id / 100, id / 10, id) }
 
 fn site_at(place: Place) -> Site {

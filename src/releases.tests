@@ -3,6 +3,7 @@ import tasks
 import server/scenarios
 import ./main { play }
 import ./people { invited }
+import ./places
 import ./world { small_world }
 
 with scenarios
@@ -37,6 +38,19 @@ test "a warden can't publish a place that's too narrow, or that's somewhere else
     }
 
     world.warden.send(Server.releases.release(world.seen(id), 0, ""))
+  })
+}
+
+// If Namutoni were named, a report of the East could only have come from Tsumcor.
+test "a sighting whose water hole has since closed is released among open ones" {
+  play(() => {
+    world = small_world()
+    (lone, other) = (world.log(world.rhino_at("Tsumcor")), world.log(world.rhino_at("Chudop")))
+    world.warden.send(Server.places.set_closed(world.id_of("Tsumcor"), true))
+    world.release(lone, "East")
+    expect world.release(other, "Namutoni") fails e
+      and e.message == "To hide this animal, choose East or a place around it."
+    world.release(other, "East")
   })
 }
 

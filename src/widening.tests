@@ -1,5 +1,5 @@
 import ../share/calendar { day }
-import ../share/park { hole, park_of }
+import ../share/park { hole, park_of, with_closed }
 import ../share/wildlife { Species }
 import ./species { elephant, rhino }
 
@@ -44,4 +44,11 @@ test "closing a water hole widens the reports that it was hiding, of every speci
   db.park.sites[2].is_closed = true
   widen_reports(edit db, none)
   expect places_in(db) == [:region(1), :area(1, 11), :area(1, 11), :area(2, 21)]
+}
+
+test "a report that's widened out of an area with no open water hole is given company" {
+  var db = state_with([(1, :area(2, 21)), (1, :area(2, 22)), (1, :area(1, 11))])
+  db.park = with_closed(db.park, [211, 212, 213])
+  widen_reports(edit db, none)
+  expect places_in(db) == [:region(2), :region(2), :area(1, 11)]
 }
