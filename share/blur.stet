@@ -8,6 +8,7 @@
 // A closed water hole hides nothing, but it still has to be hidden, since what was seen there can
 // be published after it has closed.
 part blur_proof
+part widening_proof
 
 import ./park { Park, Place, Site }
 import ./wildlife { Minimum }

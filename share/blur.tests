@@ -103,3 +103,31 @@ test "nor can they if the animal was seen at a water hole that has since closed"
     expect reports.count(other => other == blur(park, site.place, minimum)) >= minimum
   }
 }
+
+type History = List<(List<Position>, SmallMinimum)> where it.size <= 4
+
+// Each step gives the water holes that are closed by then, and the minimum.
+test "nor can they once it has been widened, as water holes close and the minimum changes" (
+  layout: Layout,
+  history: History,
+) {
+  var reports = park_from(layout, []).sites.filter(site => site.is_hole()).map(site => site.place)
+  for (closed, minimum) in history {
+    park = park_from(layout, closed)
+    if park.cover(:park) < minimum { continue }
+
+    reports =
+      reports.map(place => blur(park, place, minimum) else panic("the park is large enough"))
+    if minimum == 1 { continue }
+
+    holes = park.sites.filter(site => site.is_hole())
+    for report in reports {
+      var suspects = 0
+      for at, site in holes {
+        suspects += Int(not site.is_closed and reports[at] == report)
+      }
+
+      expect suspects >= minimum
+    }
+  }
+}

@@ -71,6 +71,52 @@ pub proof fn large_areas_are_named(park: Park, seen_at: Site, minimum: Minimum) 
   prove not needs_company(park, part_of(:park, seen_at.place), minimum)
 }
 
+// Elsewhere, a part that's large enough goes unnamed only if the small ones beside it have too few
+// open water holes between them. Only one does, and it's the smallest.
+pub proof fn borrows_sparingly(park: Park, seen_at: Site, other: Site, minimum: Minimum) {
+  require park.sites.has(seen_at) and seen_at.is_open_hole()
+  require park.sites.has(other) and other.is_open_hole()
+
+  spec whole = blur(park, seen_at.place, minimum) else :park
+  spec (part, other_part) = (part_of(whole, seen_at.place), part_of(whole, other.place))
+
+  require whole is :region(_) | :park and park.cover(part) >= minimum
+
+  claim any site in park.sites {
+    site.is_hole() and is_in_small_part(park, whole, site, minimum)
+  }
+
+  claim park.sites.count(
+    site => site.is_open_hole() and is_in_small_part(park, whole, site, minimum)
+  ) < minimum
+  claim if whole.contains(other.place)
+      and other_part != part
+      and park.cover(other_part) >= minimum {
+    park.cover(other_part) >= park.cover(part)
+      and blur(park, other.place, minimum) is some(named)
+      and other_part.contains(named)
+  }
+
+  prove companion(park, whole, minimum) == part
+  prove needs_company(park, whole, minimum)
+  companion_is_smallest(park, whole, other, minimum)
+}
+
+spec fn is_in_small_part(park: Park, whole: Place, site: Site, minimum: Minimum) -> Bool {
+  whole.contains(site.place) and park.cover(part_of(whole, site.place)) < minimum
+}
+
+proof fn companion_is_smallest(park: Park, whole: Place, site: Site, minimum: Minimum) {
+  require park.sites.has(site) and site.is_open_hole()
+
+  spec rival = park.cover(part_of(whole, site.place))
+  claim if companion(park, whole, minimum) is some(part)
+      and whole.contains(site.place)
+      and rival >= minimum {
+    park.cover(part) <= rival
+  }
+}
+
 proof fn region_covers_its_area(park: Park, hole: Place) {
   claim if hole is :hole(_, _, _) {
     park.cover(part_of(:park, hole)) >= park.cover(hole.parent())

@@ -1,0 +1,100 @@
+// Proofs that a report still hides its animal after it has been widened, however the map and the
+// minimum have changed since it was released.
+part of blur
+
+// The map and the species' minimum when a report was released, or when it was widened.
+pub data Occasion { park: Park, minimum: Minimum }
+
+// Where a sighting at `hole` is published, once it has been blurred on each of these occasions.
+spec fn published(history: [Occasion], hole: Place) -> Place {
+  claim result.contains(hole)
+
+  latest = history.last() else return hole
+  widened(latest, published(history[..history.size - 1], hole))
+}
+
+spec fn widened(occasion: Occasion, place: Place) -> Place {
+  blur(occasion.park, place, occasion.minimum) else :park
+}
+
+// A poacher who knows the whole history tries each open water hole. Enough of them would have ended
+// up as the same report.
+pub proof fn elimination_leaves_enough_after_widening(history: [Occasion], seen_at: Site) {
+  require history.size > 0
+
+  spec park = history[history.size - 1].park
+  spec minimum = history[history.size - 1].minimum
+
+  require park.sites.has(seen_at) and seen_at.is_hole() and park.cover(:park) >= minimum
+  require minimum > 1 or not seen_at.is_closed
+
+  spec reported = published(history, seen_at.place)
+  claim park.sites.count(site => site.is_open_hole() and published(history, site.place) == reported)
+    >= minimum
+
+  spec earlier = history[..history.size - 1]
+  if minimum == 1 { return }
+  if blur(park, seen_at.place, minimum) == reported {
+    // The water holes that would be released as this place today would all have been widened to it.
+    elimination_leaves_enough(park, seen_at, minimum)
+    prove every site in park.sites {
+      if site.is_open_hole() and blur(park, site.place, minimum) == reported {
+        published(history, site.place) == reported
+      }
+    } by {
+      stay_together(earlier, site.place, seen_at.place)
+      blurs_alike(history[history.size - 1], site.place, published(earlier, site.place))
+    }
+  } else {
+    // It's wider than it would be today, so the part that it came from is now large enough.
+    spec part = part_of(reported, seen_at.place)
+    blurs_alike(history[history.size - 1], seen_at.place, published(earlier, seen_at.place))
+    prove park.cover(part) >= minimum
+    prove every site in park.sites {
+      if site.is_open_hole() and part.contains(site.place) {
+        published(history, site.place) == reported
+      }
+    } by {
+      stay_together(history, seen_at.place, site.place)
+    }
+  }
+}
+
+// Water holes are left to a region or to the park a whole part at a time.
+proof fn stay_together(history: [Occasion], hole: Place, other: Place) {
+  require hole is :hole(_, _, _) and other is :hole(_, _, _)
+
+  spec reported = published(history, hole)
+  claim if reported is :region(_) | :park and part_of(reported, hole).contains(other) {
+    published(history, other) == reported
+  }
+
+  if history.last() is some(latest) {
+    spec earlier = history[..history.size - 1]
+    stay_together(earlier, hole, other)
+    stay_together(earlier, other, hole)
+    widen_together(latest, published(earlier, hole), published(earlier, other))
+  }
+}
+
+proof fn widen_together(occasion: Occasion, place: Place, other: Place) {
+  spec wider = widened(occasion, place)
+  claim if wider is :region(_) | :park
+      and wider != place
+      and part_of(wider, place).contains(other) {
+    widened(occasion, other) == wider
+  }
+
+  covers_more(occasion.park, part_of(wider, place), other)
+}
+
+proof fn covers_more(park: Park, outer: Place, inner: Place) {
+  claim if outer.contains(inner) { park.cover(outer) >= park.cover(inner) }
+}
+
+// Starting from a place around the water hole makes no difference, unless that's already too wide.
+proof fn blurs_alike(occasion: Occasion, hole: Place, around: Place) {
+  require occasion.minimum > 1 and hole is :hole(_, _, _) and around.contains(hole)
+  claim widened(occasion, around)
+    == if widened(occasion, hole).contains(around) { widened(occasion, hole) } else { around }
+}
