@@ -59,6 +59,9 @@ pub State is saved_state.Stored {
     // `invariants` guards this one, and here it's proved that no mutation trips that guard.
     if not tx.skips_proof {
       proved require if before.hides_every_report() { after.hides_every_report() }
+
+      // A guard for this would have to blur every report afresh, so it's only proved.
+      proved require follows_the_ground(before, after)
     }
   }
 
@@ -130,6 +133,41 @@ spec fn State.hides_every_report(self) -> Bool {
         and @park.cover(report.place) >= species.minimum
     }
   }
+}
+
+// When a water hole closes or a minimum rises, each report that it bears on is blurred again. No
+// change to the map or to a species does anything else to a report.
+spec fn follows_the_ground(before: State, after: State) -> Bool {
+  has_changed = after.park != before.park
+    or any id: Int { after.species.row(id) != before.species.row(id) }
+  has_closed = any site in after.park.sites {
+    site.is_closed and not before.park.sites.any(it => it.place == site.place and it.is_closed)
+  }
+
+  every id: Text {
+    if before.reports.row(id) is some(report) {
+      is_blurred_again = after.blurred(report.species_id, report.place) is some(place)
+        and after.reports.row(id) == Report { ..report, place }
+      if has_closed or has_higher_minimum(before, after, report.species_id) {
+        is_blurred_again
+      } else if has_changed {
+        is_blurred_again or after.reports.row(id) == report
+      } else {
+        true
+      }
+    }
+  }
+}
+
+spec fn has_higher_minimum(before: State, after: State, species_id: Int) -> Bool {
+  before.species.row(species_id) is some(was)
+    and after.species.row(species_id) is some(species)
+    and species.minimum > was.minimum
+}
+
+// The narrowest location that this species may be given, starting from `place`.
+pub spec fn State.blurred(self, species_id: Int, place: Place) -> Place? {
+  blur(@park, place, (try @species.row(species_id)).minimum)
 }
 
 pub proof fn new_state_hides_every_report() { claim State {}.hides_every_report() }

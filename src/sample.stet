@@ -26,9 +26,13 @@ export mutation load(_: Staff, edit db: State, edit tx: Tx) {
   holes = add_map(edit db)
   var dice = random.new(1907)
   for animal in animals {
+    invariant only_adds_reports(old db, db)
+
     species_id = db.new_public_id()
     db.species.insert(species_id, animal.species)
     for days_ago in 1..=days_of_patrols {
+      invariant only_adds_reports(old db, db)
+
       if days_ago > 1 and dice.below(100) >= animal.percent_of_days { continue }
       day = calendar.today(tx.now - 24h * days_ago)
       sighting = invent(edit dice, animal, species_id, holes[dice.below(holes.size)], day)
@@ -37,8 +41,17 @@ export mutation load(_: Staff, edit db: State, edit tx: Tx) {
   }
 }
 
+spec fn only_adds_reports(before: State, after: State) -> Bool {
+  every id: Text {
+    if before.reports.row(id) is some(report) { after.reports.row(id) == report }
+  }
+}
+
 // Returns the water holes.
 fn add_map(edit db: State) -> List<Place> {
+  require db.park.sites.is_empty()
+  claim every site in db.park.sites { not site.is_closed }
+
   var holes = List<Place>()
   for (region_name, areas) in regions {
     region = add_site(edit db, :park, region_name)

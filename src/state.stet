@@ -6,6 +6,7 @@ import server/members
 import server/private_rows { Private }
 import server/saved_state
 import server/store
+import ../share/blur { blur }
 import ../share/park { Park, Place }
 import ../share/wildlife { Species }
 import ./records { Report, Sighting }

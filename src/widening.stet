@@ -9,20 +9,29 @@ import ./state { State }
 
 // Widens the reports of one species, or of all if `only_species` is none.
 pub fn widen_reports(edit db: State, only_species: Int?) {
+  // A widening can't be undone, so each report goes just as far as `blur` takes it.
+  claim if succeeds {
+    every key: Text { db.reports.row(key) == moved(old db, key, only_species) }
+  }
+
   claim if succeeds {
     every key: Text { is_settled(db, db.reports.row(key), only_species) }
-      and only_moves_chosen(old db, db, only_species)
   }
 
   // There are far fewer places than reports, and blurring one looks at the whole map.
   var blurred = Map<(Place, Minimum), Place>()
   ids = db.reports.all().keys()
   for done, id in ids {
-    invariant every key, wider in blurred {
-      wider.contains(key.0) and db.park.cover(wider) >= key.1
+    invariant every key, wider in blurred { blur(db.park, key.0, key.1) == wider }
+    invariant every key: Text {
+      db.reports.row(key)
+        == if ids[..done].has(key) {
+          moved(old db, key, only_species)
+        } else {
+          (old db).reports.row(key)
+        }
     }
 
-    invariant only_moves_chosen(old db, db, only_species)
     invariant every i in 0..done { is_settled(db, db.reports.row(ids[i]), only_species) }
 
     report = db.reports.get(id) else continue
@@ -40,13 +49,11 @@ fn is_chosen(report: Report, only_species: Int?) -> Bool {
   only_species is none or only_species == report.species_id
 }
 
-spec fn only_moves_chosen(before: State, after: State, only_species: Int?) -> Bool {
-  every id: Text {
-    if after.reports.row(id) is some(report) {
-      before.reports.row(id) is some(previous)
-        and (is_chosen(report, only_species) or report == previous)
-    }
-  }
+// What is to become of the report with this id.
+spec fn moved(db: State, id: Text, only_species: Int?) -> Report? {
+  report = try db.reports.row(id)
+  if only_species is some(chosen) and chosen != report.species_id { return report }
+  Report { ..report, place: try db.blurred(report.species_id, report.place) }
 }
 
 spec fn is_settled(db: State, row: Report?, only_species: Int?) -> Bool {
