@@ -48,19 +48,13 @@ pub State is saved_state.Stored {
     kept_frozen = tx.keeps_rule("a released sighting never changes", keeps_released(before, after))
     proved require kept_frozen
 
-    is_true = reports.all_changes(before.reports, (id, _, new_report) => {
-      report = new_report else return true
-      stored = sightings.get(id) else return false
-      stored.read(private_rows.read_as(stored.owner)) is some(seen) and report.is_true_to(seen)
-    })
-
-    tx.guard_rule("a report is true to its sighting", is_true)
-
-    // `invariants` guards this one, and here it's proved that no mutation trips that guard.
+    // `invariants` guards these two, and here it's proved that no mutation trips those guards.
     if not tx.skips_proof {
       proved require if before.hides_every_report() { after.hides_every_report() }
+      proved require if before.tells_the_truth() { after.tells_the_truth() }
 
-      // A guard for this would have to blur every report afresh, so it's only proved.
+      // Guards for these would have to blur each report afresh, so they're only proved.
+      proved require blurs_each_release(before, after)
       proved require follows_the_ground(before, after)
     }
   }
@@ -70,11 +64,23 @@ pub State is saved_state.Stored {
     is_well_formed = after.park == before.park or after.park.is_well_formed()
     checks.guard_rule("each place is listed once, inside another", is_well_formed)
 
-    checks.guard_rule("every report covers its species' minimum", stays_hidden(before, after))
+    guard_reports(before, after, edit checks)
     proved require if before.hides_every_report() and checks.have_passed() {
       after.hides_every_report()
     }
+
+    proved require if before.tells_the_truth() and checks.have_passed() { after.tells_the_truth() }
   }
+}
+
+fn guard_reports(before: State, after: State, edit checks: saved_state.Checks) {
+  // A start has no reports in `before`.
+  claim if checks.have_passed() and before.reports.size() == 0 {
+    after.tells_the_truth() and after.hides_every_report()
+  }
+
+  checks.guard_rule("a report is true to its sighting", stays_true(before, after))
+  checks.guard_rule("every report covers its species' minimum", stays_hidden(before, after))
 }
 
 // Whether the map and the species are as they were.
@@ -111,10 +117,34 @@ fn keeps_released(before: State, after: State) -> Bool {
   })
 }
 
+// A report can be made untrue by a change to either row.
+fn stays_true(before: State, after: State) -> Bool {
+  if before.reports.size() == 0 { return after.has_only_true_reports() }
+
+  after.reports.all_changes(before.reports, (id, _, _) => after.is_true_at(id))
+    and after.sightings.all_changes(before.sightings, (id, _, _) => after.is_true_at(id))
+}
+
+fn State.has_only_true_reports(self) -> Bool {
+  claim if result { @tells_the_truth() }
+
+  @reports.all().keys().all(id => @is_true_at(id))
+}
+
+fn State.is_true_at(self, id: Str) -> Bool {
+  report = @reports.get(id) else return true
+  @sighting_behind(id) is some(seen) and report.is_true_to(seen)
+}
+
+fn State.sighting_behind(self, id: Str) -> Sighting? {
+  stored = try @sightings.get(id)
+  stored.read(private_rows.read_as(stored.owner))
+}
+
 // A change to the map or to a species can uncover a report that the change didn't touch.
 fn stays_hidden(before: State, after: State) -> Bool {
-  if not after.has_same_ground(before) {
-    return after.reports.all().values().all(report => after.hides(report))
+  if before.reports.size() == 0 or not after.has_same_ground(before) {
+    return after.has_only_hidden_reports()
   }
 
   after.reports.all_changes(before.reports, (_, _, new_report) => {
@@ -122,52 +152,12 @@ fn stays_hidden(before: State, after: State) -> Bool {
   })
 }
 
+fn State.has_only_hidden_reports(self) -> Bool {
+  claim if result { @hides_every_report() }
+
+  @reports.all().values().all(report => @hides(report))
+}
+
 fn State.hides(self, report: Report) -> Bool {
   @species.get(report.species_id) is some(species) and @park.cover(report.place) >= species.minimum
 }
-
-spec fn State.hides_every_report(self) -> Bool {
-  every id: Text {
-    if @reports.row(id) is some(report) {
-      @species.row(report.species_id) is some(species)
-        and @park.cover(report.place) >= species.minimum
-    }
-  }
-}
-
-// When a water hole closes or a minimum rises, each report that it bears on is blurred again. No
-// change to the map or to a species does anything else to a report.
-spec fn follows_the_ground(before: State, after: State) -> Bool {
-  has_changed = after.park != before.park
-    or any id: Int { after.species.row(id) != before.species.row(id) }
-  has_closed = any site in after.park.sites {
-    site.is_closed and not before.park.sites.any(it => it.place == site.place and it.is_closed)
-  }
-
-  every id: Text {
-    if before.reports.row(id) is some(report) {
-      is_blurred_again = after.blurred(report.species_id, report.place) is some(place)
-        and after.reports.row(id) == Report { ..report, place }
-      if has_closed or has_higher_minimum(before, after, report.species_id) {
-        is_blurred_again
-      } else if has_changed {
-        is_blurred_again or after.reports.row(id) == report
-      } else {
-        true
-      }
-    }
-  }
-}
-
-spec fn has_higher_minimum(before: State, after: State, species_id: Int) -> Bool {
-  before.species.row(species_id) is some(was)
-    and after.species.row(species_id) is some(species)
-    and species.minimum > was.minimum
-}
-
-// The narrowest location that this species may be given, starting from `place`.
-pub spec fn State.blurred(self, species_id: Int, place: Place) -> Place? {
-  blur(@park, place, (try @species.row(species_id)).minimum)
-}
-
-pub proof fn new_state_hides_every_report() { claim State {}.hides_every_report() }

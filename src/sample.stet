@@ -41,9 +41,17 @@ export mutation load(_: Staff, edit db: State, edit tx: Tx) {
   }
 }
 
+// The reports that were there are as they were, and each new one keeps the rules.
 spec fn only_adds_reports(before: State, after: State) -> Bool {
   every id: Text {
-    if before.reports.row(id) is some(report) { after.reports.row(id) == report }
+    if before.reports.row(id) is some(report) {
+      after.reports.row(id) == report
+        and (before.sighting_of(id) is none or after.sighting_of(id) == before.sighting_of(id))
+    } else if after.reports.row(id) is some(report) {
+      after.is_true(id, report) and after.is_blurred(id, report)
+    } else {
+      true
+    }
   }
 }
 
@@ -92,6 +100,8 @@ fn invent(
 }
 
 fn add_sighting(edit db: State, edit tx: Tx, sighting: Sighting, is_released: Bool = true) {
+  claim only_adds_reports(old db, db)
+
   id = tx.new_id()
   db.sightings.insert(id, Private(tx.user_id, sighting))
   if not is_released { return }

@@ -29,8 +29,7 @@ fn sample_state() -> State {
 }
 
 // Returns the rule that's broken if someone whose id is "ann" makes this edit.
-fn broken_by(role: Role, make_edit: fn(edit State)) -> Text? {
-  before = sample_state()
+fn broken_by(role: Role, make_edit: fn(edit State), before: State = sample_state()) -> Text? {
   var after = copy before, tx = saved_state.fake_tx("ann", Moment.epoch(), role.rank())
   make_edit(edit after)
   saved_state.run_rules(before, after, edit tx)
@@ -124,4 +123,19 @@ test "every report covers its species' minimum" {
   expect broken_by(:warden, db => db.species.put(1, Species { ..rhino, minimum: 7 })) == rule
   expect broken_by(:warden, db => db.species.remove(1)) == rule
   expect broken_by(:warden, db => for edit site in db.park.sites { site.is_closed = true }) == rule
+}
+
+// With no reports before, the invariants walk the whole table, as they do when a release starts.
+test "the first report is held to the same rules" {
+  var before = sample_state()
+  before.reports.remove("released")
+  cases: List<(Report, Text?)> = [
+    (report, none),
+    (Report { ..report, animals: 3 }, "a report is true to its sighting"),
+    (Report { ..report, place: hole(111) }, "every report covers its species' minimum"),
+  ]
+
+  for (first, rule) in cases {
+    expect broken_by(:warden, db => db.reports.put("bo's", first), before: before) == rule
+  }
 }

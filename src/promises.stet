@@ -1,0 +1,85 @@
+// What rules.stet proves of the reports. None of this is ever run, and it's stated apart from the
+// guards so that one slip can't change both.
+part of state
+
+spec fn State.hides_every_report(self) -> Bool {
+  every id: Text {
+    if @reports.row(id) is some(report) {
+      @species.row(report.species_id) is some(species)
+        and @park.cover(report.place) >= species.minimum
+    }
+  }
+}
+
+spec fn State.tells_the_truth(self) -> Bool {
+  every id: Text {
+    if @reports.row(id) is some(report) { @is_true(id, report) }
+  }
+}
+
+pub spec fn State.is_true(self, id: Text, report: Report) -> Bool {
+  @sighting_of(id) is some(seen)
+    and report.species_id == seen.species_id
+    and report.day == seen.day
+    and report.animals == seen.animals
+    and report.place.contains(seen.hole)
+}
+
+// A new report is at least as wide as its water hole is blurred to.
+spec fn blurs_each_release(before: State, after: State) -> Bool {
+  every id: Text {
+    if after.reports.row(id) is some(report) and before.reports.row(id) is none {
+      after.is_blurred(id, report)
+    }
+  }
+}
+
+pub spec fn State.is_blurred(self, id: Text, report: Report) -> Bool {
+  @sighting_of(id) is some(seen)
+    and @blurred(seen.species_id, seen.hole) is some(narrowest)
+    and report.place.contains(narrowest)
+}
+
+pub spec fn State.sighting_of(self, id: Text) -> Sighting? {
+  stored = try @sightings.row(id)
+  stored.read(private_rows.read_as(stored.owner))
+}
+
+// When a water hole closes or a minimum rises, each report that it bears on is blurred again. No
+// change to the map or to a species does anything else to a report.
+spec fn follows_the_ground(before: State, after: State) -> Bool {
+  has_changed = after.park != before.park
+    or any id: Int { after.species.row(id) != before.species.row(id) }
+  has_closed = any site in after.park.sites {
+    site.is_closed and not before.park.sites.any(it => it.place == site.place and it.is_closed)
+  }
+
+  every id: Text {
+    if before.reports.row(id) is some(report) {
+      is_blurred_again = after.blurred(report.species_id, report.place) is some(place)
+        and after.reports.row(id) == Report { ..report, place }
+      if has_closed or has_higher_minimum(before, after, report.species_id) {
+        is_blurred_again
+      } else if has_changed {
+        is_blurred_again or after.reports.row(id) == report
+      } else {
+        true
+      }
+    }
+  }
+}
+
+spec fn has_higher_minimum(before: State, after: State, species_id: Int) -> Bool {
+  before.species.row(species_id) is some(was)
+    and after.species.row(species_id) is some(species)
+    and species.minimum > was.minimum
+}
+
+// The narrowest location that this species may be given, starting from `place`.
+pub spec fn State.blurred(self, species_id: Int, place: Place) -> Place? {
+  blur(@park, place, (try @species.row(species_id)).minimum)
+}
+
+pub proof fn new_state_is_valid() {
+  claim State {}.hides_every_report() and State {}.tells_the_truth()
+}
