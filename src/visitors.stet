@@ -1,4 +1,6 @@
 // All that a visitor can learn about sightings comes through this file.
+part visitors_proof
+
 import time { Date }
 import server/backend { Now, User }
 import server/private_rows { Private }
@@ -10,21 +12,16 @@ import ./state { SightingIndexes, State }
 
 export query browse(_user: User?, db: State, now: Now, asked: Search) -> Findings by anyone {
   guide = Guide { park: db.park, species: db.species.all().to_map(), today: calendar.today(now) }
-  search.find(public_reports(db, guide.today), asked, guide)
+  search.find(public_reports(db, now), asked, guide)
 }
 
-fn public_reports(db: State, today: Date) -> List<PublicReport> {
-  claim every shown in result {
-    any _, report in db.reports.contents() {
-      may_be_shown(db, report, today) and shown == as_shown(report)
-    }
-  }
+fn public_reports(db: State, now: Moment) -> List<PublicReport> {
+  claim if calendar.is_in_calendar(now) { identical(result, visible(db, now)) }
 
-  claim every _, report in db.reports.contents() {
-    if may_be_shown(db, report, today) { result.has(as_shown(report)) }
-  }
-
-  db.reports.all().values().filter(report => is_public(db, report, today)).map(as_shown)
+  today = calendar.today(now)
+  reports = db.reports.all().values()
+  proof filters_to_visible(db, reports, now)
+  reports.filter(report => is_public(db, report, today)).map(as_shown)
 }
 
 pub fn is_public(db: State, report: Report, today: Date) -> Bool {
@@ -33,32 +30,24 @@ pub fn is_public(db: State, report: Report, today: Date) -> Bool {
 }
 
 fn as_shown(report: Report) -> PublicReport {
-  claim result.place == report.place
-
   Report { species_id, place, day, animals, story, is_withdrawn: _ } = report
   PublicReport { species_id, place, day, animals, story }
 }
 
-// ## Proofs
-
-spec fn may_be_shown(db: State, report: Report, today: Date) -> Bool {
-  not report.is_withdrawn
-    and db.species.row(report.species_id) is some(species)
-    and calendar.has_delay_passed(report.day, species.delay_days, today)
+// What visitors may see: each report that may be shown, once, as it was saved.
+spec fn visible(db: State, now: Moment) -> List<PublicReport> {
+  db.reports.entries().filter(entry => may_be_shown(db, entry.1, now)).map(entry => PublicReport {
+    species_id: entry.1.species_id,
+    place: entry.1.place,
+    day: entry.1.day,
+    animals: entry.1.animals,
+    story: entry.1.story,
+  })
 }
 
-// Whatever is in the rangers' log, a visitor's search gets the same answer. Nothing calls this.
-pub fn ignores_the_log(
-  edit db: State,
-  take other_log: store.Table<Text, Private<Sighting>, store.InMemory, SightingIndexes>,
-  user: User?,
-  now: Now,
-  asked: Search,
-) -> ProofOnly<Bool> fails nothing {
-  claim result
-
-  before = browse(user, db, now, asked) catch _ { return proof_only(false) }
-  db.sightings = other_log
-  after = browse(user, db, now, asked) catch _ { return proof_only(false) }
-  proof_only(identical(before, after))
+spec fn may_be_shown(db: State, report: Report, now: Moment) -> Bool {
+  species = db.species.row(report.species_id) else return false
+  age = calendar.day_in_namibia(now) - report.day.day_number()
+  not report.is_withdrawn
+    and if species.delay_days == 0 { age >= 0 } else { age > species.delay_days }
 }
