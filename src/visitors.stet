@@ -11,8 +11,21 @@ import ./search { Findings, Guide, PublicReport, Search }
 import ./state { SightingIndexes, State }
 
 export query browse(_user: User?, db: State, now: Now, asked: Search) -> Findings by anyone {
-  guide = Guide { park: db.park, species: db.species.all().to_map(), today: calendar.today(now) }
-  search.find(public_reports(db, now), asked, guide)
+  claim if calendar.is_in_calendar(now) {
+    succeeds and search.is_answer(result, visible(db, now), asked, guide_at(db, now))
+  }
+
+  search.find(public_reports(db, now), asked, guide_at(db, now))
+}
+
+fn guide_at(db: State, now: Moment) -> Guide {
+  claim if calendar.is_in_calendar(now) {
+    result.today.day_number() == calendar.day_in_namibia(now)
+  }
+
+  claim result.park == db.park and every id: Int { result.species.get(id) == db.species.row(id) }
+
+  Guide { park: db.park, species: db.species.all().to_map(), today: calendar.today(now) }
 }
 
 fn public_reports(db: State, now: Moment) -> List<PublicReport> {
