@@ -1,6 +1,6 @@
 import random
 import ../share/calendar { day }
-import ../share/park { hole, park_of }
+import ../share/park { PlaceName, Site, hole, park_of }
 import ./species { elephant, rhino }
 
 // Today is a Wednesday.
@@ -55,6 +55,17 @@ test "words are found in the story, the species and the published place" {
 test "the last 7 days include today" {
   expect found(Search { period: :week }).total.animals == 28
   expect found(Search { period: :year }).total.animals == 30
+}
+
+test "each period reaches back just as many days as its label says" {
+  (period, days) =
+    each((Period.week, 7), (Period.month, 30), (Period.quarter, 90), (Period.year, 365))
+  expect period.label == "Last {days} days"
+  for (days_ago, count) in [(0, 1), (days - 1, 1), (days, 0)] {
+    report = PublicReport { ..sample[0], day: day("2027-03-03").plus_days(-days_ago) else never }
+    expect found(Search { period }, [report]).total.reports == count
+    expect found(Search {}, [report]).total.reports == 1
+  }
 }
 
 test "the counts by species and by place each ignore their own choice" {
@@ -114,3 +125,35 @@ test "the counts for a place agree with a count made water hole by water hole" (
   expect found(Search { place_id: place.id() }, reports).total
     == Tally { reports: expected.size, animals: expected.sum(report => report.animals) }
 }
+
+type Coin = Int where 1 <= it <= 2
+
+// With only two values of each field, most reports tie with another on all but one.
+test "the order of logging doesn't settle a tie" (drawn: List<(Coin, Coin, Coin, Coin, Coin)>) {
+  reports = drawn.map(((species_id, region, date, animals, story)) => PublicReport {
+    species_id,
+    place: :region(region),
+    day: day("2027-03-0{date}"),
+    animals,
+    story: "{story}",
+  })
+
+  expect found(Search {}, reports.reversed()).reports == found(Search {}, reports).reports
+}
+
+// If a word could find a report by a place inside its own, searching for each would find the
+// animal.
+test "a place's name finds the reports that were published inside it, and no others" {
+  sites = park_of([[3, 3], [3]]).sites
+  park = Park { sites: sites.map(site => Site { ..site, name: name_for(site.place) }) }
+  guide = Guide { park, species: Map.of([(1, rhino)], it => it), today: day("2027-03-03") }
+  for place in [Place.park] + sites.map(site => site.place) {
+    for site in park.sites {
+      findings = find([PublicReport { ..sample[0], place }], Search { words: site.name }, guide)
+      expect findings.total.reports == Int(place.outward().has(site.place))
+    }
+  }
+}
+
+// No name is part of another.
+fn name_for(place: Place) -> PlaceName { PlaceName.of("x{place.id()}x") else panic("that's short") }

@@ -1,0 +1,111 @@
+// A rhino is seen at each of the small park's water holes, and a warden then does whatever is
+// drawn. After each step, a poacher who knows all of that reads the real server's reports. The
+// number of animals in each says where it's really from.
+import server/scenarios { anonymous, kill, start }
+import ../share/blur { blur }
+import ../share/park { Park, Place }
+import ./main { play }
+import ./places
+import ./releases
+import ./search { Search }
+import ./sightings { Entry }
+import ./visitors
+import ./world { World, small_world }
+
+with scenarios
+
+type HoleNumber = Int where 0 <= it < 9
+type SmallMinimum = Int where 1 <= it <= 6
+type Step = close(HoleNumber) | reopen(HoleNumber) | set_minimum(SmallMinimum) | restart
+type Steps = List<Step> where it.size <= 6
+
+test "a poacher is left with enough water holes, whatever the warden does" (
+  before_release: Steps,
+  after_release: Steps,
+) {
+  set_time_limit(5m)
+  watch(before_release, after_release)
+}
+
+test "that's so when the lone water hole closes, before the release or after it" {
+  watch([:close(8)], [:reopen(8), :set_minimum(4)])
+  watch([], [:close(8), :restart])
+}
+
+test "and when an area is left with no open water hole, or a common animal becomes rare" {
+  watch([:set_minimum(2)], [:close(3), :close(4), :set_minimum(3)])
+  watch([:set_minimum(1), :close(8)], [:close(0), :set_minimum(2)])
+}
+
+test "and when the park has no water hole to spare" {
+  watch(
+    [:close(0), :close(5)],
+    [:set_minimum(6), :close(8), :close(1), :set_minimum(5), :close(1), :set_minimum(6)],
+  )
+}
+
+fn watch(before_release: [Step], after_release: [Step]) {
+  play(() => {
+    world = small_world()
+    holes = world.park().sites.filter(site => site.is_hole())
+    var ids = List<Text>(), minimum: SmallMinimum = 3
+    for at, site in holes {
+      ids.push(world.log(Entry { ..world.old_rhino_at(site.name), animals: at + 1 }))
+    }
+
+    for step in before_release { take_step(world, step, edit minimum) }
+
+    park = world.park()
+    for at, id in ids {
+      narrowest = blur(park, holes[at].place, minimum) else panic("no minimum is too large")
+      world.warden.send(Server.releases.release(world.seen(id), narrowest.id(), ""))
+    }
+
+    var earlier = checked_places(park, minimum)
+    for step in after_release {
+      take_step(world, step, edit minimum)
+      latest = checked_places(world.park(), minimum)
+      for at, place in earlier { expect place.outward().has(latest[at]) }
+      earlier = latest
+    }
+  })
+}
+
+// A step has to be accepted, unless it would leave the park too small.
+fn take_step(world: World, step: Step, edit minimum: SmallMinimum) {
+  holes = world.park().sites.filter(site => site.is_hole())
+  open = holes.count(site => not site.is_closed)
+  match step {
+    :close(at) => {
+      reply = world.warden.post_call(Server.places.set_closed(holes[at].place.id(), true))
+      expect reply.status() == if holes[at].is_closed or open > minimum { 200 } else { 400 }
+    }
+    :reopen(at) => world.warden.send(Server.places.set_closed(holes[at].place.id(), false))
+    :set_minimum(wanted) if wanted > open => expect world.set_rhino_minimum(wanted) fails _
+    :set_minimum(wanted) => {
+      world.set_rhino_minimum(wanted)
+      minimum = wanted
+    }
+    :restart => {
+      kill()
+      start([])
+    }
+  }
+}
+
+// Returns where each water hole's rhino is published.
+fn checked_places(park: Park, minimum: Int) -> List<Place> {
+  holes = park.sites.filter(site => site.is_hole())
+  reports = anonymous().send(Server.visitors.browse(Search {})).reports.sorted_by(it => it.animals)
+  expect reports.map(it => it.animals) == [1, 2, 3, 4, 5, 6, 7, 8, 9]
+  for at, report in reports {
+    expect holes[at].place.outward().has(report.place)
+    expect holes.count(site => not site.is_closed and site.place.outward().has(report.place))
+      >= minimum
+
+    suspects = reports.count(it => it.place == report.place and not holes[it.animals - 1].is_closed)
+    expect suspects >= minimum or minimum == 1
+  }
+
+  reports.map(report => report.place)
+}
