@@ -14,6 +14,9 @@
    phone or a bribed ranger gives away one log and not all of them.
 3. **Is the list of water holes itself a secret?** It's taken to be public, as on a tourist map. The
    app holds names and no coordinates.
+4. **Should a water hole count as cover if it was dry on the day of the sighting?** It does once it
+   has been reopened, and so does one that was listed later, since the app keeps no history of the
+   map. Someone who kept their own could rule those out.
 
 ## Rules that must always hold
 Who may see and do what:
@@ -27,10 +30,11 @@ Who may see and do what:
 What protects the animals:
 - A report's location always covers at least its species' minimum number of open water holes, even
   after the minimum is raised or a water hole is closed.
-- A location can't be narrowed down by elimination: at least the minimum number of open water holes
-  would have given the same report, even if the animal's own has since closed.
+- A rare animal's location can't be narrowed down by elimination: at least the minimum number of
+  open water holes would have given the same report, even if its own has since closed.
 - A report's location never narrows, even if the minimum is lowered, or the report is withdrawn and
   put back. A water hole that a report covers is never moved or taken off the map.
+- The app widens a report only as far as the blurring takes it, since that can't be undone.
 - A report tells the truth: its species, day and number of animals are the sighting's, and its
   location includes the water hole. A released sighting never changes.
 - Visitors see, find and count a report only once a warden has released it and its delay has passed.
@@ -38,7 +42,8 @@ What protects the animals:
   field notes, beyond the blurred location itself.
 
 ## Other rules
-- A species whose minimum is 1 is reported at the water hole itself.
+- A species whose minimum is 1 is reported at the water hole itself, or if that's closed, at the
+  nearest place around it that has an open one.
 - No minimum can be more than the number of open water holes in the park.
 - A delay runs from the sighting, and a report appears at the first midnight after it has passed, so
   that the moment doesn't give away the time of day. With no delay, it appears on release.

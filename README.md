@@ -10,23 +10,39 @@ Open http://127.0.0.1:8081, choose **Staff sign-in**, and you're the warden. Und
 [NOTES.md](NOTES.md) has the rules, and the open questions about them. In the code, start with share/blur.stet, which widens a location, and src/rules.stet, which every change has to pass. src/access.stet says who reads a sighting, and src/visitors.stet what a visitor is sent. The page is in site/.
 
 ## What's proved
-- **Every report covers at least its species' minimum number of open water holes,** after any mutation, including one that raises a minimum or closes a water hole.
-- **No mutation narrows a report's location or removes a report,** or changes a released sighting.
+**Of every mutation** (src/rules.stet and src/promises.stet):
+- **Every report covers at least its species' minimum number of open water holes,** even after a minimum is raised or a water hole is closed.
+- **No report is narrowed or removed,** and no released sighting changes.
+- **A report is true to its sighting.** It has the same species, day and number of animals, and its location includes the water hole.
+- **A release is at least as wide as the blurring gives.**
+- **Closing a water hole or raising a minimum blurs the reports again,** and each goes just as far as that takes it. No change to the map or to a species does anything else to a report.
 - **Only a warden** releases a sighting, or changes a report, a species or the map.
-- **A visitor's search is given just the reports that aren't withdrawn and whose delay has passed,** and its answer is the same whatever is in the rangers' log. The searching and counting themselves are only tested.
+
+A server that refused every change would keep those too. That a fair one is accepted is only tested. Rows that an earlier version saved are checked at the start for their cover and their truth, but aren't blurred again.
+
+**Of the blurring** (share/blur_proof.stet and share/widening_proof.stet):
+- **It can't be undone by elimination.** If a species' minimum is more than 1, at least that many open water holes would have given the same report, even if the animal's own is now closed. That's also so each time that the report is widened, whatever maps and minimums came before. It counts the water holes that are open at that time, and is about the locations that the app chooses, and not a wider one that a warden does.
+- **It goes no further than it must.** Where every area that has a water hole is large enough, it goes no wider than the area. Elsewhere, an area or a region that's large enough goes unnamed only if the small ones beside it can't hide one another. It's then the only one, and the smallest.
+
+**Of what a visitor is sent** (src/visitors.stet, src/visitors_proof.stet and src/search_spec.stet), while the server's clock is between 1970 and 9999:
+- **A search is made over just the reports that aren't withdrawn and whose delay has passed by Namibia's date,** each of them once.
+- **Its counts are right:** the totals, and those by species, by place and by week. Its page is the right part of what it found, newest first. Whether a report has the words that were typed is only tested, and so are the length of each period, finding a place by its id, and the order within a day.
+- **Its answer is the same whatever is in the rangers' log, and whatever reports are delayed or withdrawn.** That says nothing of how long it takes. That the map and the list of species give nothing away is only tested.
 - **A delay counts as passed only once all of it has,** however late in the day the animal was seen, and no more than a day after that.
-- **Blurring can't be undone by elimination.** For a given map and minimum, at least that many open water holes blur to the same place. Where every area is large enough, it goes no wider than the area. That a release is at least that wide is only tested.
-- **The one function that opens a saved sighting** does so just for its ranger or a warden. The compiler checks that nothing else but the store's rules can look inside. Where its contents go from there is only tested.
+
+**The one function that opens a saved sighting** does so just for its ranger or a warden. The compiler checks that nothing else but the store's rules and invariants can look inside. Where its contents go from there is only tested.
+
+All of this takes the store's word for what it saves and reads, and is about calls that return.
 
 ## Checked on every change, and tested
-A report is true to its sighting. A water hole that a report covers stays on the map, and none is listed twice. Only its ranger or a warden changes a sighting.
+A water hole that a report covers stays on the map, and none is listed twice, which the counts of cover rely on. Only its ranger or a warden changes a sighting.
 
 ## Only tested
-Everything on the page, and the check that a story names no place. Scenes also try lost replies, races, stale screens and restarts. src/secrecy.tests compares every reply to a visitor and to another ranger, with and without a secret.
+Everything on the page, the check that a story names no place, and that a warden's release or revision publishes the place and the story that they chose. Scenes also try lost replies, races, stale screens and restarts. src/secrecy.tests compares every reply to a visitor and to another ranger, with and without a secret. src/poacher.tests tries elimination on the real server's reports, while water holes close and reopen and the minimum changes.
 
 ## What it can't protect against
 - A story can give a place away without naming it, and a common animal's exact report can hint at where that day's patrol went. The warden can widen or hold back either.
-- Widening or withdrawing a report doesn't take it from those who have read it. Someone who follows the map and the minimums as they change, or knows a species' habits, may still rule out some water holes.
+- Widening or withdrawing a report doesn't take it from those who have read it. Someone who knows which water holes were dry or unlisted on the day of a sighting, or knows a species' habits, may still rule some out.
 - A browser keeps what's typed in a form until it's saved, and that includes a sighting.
 
 ## Ready-made parts
