@@ -15,7 +15,7 @@ Open http://127.0.0.1:8081, choose **Staff sign-in**, and you're the warden. Und
 - **No report is narrowed or removed,** and no released sighting changes.
 - **A report is true to its sighting.** It has the same species, day and number of animals, and its location includes the water hole.
 - **A release is at least as wide as the blurring gives.**
-- **Closing a water hole or raising a minimum blurs the reports again,** and each goes just as far as that takes it. No change to the map or to a species does anything else to a report.
+- **Closing a water hole or raising a minimum blurs again the reports that it bears on,** and each goes just as far as that takes it. No change to the map or to a species does anything else to a report.
 - **Only a warden** releases a sighting, or changes a report, a species or the map.
 
 A server that refused every change would keep those too. That a fair one is accepted is only tested. Rows that an earlier version saved are checked at the start for their cover and their truth, but aren't blurred again.
