@@ -51,8 +51,9 @@ What protects the animals:
   can show it sooner.
 - Days and times are Namibia's (UTC+2), wherever the reader is.
 - A sighting can't be in the future, give or take a quarter of an hour for a phone's clock.
-- A story that names a place on the map is refused when it's released or reworded. The warden has
-  the last word on it.
+- A story that names a place on the map is refused when it's released or reworded, whatever its
+  case, accents, punctuation and click signs, and even if the name's words are run together. The
+  warden has the last word on the story's wording.
 - A warden can choose a wider location than the app does, at release or later.
 - A warden can hold a sighting back, with a reason for its ranger. Correcting it puts it back in the
   queue.
