@@ -1,0 +1,85 @@
+#!/usr/bin/env node
+// Sends the built server the most that one ranger can, and checks that the wardens can still work.
+import assert from "node:assert/strict";
+import { spawn } from "node:child_process";
+import { once } from "node:events";
+import { mkdtempSync, rmSync } from "node:fs";
+import { tmpdir } from "node:os";
+import { join } from "node:path";
+import { setTimeout as sleep } from "node:timers/promises";
+
+const password = "a-long-password";
+const folder = mkdtempSync(join(tmpdir(), "spoor-"));
+const server = spawn(process.env.PROGRAM, {
+  env: {
+    PORT: process.env.PORT,
+    DATA: join(folder, "data"),
+    SMTP: "log",
+    ADMIN_EMAIL: "warden@example.com",
+    ADMIN_PASSWORD: password,
+  },
+  timeout: 120_000,
+});
+const stopped = once(server, "exit");
+let printed = "";
+for (const stream of [server.stdout, server.stderr]) stream.on("data", (it) => (printed += it));
+
+try {
+  await printedMatch(/^ready /m);
+  const warden = await signedIn("warden@example.com");
+  await send(warden, "sample/load");
+  await send(warden, "people/invite", { name: "Tuli", email: "tuli@example.com", role: "ranger" });
+  const [, code] = await printedMatch(/reset#(\w+)"/);
+  await send("", "reset/set_password", { code, password });
+  const ranger = await signedIn("tuli@example.com");
+
+  await floodTheLog(warden, ranger);
+} finally {
+  server.kill();
+  await stopped;
+  rmSync(folder, { recursive: true });
+}
+
+// 30,000 of the longest sightings are more than one request has the memory to read.
+async function floodTheLog(warden, ranger) {
+  const [{ entry: usual }] = await send(warden, "releases/queue");
+  const entry = { ...usual, story: "🦏".repeat(400), notes: "🦏".repeat(2_000) };
+  let logged = 0;
+  const logUntilRefused = async () => {
+    while (logged < 30_000) {
+      const reply = await post(ranger, "sightings/add", { entry });
+      if (reply.status !== 200) return assert.equal(reply.status, 400, reply.text);
+      logged += 1;
+    }
+  };
+  await Promise.all(Array.from({ length: 8 }, logUntilRefused));
+
+  await send(warden, "releases/queue");
+  await send(warden, "log/to_do");
+  await send(warden, "log/lines", { query: {} });
+}
+
+async function post(cookie, path, args = {}) {
+  const reply = await fetch(`http://127.0.0.1:${process.env.PORT}/_calls/${path}`, {
+    method: "POST",
+    headers: { "content-type": "application/json", cookie },
+    body: JSON.stringify(args),
+  });
+  return { status: reply.status, cookies: reply.headers.getSetCookie(), text: await reply.text() };
+}
+
+async function send(cookie, path, args) {
+  const reply = await post(cookie, path, args);
+  assert.equal(reply.status, 200, `${path} got ${reply.status}: ${reply.text.slice(0, 200)}`);
+  return JSON.parse(reply.text);
+}
+
+async function signedIn(email) {
+  const { cookies } = await post("", "account/sign_in", { email, password });
+  return cookies.map((cookie) => cookie.split(";")[0]).join("; ");
+}
+
+async function printedMatch(pattern) {
+  for (let tries = 0; tries < 600 && !pattern.test(printed); tries++) await sleep(50);
+  return printed.match(pattern) ?? assert.fail(`the server never printed ${pattern}:\n${printed}`);
+}
