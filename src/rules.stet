@@ -32,6 +32,8 @@ pub State is saved_state.Stored {
       only_own_log,
     )
 
+    tx.guard_rule("no ranger has too many unreleased sightings", limits_backlogs(before, after))
+
     kept_releases = tx.keeps_rule(
       "only a warden releases a sighting or changes a report",
       is_warden or reports.all_changes(before.reports, (_, _, _) => false),
@@ -93,6 +95,14 @@ fn may_change_sighting(user_id: Str, rank: Int, old_owner: Text?, new_owner: Tex
   if rank < Role.ranger.rank() { return false }
   owner = old_owner else return new_owner == user_id
   (new_owner is none or new_owner == owner) and (owner == user_id or rank >= Role.warden.rank())
+}
+
+// Someone who was over the limit before there was one can still correct and delete theirs.
+fn limits_backlogs(before: State, after: State) -> Bool {
+  after.sightings.all_changes(before.sightings, (_, old_row, new_row) => {
+    row = new_row else return true
+    old_row is not none or after.unreleased_by(row.owner) <= max_unreleased
+  })
 }
 
 // Removing a report counts as narrowing it, since the sighting could then be released afresh.

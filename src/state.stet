@@ -50,6 +50,14 @@ pub fn State.species_with_id(self, id: Int) -> Species {
   @species.get(id) else panic("a species that has been seen stays listed")
 }
 
+// The wardens' screens read every unreleased sighting, so no one ranger may pile up too many. This
+// is over a month's worth, at 30 a day.
+pub const max_unreleased = 1_000
+
+pub fn State.unreleased_by(self, ranger_id: Text) -> Size {
+  @sightings.all_with_key(it => it.ranger, ranger_id).keys().count(id => not @reports.has(id))
+}
+
 pub fn State.has_report_over(self, place: Place) -> Bool {
   @reports.all().values().any(report => report.place.contains(place))
 }

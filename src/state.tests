@@ -73,6 +73,22 @@ test "a sighting stays its ranger's, and only they or a warden change it" {
   expect broken_by(:warden, db => db.sightings.put("bo's", Private("ann", more))) == rule
 }
 
+test "no ranger has too many unreleased sightings" {
+  var before = sample_state()
+  for i in 0..998 { before.sightings.put("{i}", Private("ann", sighting)) }
+  another = Private("ann", sighting)
+  expect broken_by(:ranger, db => db.sightings.put("1,000th", another), before: before) is none
+
+  before.sightings.put("1,000th", another)
+  expect broken_by(each(:ranger, :warden), db => db.sightings.put("more", another), before: before)
+    == "no ranger has too many unreleased sightings"
+
+  before.sightings.put("from before the limit", another)
+  corrected = Private("ann", Sighting { ..sighting, animals: 3 })
+  expect broken_by(:ranger, db => db.sightings.put("0", corrected), before: before) is none
+  expect broken_by(:ranger, db => db.sightings.remove("0"), before: before) is none
+}
+
 test "only a warden releases a sighting or changes a report" {
   (id, wider) = (each("ann's", "released"), Report { ..report, place: :park })
   expect broken_by(:warden, db => db.reports.put(id, wider)) is none
