@@ -51,6 +51,8 @@ What protects the animals:
   can show it sooner.
 - Days and times are Namibia's (UTC+2), wherever the reader is.
 - A sighting can't be in the future, give or take a quarter of an hour for a phone's clock.
+- Nobody can have more than 1,000 unreleased sightings, counting those that are held back. Past that
+  they can't log another until one is released or deleted.
 - A story that names a place on the map is refused when it's released or reworded, whatever its
   case, accents, punctuation and click signs, and even if the name's words are run together. The
   warden has the last word on the story's wording.

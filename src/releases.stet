@@ -40,10 +40,13 @@ pub fn Pending.of(db: State, logged: Logged) -> Pending {
   }
 }
 
-// The sightings that are waiting for a decision, oldest first.
+const shown_at_once = 20
+
+// The oldest of the sightings that are waiting for a decision. `log.to_do` counts them all.
 export query queue(staff: Staff, db: State) -> List<Pending> {
   unreleased = access.unreleased(db, access.warden(staff))
-  unreleased.filter(it => it.sighting.held_because is none).map(it => Pending.of(db, it))
+  waiting = unreleased.filter(it => it.sighting.held_because is none)
+  waiting[..min(waiting.size, shown_at_once)].map(it => Pending.of(db, it))
 }
 
 // `place_id` is the location to publish, which may be wider than the species needs.

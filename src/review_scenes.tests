@@ -3,6 +3,7 @@ import test_tabs { css }
 import server/scenarios { becomes_true, wait }
 import ./main { play }
 import ./people { invited }
+import ./sightings { Entry }
 import ./visitors { public_places }
 import ./world { small_world }
 
@@ -111,5 +112,21 @@ test "a warden widens a report, withdraws it and puts it back" {
     wait(1s)
     tab.click("Put back")
     expect tab.is_visible("Public") and public_places() == ["The whole park"]
+  })
+}
+
+test "a long queue is shown from its oldest, twenty at a time" {
+  play(() => {
+    world = small_world()
+    entry = world.rhino_at("Chudop")
+    _ = world.log(world.rhino_at("Klippan"))
+    for animals in 1..=21 { _ = world.log(Entry { ..entry, animals }) }
+    tab = world.warden.open_tab("/review")
+    expect tab.count(css("article")) == 20 and not tab.is_visible("Black rhino × 20")
+    expect tab.is_visible("And 2 more, which will appear as you clear these.")
+
+    tab.click("Release Black rhino at Klippan")
+    expect tab.is_visible("Black rhino × 20")
+    expect tab.is_visible("And 1 more, which will appear as you clear these.")
   })
 }

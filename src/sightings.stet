@@ -6,7 +6,7 @@ import server/private_rows { Private }
 import ../share/calendar
 import ./access
 import ./records { FieldNotes, HeadCount, Sighting, Story }
-import ./state { State }
+import ./state { State, max_unreleased }
 
 // What a ranger fills in.
 pub data Entry {
@@ -29,6 +29,7 @@ const clock_slack = 15m
 
 export mutation add(user: User, edit db: State, edit tx: Tx, entry: Entry) -> Text {
   ranger = access.ranger(user)
+  check_has_room(db, ranger.id)
   check_is_open(db, entry.hole_id)
   id = tx.new_id()
   db.sightings.insert(id, Private(ranger.id, checked(db, entry, tx.now)))
@@ -56,6 +57,14 @@ export mutation delete(user: User, edit db: State, id: Text, seen: Seen<Entry>) 
   saved = access.sighting_to_change(db, access.ranger(user), id)
   seen.check_unchanged(Entry.of(saved.sighting))
   db.sightings.remove(id)
+}
+
+fn check_has_room(db: State, ranger_id: Text) {
+  if db.unreleased_by(ranger_id) >= max_unreleased {
+    fail calls.invalid(
+      "You have {max_unreleased.with_commas()} unreleased sightings. Ask a warden to review them."
+    )
+  }
 }
 
 fn check_is_open(db: State, hole_id: Int) {

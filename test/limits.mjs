@@ -53,10 +53,18 @@ async function floodTheLog(warden, ranger) {
     }
   };
   await Promise.all(Array.from({ length: 8 }, logUntilRefused));
+  assert.equal(logged, 1_000);
 
   await send(warden, "releases/queue");
   await send(warden, "log/to_do");
   await send(warden, "log/lines", { query: {} });
+
+  // The limit is the ranger's own, and a release makes room.
+  await send(warden, "sightings/add", { entry });
+  const [{ id }] = (await send(ranger, "log/lines", { query: {} })).rows;
+  const { sighting: seen } = await send(warden, "log/detail", { id });
+  await send(warden, "releases/release", { seen, place_id: 0, story: "" });
+  await send(ranger, "sightings/add", { entry });
 }
 
 async function post(cookie, path, args = {}) {

@@ -1,4 +1,5 @@
 // The wardens' queue of sightings to release.
+import ../../src/log
 import ../../src/places
 import ../../src/releases
 import ../../src/species
@@ -7,12 +8,11 @@ import ./layout { WardenPage }
 import ./parts { species_in }
 import ./release_form { ReleaseForm }
 
-const shown_at_once = 20
-
 view ReviewScreen() at "/review" in WardenPage {
   live park = await Server.places.map()
   live listed = await Server.species.list()
   live queue = await Server.releases.queue()
+  live waiting = await Server.log.to_do()
 
   <title>"Review"</title>
   <main class="flow">
@@ -34,16 +34,16 @@ view ReviewScreen() at "/review" in WardenPage {
     } else if @queue.is_empty() {
       <p class="empty">"No sightings are waiting."</p>
     }
-    for sighting in @queue[..min(@queue.size, shown_at_once)] {
+    for sighting in @queue {
       species = species_in(@listed, sighting.entry.species_id)
       <article class="card case">
         <FieldRecord sighting={sighting} species={species} park={@park}/>
         <ReleaseForm sighting={sighting} species={species} park={@park}/>
       </article>
     }
-    if @queue.size > shown_at_once {
+    if @waiting > @queue.size {
       <p class="muted">
-        "And {@queue.size - shown_at_once} more, which will appear as you clear these."
+        "And {@waiting - @queue.size} more, which will appear as you clear these."
       </p>
     }
   </main>
