@@ -33,11 +33,18 @@ try {
   await send("", "reset/set_password", { code, password });
   const ranger = await signedIn("tuli@example.com");
 
+  await searchAtLength(ranger);
   await floodTheLog(warden, ranger);
 } finally {
   server.kill();
   await stopped;
   rmSync(folder, { recursive: true });
+}
+
+async function searchAtLength(ranger) {
+  const search = Array.from({ length: 200_000 }, (_, i) => `w${i}`).join(" ");
+  const reply = await post(ranger, "log/lines", { query: { search } });
+  assert.equal(reply.status, 400, reply.text.slice(0, 200));
 }
 
 // 30,000 of the longest sightings are more than one request has the memory to read.
