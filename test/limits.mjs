@@ -41,10 +41,21 @@ try {
   rmSync(folder, { recursive: true });
 }
 
+// Each text that a search takes is given nearly all that a request can hold, in parts that differ.
 async function searchAtLength(ranger) {
-  const search = Array.from({ length: 200_000 }, (_, i) => `w${i}`).join(" ");
-  const reply = await post(ranger, "log/lines", { query: { search } });
-  assert.equal(reply.status, 400, reply.text.slice(0, 200));
+  const parts = Array.from({ length: 120_000 }, (_, i) => `status:${i}`);
+  const { query: blank } = await send(ranger, "log/lines", { query: {} });
+  const fields = Object.keys(blank).filter((field) => typeof blank[field] === "string");
+  assert.ok(fields.includes("search"));
+  for (const text of [parts.join(","), parts.join(" ")]) {
+    await checkRefused("", "visitors/browse", { asked: { words: text } });
+    for (const field of fields) await checkRefused(ranger, "log/lines", { query: { [field]: text } });
+  }
+}
+
+async function checkRefused(cookie, path, args) {
+  const { status } = await post(cookie, path, args);
+  assert.equal(status, 400, `${path} got ${status} for ${JSON.stringify(args).slice(0, 40)}`);
 }
 
 // 30,000 of the longest sightings are more than one request has the memory to read.
