@@ -66,6 +66,7 @@ What protects the animals:
   released. It can be reopened.
 - A place can be deleted only if nothing is listed or was seen in it, and no report covers it. A
   species can be deleted only if it has no sightings.
+- A search, of the reports or of the log, can have up to 200 characters.
 - A search for a place finds the reports inside it, and also those that were blurred to a wider
   place around it. The page says how many are of each kind.
 - Nobody joins by themselves. A warden invites each ranger by email.

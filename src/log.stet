@@ -1,4 +1,5 @@
 // Reading the patrol log. A ranger gets their own sightings, and a warden gets everyone's.
+import calls
 import fields
 import text_search
 import time { Date, TimeOfDay }
@@ -11,6 +12,7 @@ import ./access { Logged }
 import ./account
 import ./releases { Pending }
 import ./reports { Wording }
+import ./search { SearchText }
 import ./state { State }
 import ./visitors
 
@@ -35,8 +37,10 @@ pub Line is fields.Fields
 pub data Detail { sighting: Pending, status: Status, report: Wording? }
 
 export query lines(user: User, db: State, now: Now, query: Query) -> ServerPage<Line> {
+  ranger = access.ranger(user)
+  check_is_short(query)
   (words, statuses) = (query.search_words(), query.filter_values("status"))
-  var found = access.log(db, access.ranger(user)).map(it => line_for(db, it, calendar.today(now)))
+  var found = access.log(db, ranger).map(it => line_for(db, it, calendar.today(now)))
   found.retain(line => statuses.is_empty() or statuses.has(line.status.name))
   found.retain(line => words.all(word => mentions(line, word)))
 
@@ -70,6 +74,13 @@ export query to_do(user: User, db: State) -> Int {
   unreleased = access.unreleased(db, ranger)
   held = unreleased.count(it => it.sighting.held_because is not none)
   if ranger.is_warden { unreleased.size - held } else { held }
+}
+
+// The time that it takes to read one of a query's texts grows with the square of its length.
+fn check_is_short(query: Query) {
+  for text in [query.search, query.filter, query.sort] {
+    if SearchText.of(text) is none { fail calls.invalid("Search for up to 200 characters.") }
+  }
 }
 
 fn mentions(line: Line, word: Str) -> Bool {

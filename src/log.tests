@@ -37,6 +37,8 @@ test "the log says what has become of each sighting, newest first" {
     expect holes(world.ranger, Query { search: "rhino east", sort: "hole" })
       == ["Chudop", "Tsumcor"]
     expect holes(world.ranger, Query { filter: "status:held" }) == ["Rateldraf"]
+    any_status = Status.all.map(status => "status:{status.name}").join(",")
+    expect holes(world.ranger, Query { filter: any_status }).size == 5
     expect holes(world.ranger, Query { sort: "-animals", page_size: 1 }) == ["Duineveld"]
   })
 }

@@ -137,3 +137,18 @@ test "a ranger sees when their released sighting will appear, and can no longer 
     expect invited("Tuli").0.open_tab("/log/{id}").is_visible("That sighting isn't in your log.")
   })
 }
+
+test "a search of the log that's too long is explained, and the longest that fits is made" {
+  play(() => {
+    world = small_world()
+    _ = world.log(world.rhino_at("Chudop"))
+    tab = world.ranger.open_tab("/log")
+    for (length, is_refused) in [(201, true), (200, false)] {
+      tab.type("Search", "rhino ".repeat(32) + "o".pad_start(length - 192))
+      wait(1s)
+      expect tab.is_visible("Search for up to 200 characters.") == is_refused
+    }
+
+    expect tab.texts(css("tbody .badge")) == ["Waiting"]
+  })
+}
