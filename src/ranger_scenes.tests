@@ -152,3 +152,17 @@ test "a search of the log that's too long is explained, and the longest that fit
     expect tab.texts(css("tbody .badge")) == ["Waiting"]
   })
 }
+
+test "a correction doesn't lift a hold that came while it was being typed" {
+  play(() => {
+    world = small_world()
+    id = world.log(world.rhino_at("Chudop"))
+    tab = world.ranger.open_tab("/log/{id}/correct")
+    tab.type("How many", "3")
+    world.warden.send(Server.releases.hold(world.seen(id), "Poachers are about. Not yet."))
+    wait(3s)
+    tab.click("Save")
+    expect world.queue().is_empty()
+    expect tab.is_visible("The warden says: Poachers are about. Not yet.")
+  })
+}
