@@ -1,4 +1,5 @@
 // What a ranger does, through the page.
+import calls { Seen }
 import test_tabs { BrowserTab, css, open_blank_tab }
 import server/scenarios { wait }
 import ./log { log_one_of_each }
@@ -164,5 +165,38 @@ test "a correction doesn't lift a hold that came while it was being typed" {
     tab.click("Save")
     expect world.queue().is_empty()
     expect tab.is_visible("The warden says: Poachers are about. Not yet.")
+  })
+}
+
+test "a hold is lifted only by someone who has been shown its reason" {
+  (by_warden, was_held, is_late) = (each(false, true), each(false, true), each(false, true))
+  play(() => {
+    world = small_world()
+    id = world.log(world.rhino_at("Chudop"))
+    if was_held {
+      world.warden.send(Server.releases.hold(world.seen(id), "Was it two?"))
+    }
+
+    editor = if by_warden { invited("Selma", :warden).0 } else { copy world.ranger }
+    tab = editor.open_tab("/log/{id}/correct")
+    expect tab.is_visible("The warden says: Was it two?") == was_held
+    tab.type("How many", "3")
+
+    // The hold either overtakes the save, or reaches the screen before it.
+    seen = Seen.of(world.warden.send(Server.log.detail(id)).sighting)
+    if is_late {
+      tab.set_network(:late_request(2s))
+      tab.click("Save")
+    }
+
+    world.warden.send(Server.releases.hold(seen, "Not yet."))
+    wait(3s)
+    tab.set_network(:ok)
+    wait(5s)
+    if not is_late { tab.click("Save") }
+    expect world.queue().is_empty() and tab.is_visible("The warden says: Not yet.")
+
+    tab.click("Save")
+    expect world.queue().map(it => it.entry.animals) == [3]
   })
 }
