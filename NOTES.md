@@ -58,7 +58,7 @@ What protects the animals:
   warden has the last word on the story's wording.
 - A warden can choose a wider location than the app does, at release or later.
 - A warden can hold a sighting back, with a reason for its ranger. Correcting it puts it back in the
-  queue.
+  queue, but a correction is refused if the hold has changed since it was shown.
 - A warden can withdraw a report from public view, and put it back.
 - No two species share a name, and nor do two places of the same kind.
 - A warden can load a sample park, but only while there's no map.

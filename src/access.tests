@@ -1,3 +1,4 @@
+import calls { Edit, Seen }
 import server/access_test { Customer }
 import server/scenarios { TestClient, anonymous }
 import server/two_worlds
@@ -48,7 +49,11 @@ fn set_up_users(name: Str) -> Customer {
   expect signed_out.post("/_calls/sign_out", "").status() == 204
   (leaver, leaver_id) = invited("left-{name}")
   entry = own_entry(warden, name)
-  for ranger in [copy user, copy leaver] { _ = ranger.send(Server.sightings.add(entry)) }
+  for ranger in [copy user, copy leaver] {
+    id = ranger.send(Server.sightings.add(entry))
+    _ = ranger.send(Server.sightings.correct(id, Seen.of(none), Edit.of(entry, entry)))
+  }
+
   Customer {
     people: [user],
     staff: [copy warden],  // They may see every user's data.

@@ -19,8 +19,9 @@ test "a released sighting leaves the queue, and can no longer be changed" {
 
     too_late = "This sighting has already been released."
     for caller in [copy world.ranger, copy world.warden] {
-      expect caller.send(Server.sightings.correct(first, Edit.of(entry, entry))) fails e
-        and e.message == too_late
+      expect caller.send(
+        Server.sightings.correct(first, Seen.of(none), Edit.of(entry, entry))
+      ) fails e and e.message == too_late
       expect caller.send(Server.sightings.delete(first, Seen.of(entry))) fails e
         and e.message == too_late
     }
@@ -83,10 +84,13 @@ test "a sighting that's held back or corrected isn't released from a screen that
     expect world.queue().is_empty()
     expect world.warden.send(stale) fails e and e.code == "changed_elsewhere"
 
-    _ = world.ranger.send(Server.sightings.correct(id, Edit.of(entry, Entry {
-      ..entry,
-      animals: 1,
-    })))
+    _ = world.ranger.send(
+      Server.sightings.correct(
+        id,
+        Seen<Text?>.of("Was it two?"),
+        Edit.of(entry, Entry { ..entry, animals: 1 }),
+      )
+    )
 
     expect world.queue().map(it => it.entry.animals) == [1]
     expect world.warden.send(stale) fails e and e.code == "changed_elsewhere"

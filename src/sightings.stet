@@ -36,15 +36,18 @@ export mutation add(user: User, edit db: State, edit tx: Tx, entry: Entry) -> Te
   id
 }
 
-// A sighting that was held back returns to the wardens' queue.
+// A sighting that was held back returns to the wardens' queue. That erases the warden's reason, so
+// it has to be the one that the caller was shown.
 export mutation correct(
   user: User,
   edit db: State,
   edit tx: Tx,
   id: Text,
+  held_because: Seen<Text?>,
   change: Edit<Entry>,
 ) -> Entry {
   saved = access.sighting_to_change(db, access.ranger(user), id)
+  held_because.check_unchanged(saved.sighting.held_because)
   corrected = change.over(Entry.of(saved.sighting))
   if corrected.hole_id != saved.sighting.hole.id() { check_is_open(db, corrected.hole_id) }
 

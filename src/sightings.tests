@@ -16,11 +16,10 @@ test "a ranger logs, corrects and deletes a sighting" {
     expect ranger.send(Server.log.detail(id)).sighting.entry == first
 
     second = Entry { ..first, animals: 3 }
-    _ = ranger.send(Server.sightings.correct(id, Edit.of(first, second)))
-    expect ranger.send(Server.sightings.correct(id, Edit.of(first, Entry {
-      ..first,
-      animals: 4,
-    }))) fails e and e.code == "changed_elsewhere"
+    _ = ranger.send(Server.sightings.correct(id, Seen.of(none), Edit.of(first, second)))
+    expect ranger.send(
+      Server.sightings.correct(id, Seen.of(none), Edit.of(first, Entry { ..first, animals: 4 }))
+    ) fails e and e.code == "changed_elsewhere"
 
     expect ranger.send(Server.sightings.delete(id, Seen.of(first))) fails e
       and e.code == "changed_elsewhere"
@@ -39,7 +38,7 @@ test "a sighting is seen by its ranger and the warden, and by nobody else" {
 
     (other, _) = invited("tuli")
     expect other.send(Server.log.detail(id)) fails e and e.kind is :not_found
-    expect other.send(Server.sightings.correct(id, Edit.of(logged, logged))) fails e
+    expect other.send(Server.sightings.correct(id, Seen.of(none), Edit.of(logged, logged))) fails e
       and e.kind is :not_found
     expect other.send(Server.sightings.delete(id, Seen.of(logged))) fails e and e.kind is :not_found
     expect anonymous().send(Server.log.detail(id)) fails e and e.kind is :signed_out

@@ -1,4 +1,5 @@
 // Where a ranger logs a sighting, or corrects one.
+import calls
 import editing { Draft }
 import icons { Icon }
 import router
@@ -12,7 +13,7 @@ import ../../src/places
 import ../../src/sightings { Entry }
 import ../../src/species { Listed }
 import ./layout { Field, RangerPage }
-import ./parts { PublicDay, ReportText, species_in }
+import ./parts { HoldReason, PublicDay, ReportText, species_in }
 import ./spoor { Emblem }
 
 view NewEntryScreen() at "/log/new" in RangerPage {
@@ -58,18 +59,20 @@ view CorrectEntryScreen(id: Text) at "/log/{id}/correct" in RangerPage {
   live park = await Server.places.map()
   live listed = await Server.species.list()
   live detail = await Server.log.detail(id)
+  live hold = calls.deciding_on(@detail.sighting.held_because)
   var draft = Draft.of(@detail.sighting.entry)
 
   <title>"Correct a sighting"</title>
   <main class="flow">
     <h1>"Correct a sighting"</h1>
+    <HoldReason reason={@detail.sighting.held_because}/>
     <div class="with-aside">
       <form
         class="card"
         edits={edit @draft}
         key={id}
         on.submit={
-          await Server.sightings.correct(id, form)
+          await Server.sightings.correct(id, @hold.seen, form)
           router.push("/log/{id}")
         }
       >

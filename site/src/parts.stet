@@ -82,6 +82,10 @@ pub view PublicDay(seen_on: Date, delay: DelayDays) {
   </p>
 }
 
+pub view HoldReason(reason: Text?) {
+  if reason is some(text) { <p class="alert danger">"The warden says: {text}"</p> }
+}
+
 pub table status_label(status: Status) -> Str {
   :waiting   => "Waiting"
   :held      => "Held back"

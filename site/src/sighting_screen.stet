@@ -16,7 +16,7 @@ import ../../src/sightings
 import ../../src/species
 import ./field_record { FieldRecord }
 import ./layout { RangerPage }
-import ./parts { ReportText, StatusBadge, species_in }
+import ./parts { HoldReason, ReportText, StatusBadge, species_in }
 import ./release_form { ReleaseForm, WiderOptions }
 
 view SightingScreen(id: Text) at "/log/{id}" in RangerPage {
@@ -37,9 +37,7 @@ view SightingScreen(id: Text) at "/log/{id}" in RangerPage {
       </hgroup>
       if @detail.report is none { <UnreleasedButtons sighting={@sighting}/> }
     </header>
-    if @detail.status == :held {
-      <p class="alert danger">"The warden says: {@sighting.held_because else ""}"</p>
-    }
+    if @detail.status == :held { <HoldReason reason={@sighting.held_because}/> }
     <article class="card case">
       <FieldRecord sighting={@sighting} species={@kind} park={@park}/>
       if @detail.report is some(report) {
