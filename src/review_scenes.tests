@@ -3,6 +3,7 @@ import test_tabs { css }
 import server/scenarios { becomes_true, wait }
 import ./main { play }
 import ./people { invited }
+import ./places
 import ./sightings { Entry }
 import ./visitors { public_places }
 import ./world { small_world }
@@ -128,5 +129,21 @@ test "a long queue is shown from its oldest, twenty at a time" {
     tab.click("Release Black rhino at Klippan")
     expect tab.is_visible("Black rhino × 20")
     expect tab.is_visible("And 1 more, which will appear as you clear these.")
+  })
+}
+
+test "a location that narrows as the warden reads isn't published by their next press" {
+  play(() => {
+    world = small_world()
+    _ = world.log(world.old_rhino_at("Chudop"))
+    tab = invited("Selma", :warden).0.open_tab("/review")
+    expect tab.value(css("select")) == "{world.id_of("East")}"
+    for name in ["Aroe", "Okevi"] {
+      _ = world.warden.send(Server.places.add(world.id_of("Andoni"), name))
+    }
+
+    wait(3s)
+    tab.click("Release Black rhino at Chudop")
+    expect public_places().is_empty() and tab.has_text(css("body"), "changed since")
   })
 }
