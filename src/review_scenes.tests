@@ -1,12 +1,12 @@
 // How a warden releases sightings, through the page.
-import test_tabs { css }
+import test_tabs { BrowserTab, css }
 import server/scenarios { becomes_true, wait }
 import ./main { play }
 import ./people { invited }
 import ./places
 import ./sightings { Entry }
 import ./visitors { public_places }
-import ./world { small_world }
+import ./world { World, small_world }
 
 with scenarios, test_tabs
 
@@ -146,4 +146,53 @@ test "a location that narrows as the warden reads isn't published by their next 
     tab.click("Release Black rhino at Chudop")
     expect public_places().is_empty() and tab.has_text(css("body"), "changed since")
   })
+}
+
+type Meddling = add_hole | close_holes | reopen_hole | delete_area | lower_minimum | raise_minimum
+
+fn meddle(world: World, meddling: Meddling) {
+  warden = copy world.warden
+  match meddling {
+    :add_hole => _ = warden.send(Server.places.add(world.id_of("Andoni"), "Aroe"))
+    :close_holes => {
+      for name in ["Koinachas", "Kalkheuwel", "Tsumcor"] {
+        warden.send(Server.places.set_closed(world.id_of(name), true))
+      }
+    }
+    :reopen_hole => warden.send(Server.places.set_closed(world.id_of("Jakkalswater"), false))
+    :delete_area => {
+      for name in ["Tsumcor", "Andoni"] { warden.send(Server.places.delete(world.id_of(name))) }
+    }
+    :lower_minimum => world.set_rhino_minimum(1)
+    :raise_minimum => world.set_rhino_minimum(5)
+  }
+}
+
+// A change that leaves the location and the minimum alone mustn't stop the press.
+test "whatever another warden changes, a press publishes the location that was read, or nothing" {
+  (meddling, hole) = (each(Meddling.all), each("Chudop", "Klippan"))
+  play(() => {
+    world = small_world()
+    world.set_rhino_minimum(2)
+    world.warden.send(Server.places.set_closed(world.id_of("Jakkalswater"), true))
+    _ = world.log(world.old_rhino_at(hole))
+    tab = world.warden.open_tab("/review")
+    first_read = chosen_place(world, tab)
+
+    meddle(world, meddling)
+    wait(3s)
+    second_read = chosen_place(world, tab)
+    tab.click("Release Black rhino at {hole}")
+    if second_read != first_read or meddling is :lower_minimum | :raise_minimum {
+      expect public_places().is_empty()
+      tab.click("Release Black rhino at {hole}")
+    }
+
+    expect public_places() == [second_read]
+  })
+}
+
+fn chosen_place(world: World, tab: BrowserTab) -> Text {
+  park = world.park()
+  park.name_of(park.place(tab.value(css("select")).to_int() else never) else never)
 }
