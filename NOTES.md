@@ -57,6 +57,8 @@ What protects the animals:
   case, accents, punctuation and click signs, and even if the name's words are run together. The
   warden has the last word on the story's wording.
 - A warden can choose a wider location than the app does, at release or later.
+- A release is refused, and can be made again, if the sighting, its species' protection or the
+  location that the app chose has changed since it was shown.
 - A warden can hold a sighting back, with a reason for its ranger. Correcting it puts it back in the
   queue, but a correction is refused if the hold has changed since it was shown.
 - A warden can withdraw a report from public view, and put it back.

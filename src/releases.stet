@@ -5,6 +5,7 @@ import server/backend { Staff }
 import server/private_rows { Private }
 import ../share/blur { blur }
 import ../share/calendar
+import ../share/park { Place }
 import ../share/wildlife { DelayDays, Minimum }
 import ./access
 import ./access { Logged }
@@ -24,6 +25,7 @@ pub data Pending {
   logged_on: Date,
   delay_days: DelayDays,
   minimum: Minimum,
+  narrowest: Place,  // This changes with the map, and is published unless the warden widens it.
   held_because: Text?,
 }
 
@@ -36,6 +38,8 @@ pub fn Pending.of(db: State, logged: Logged) -> Pending {
     logged_on: calendar.today(logged.sighting.logged_at),
     delay_days: species.delay_days,
     minimum: species.minimum,
+    narrowest: blur(db.park, logged.sighting.hole, species.minimum)
+      else panic("no minimum is more than the park's open water holes"),
     held_because: logged.sighting.held_because,
   }
 }

@@ -2,7 +2,6 @@
 import calls
 import widgets/dialog
 import widgets/toasts
-import ../../share/blur { blur }
 import ../../share/park { Park, Place }
 import ../../share/wildlife { Species }
 import ../../src/releases { Pending }
@@ -11,7 +10,6 @@ import ./parts { PublicDay, holes, title_of }
 pub view ReleaseForm(sighting: Pending, species: Species, park: Park) {
   live decision = calls.deciding_on(sighting)
   live hole = park.place(sighting.entry.hole_id) else :park
-  live narrowest = blur(park, @hole, species.minimum) else :park
   live subject = "{species.name} at {park.name_of(@hole)}"
   var is_holding = false
 
@@ -25,10 +23,10 @@ pub view ReleaseForm(sighting: Pending, species: Species, park: Park) {
     <div>
       <label>
         "Publish as"
-        <select name="place_id" value={@narrowest.id()}>
-          <WiderOptions park={park} narrowest={@narrowest}/>
+        <select name="place_id" value={sighting.narrowest.id()}>
+          <WiderOptions park={park} narrowest={sighting.narrowest}/>
         </select>
-        <small>{why_here(park, @hole, @narrowest, species.minimum)}</small>
+        <small>{why_here(park, @hole, sighting.narrowest, species.minimum)}</small>
       </label>
     </div>
     <div>
