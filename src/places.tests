@@ -1,5 +1,6 @@
 import server/scenarios { anonymous }
 import ./main { play }
+import ./visitors { public_places }
 import ./world { small_world }
 
 with scenarios
@@ -71,5 +72,22 @@ test "a water hole that a report hides among can't be deleted" {
     expect world.warden.send(Server.places.delete(world.id_of("Tsumcor"))) fails e
       and e.message == "Released reports hide among Tsumcor. Close it instead."
     world.warden.send(Server.places.delete(world.id_of("Klippan")))
+  })
+}
+
+// With the new area on the map, blurring this report again would widen it to the West.
+test "closing a water hole that's already closed moves no report" {
+  play(() => {
+    world = small_world()
+    world.set_rhino_minimum(2)
+    closing = Server.places.set_closed(world.id_of("Chudop"), true)
+    world.warden.send(closing)
+    world.release(world.log(world.old_rhino_at("Renostervlei")), "Otjovasandu")
+    area_id = world.warden.send(Server.places.add(world.id_of("West"), "Olifantsrus"))
+    _ = world.warden.send(Server.places.add(area_id, "Nomab"))
+    expect public_places() == ["Otjovasandu"]
+
+    world.warden.send(closing)
+    expect public_places() == ["Otjovasandu"]
   })
 }
