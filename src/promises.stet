@@ -45,29 +45,44 @@ pub spec fn State.sighting_of(self, id: Text) -> Sighting? {
   stored.read(private_rows.read_as(stored.owner))
 }
 
-// When a water hole closes or a minimum rises, each report that it bears on is blurred again. No
-// change to the map or to a species does anything else to a report.
+// When a water hole closes, every report is blurred again, and when a minimum rises, that species'
+// are. No other change to the map or to a species touches a report.
 spec fn follows_the_ground(before: State, after: State) -> Bool {
-  has_changed = after.park != before.park
-    or any id: Int { after.species.row(id) != before.species.row(id) }
-  has_closed = any site in after.park.sites {
-    site.is_closed and not before.park.sites.any(it => it.place == site.place and it.is_closed)
-  }
+  has_closed = closed_holes(after.park) > closed_holes(before.park)
+    or any site in after.park.sites {
+      site.is_closed and not before.park.sites.any(it => it.place == site.place and it.is_closed)
+    }
 
   every id: Text {
     if before.reports.row(id) is some(report) {
-      is_blurred_again = after.blurred(report.species_id, report.place) is some(place)
-        and after.reports.row(id) == Report { ..report, place }
       if has_closed or has_higher_minimum(before, after, report.species_id) {
-        is_blurred_again
-      } else if has_changed {
-        is_blurred_again or after.reports.row(id) == report
+        after.blurred(report.species_id, report.place) is some(place)
+          and after.reports.row(id) == Report { ..report, place }
+      } else if has_new_ground(before, after) {
+        after.reports.row(id) == report
       } else {
         true
       }
     }
   }
 }
+
+// With the map and the species as they were, a change is a warden's decision on a single report.
+spec fn changes_one_at_a_time(before: State, after: State) -> Bool {
+  has_new_ground(before, after) or every id: Text {
+    every other: Text {
+      id == other
+        or after.reports.row(id) == before.reports.row(id)
+        or after.reports.row(other) == before.reports.row(other)
+    }
+  }
+}
+
+spec fn has_new_ground(before: State, after: State) -> Bool {
+  after.park != before.park or any id: Int { after.species.row(id) != before.species.row(id) }
+}
+
+spec fn closed_holes(park: Park) -> Int { park.sites.count(site => site.is_closed) }
 
 spec fn has_higher_minimum(before: State, after: State, species_id: Int) -> Bool {
   before.species.row(species_id) is some(was)

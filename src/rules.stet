@@ -58,6 +58,7 @@ pub State is saved_state.Stored {
       // Guards for these would have to blur each report afresh, so they're only proved.
       proved require blurs_each_release(before, after)
       proved require follows_the_ground(before, after)
+      proved require changes_one_at_a_time(before, after)
     }
   }
 
