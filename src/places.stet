@@ -34,6 +34,8 @@ export mutation set_closed(_: Staff, edit db: State, id: Int, is_closed: Bool) {
     fail calls.invalid("Only a water hole can be closed.")
   }
 
+  if db.park.sites[at].is_closed == is_closed { return }
+
   db.park.sites[at].is_closed = is_closed
   if is_closed {
     check_every_species_can_hide(db)
