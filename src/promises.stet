@@ -78,6 +78,15 @@ spec fn changes_one_at_a_time(before: State, after: State) -> Bool {
   }
 }
 
+// Putting a report back is a decision of its own, so it never comes along with another change.
+spec fn puts_back_on_purpose(before: State, after: State) -> Bool {
+  every id: Text {
+    if before.reports.row(id) is some(was) and after.reports.row(id) is some(report) {
+      report.is_withdrawn or not was.is_withdrawn or report == Report { ..was, is_withdrawn: false }
+    }
+  }
+}
+
 spec fn has_new_ground(before: State, after: State) -> Bool {
   after.park != before.park or any id: Int { after.species.row(id) != before.species.row(id) }
 }

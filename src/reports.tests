@@ -54,6 +54,16 @@ test "a withdrawn report is hidden, and is widened meanwhile like any other" {
   })
 }
 
+test "a withdrawn report stays hidden while it's reworded" {
+  play(() => {
+    world = small_world()
+    (id, was) = public_rhino(world)
+    world.warden.send(Server.reports.set_withdrawn(id, true))
+    _ = world.warden.send(Server.reports.revise(id, Edit.of(was, Wording { ..was, story: "Two." })))
+    expect public_places().is_empty()
+  })
+}
+
 test "only a warden changes a report" {
   play(() => {
     world = small_world()

@@ -55,10 +55,11 @@ pub State is saved_state.Stored {
       proved require if before.hides_every_report() { after.hides_every_report() }
       proved require if before.tells_the_truth() { after.tells_the_truth() }
 
-      // Guards for these would have to blur each report afresh, so they're only proved.
+      // Guards for these would have to go through every report, so they're only proved.
       proved require blurs_each_release(before, after)
       proved require follows_the_ground(before, after)
       proved require changes_one_at_a_time(before, after)
+      proved require puts_back_on_purpose(before, after)
     }
   }
 
