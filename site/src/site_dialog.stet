@@ -12,7 +12,7 @@ pub view SiteDialog(park: Park, site: Site, on.close) {
   var draft = Draft.of(site.name)
 
   fn close_hole() {
-    detail = "It will no longer hide anything. Reports that relied on it will be widened, and will stay so if you reopen it."
+    detail = "It will no longer hide anything. Every report will be blurred again for today's map, and those that widen will stay so if you reopen it."
     if await dialog.confirm("Close {site.name}?", detail: detail, accept: "Close it") {
       await Server.places.set_closed(@id, true)
       await on.close()
