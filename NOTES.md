@@ -15,8 +15,30 @@
 3. **Is the list of water holes itself a secret?** It's taken to be public, as on a tourist map. The
    app holds names and no coordinates.
 4. **Should a water hole count as cover if it was dry on the day of the sighting?** It does once it
-   has been reopened, and so does one that was listed later, since the app keeps no history of the
-   map. Someone who kept their own could rule those out.
+   has been reopened, and so does one that was listed later. This can give a water hole away. Say
+   that a rhino is seen at an area's only open one, and the rains reopen the others before the
+   warden releases it. The report then names that area and that day, and anyone who watched the map
+   knows the rest. The app could instead save the blurred location when a sighting is logged, and
+   never release it narrower, even if the minimum was lowered. Until then, clear the queue before
+   reopening or listing a water hole.
+5. **Must two reports of the same animal hide it together?** Only each by itself does. Say that a
+   region has areas of three, three and one, and a rhino always drinks at the lone water hole. Its
+   reports name the region, which means there or the first area. If that area gains a water hole,
+   the second keeps the lone one company instead, so only the lone one fits both an old report and a
+   new one. The app could remember which areas have given company and never name them again, which
+   would make reports wider as the years go by.
+6. **Should closing a water hole widen reports that didn't rely on it?** It blurs every report again
+   for today's map. So if a small area was listed since a report was released, a closing anywhere in
+   the park can widen that report for good. Sparing those would need a new proof that elimination
+   fails. Until then, list all of a new area's or region's water holes before closing any.
+7. **Should other public text be checked for places?** Only a story is, when it's released or
+   reworded. A species' description can say "Drinks at Chudop", and a story isn't checked again when
+   it's put back, or when a place is listed or renamed. Refusing those would also stop harmless
+   text, such as where to see elephants.
+8. **Is 1,000 unreleased sightings enough for one ranger?** The brief has no limit, but without one
+   a stolen phone could fill the server. The number is `max_unreleased` in src/state.stet.
+9. **Should a half-typed sighting stay on the phone?** The browser keeps it, with its water hole,
+   until it's saved or the ranger signs out. Keeping it off would lose it at a reload.
 
 ## Rules that must always hold
 Who may see and do what:
@@ -30,11 +52,12 @@ Who may see and do what:
 What protects the animals:
 - A report's location always covers at least its species' minimum number of open water holes, even
   after the minimum is raised or a water hole is closed.
-- A rare animal's location can't be narrowed down by elimination: at least the minimum number of
+- No one report of a rare animal can be narrowed down by elimination: at least the minimum number of
   open water holes would have given the same report, even if its own has since closed.
 - A report's location never narrows, even if the minimum is lowered, or the report is withdrawn and
   put back. A water hole that a report covers is never moved or taken off the map.
-- The app widens a report only as far as the blurring takes it, since that can't be undone.
+- The app widens a report only when a water hole closes or its minimum rises, and only as far as the
+  blurring takes it, since that can't be undone.
 - A report tells the truth: its species, day and number of animals are the sighting's, and its
   location includes the water hole. A released sighting never changes.
 - Visitors see, find and count a report only once a warden has released it and its delay has passed.
@@ -68,6 +91,7 @@ What protects the animals:
   released. It can be reopened.
 - A place can be deleted only if nothing is listed or was seen in it, and no report covers it. A
   species can be deleted only if it has no sightings.
+- The review screen shows the oldest 20 sightings that are waiting, and counts the rest.
 - A search, of the reports or of the log, can have up to 200 characters.
 - A search for a place finds the reports inside it, and also those that were blurred to a wider
   place around it. The page says how many are of each kind.

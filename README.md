@@ -15,19 +15,20 @@ Open http://127.0.0.1:8081, choose **Staff sign-in**, and you're the warden. Und
 - **No report is narrowed or removed,** and no released sighting changes.
 - **A report is true to its sighting.** It has the same species, day and number of animals, and its location includes the water hole.
 - **A release is at least as wide as the blurring gives.**
-- **Closing a water hole or raising a minimum blurs again the reports that it bears on,** and each goes just as far as that takes it. No change to the map or to a species does anything else to a report.
+- **Closing a water hole blurs every report again, and raising a minimum does that species',** and each goes just as far as that takes it. No other change to the map or to a species touches a report, and any other change touches one at most.
+- **A withdrawn report is never put back along with another change to it,** such as a new story.
 - **Only a warden** releases a sighting, or changes a report, a species or the map.
 
-A server that refused every change would keep those too. That a fair one is accepted is only tested. Rows that an earlier version saved are checked at the start for their cover and their truth, but aren't blurred again.
+A server that refused every change would keep those too. That a fair one is accepted is only tested, and so is that a sighting is saved as its ranger typed it. Rows that an earlier version saved are checked at the start for their cover and their truth, but aren't blurred again.
 
 **Of the blurring** (share/blur_proof.stet and share/widening_proof.stet):
-- **It can't be undone by elimination.** If a species' minimum is more than 1, at least that many open water holes would have given the same report, even if the animal's own is now closed. That's also so each time that the report is widened, whatever maps and minimums came before. It counts the water holes that are open at that time, and is about the locations that the app chooses, and not a wider one that a warden does.
+- **No one report can be undone by elimination.** If a species' minimum is more than 1, at least that many open water holes would have given the same report, even if the animal's own is now closed. That's also so each time that the report is widened, whatever maps and minimums came before. It counts the water holes that are open at that time, and is about the locations that the app chooses, and not a wider one that a warden does. It says nothing of two reports of the same animal taken together.
 - **It goes no further than it must.** Where every area that has a water hole is large enough, it goes no wider than the area. Elsewhere, an area or a region that's large enough goes unnamed only if the small ones beside it can't hide one another. It's then the only one, and the smallest.
 
-**Of what a visitor is sent** (src/visitors.stet, src/visitors_proof.stet and src/search_spec.stet), while the server's clock is between 1970 and 9999:
+**Of a visitor's search** (src/visitors.stet, src/visitors_proof.stet and src/search_spec.stet), while the server's clock is between 1970 and 9999:
 - **A search is made over just the reports that aren't withdrawn and whose delay has passed by Namibia's date,** each of them once.
 - **Its counts are right:** the totals, and those by species, by place and by week. Its page is the right part of what it found, newest first. Whether a report has the words that were typed is only tested, and so are the length of each period, finding a place by its id, and the order within a day.
-- **Its answer is the same whatever is in the rangers' log, and whatever reports are delayed or withdrawn.** That says nothing of how long it takes. That the map and the list of species give nothing away is only tested.
+- **Its answer is the same whatever is in the rangers' log, and whatever reports are delayed or withdrawn.** That says nothing of how long it takes. That no other query gives a sighting away, such as the map or the list of species, is only tested.
 - **A delay counts as passed only once all of it has,** however late in the day the animal was seen, and no more than a day after that.
 
 **The one function that opens a saved sighting** does so just for its ranger or a warden. The compiler checks that nothing else but the store's rules and invariants can look inside. Where its contents go from there is only tested.
@@ -35,15 +36,18 @@ A server that refused every change would keep those too. That a fair one is acce
 All of this takes the store's word for what it saves and reads, and is about calls that return.
 
 ## Checked on every change, and tested
-A water hole that a report covers stays on the map, and none is listed twice, which the counts of cover rely on. Only its ranger or a warden changes a sighting.
+A water hole that a report covers stays on the map, and none is listed twice, which the counts of cover rely on. Only its ranger or a warden changes a sighting, and nobody logs one past their limit.
 
 ## Only tested
-Everything on the page, the check that a story names no place, and that a warden's release or revision publishes the place and the story that they chose. Scenes also try lost replies, races, stale screens and restarts. src/secrecy.tests compares every reply to a visitor and to another ranger, with and without a secret. src/poacher.tests tries elimination on the real server's reports, while water holes close and reopen and the minimum changes.
+Everything on the page, the check that a story names no place, and that a warden's release or revision publishes the place and the story that they chose. Scenes also try lost replies, races, stale screens and restarts. src/secrecy.tests compares every reply to a visitor and to another ranger, with and without a secret. src/poacher.tests tries elimination on the real server's reports, while water holes close and reopen and the minimum changes. test/limits.mjs sends the built server the longest searches, and all the sightings that one ranger can.
 
 ## What it can't protect against
-- A story can give a place away without naming it, and a common animal's exact report can hint at where that day's patrol went. The warden can widen or hold back either.
-- Widening or withdrawing a report doesn't take it from those who have read it. Someone who knows which water holes were dry or unlisted on the day of a sighting, or knows a species' habits, may still rule some out.
+- A story can give a place away by misspelling its name or without naming it, and a common animal's exact report can hint at where that day's patrol went. The warden can widen or hold back either. A species' description isn't checked at all.
+- Widening or withdrawing a report doesn't take it from those who have read it. Someone who knows which water holes were dry or unlisted on the day of a sighting, or knows a species' habits, may still rule some out. So may someone who compares reports of one animal from before and after a change to the map.
 - A browser keeps what's typed in a form until it's saved, and that includes a sighting.
+
+## How large it can grow
+Each visitor's search reads every report. With stories of 200 characters, that took 0.1 s at 50,000 reports and 0.35 s at 100,000. At 150,000 it needed more than a request's 256 MiB, so the first screen failed. Well before then, raise `memory` for that route (`stet doc SERVER-DEFAULTS`), or index the reports.
 
 ## Ready-made parts
 The page uses Stet's look, data table, pagination, dialogs, toasts, avatars and icons. It leaves out `combobox`, since a grouped `<select>` gives a ranger their phone's own picker, and `tree_view`, since the map has three fixed levels that read better side by side. The map is a diagram that reflows, so it needs no `zoomable`.
