@@ -8,6 +8,7 @@ import ../share/calendar { day }
 import ../share/park { Park, PlaceName }
 import ../share/wildlife { Minimum, Species }
 import ./account { signed_in }
+import ./log
 import ./people { invited }
 import ./places
 import ./releases { Pending }
@@ -24,6 +25,20 @@ pub fn small_world() -> World {
   add_area(warden, west, "Otjovasandu", ["Renostervlei", "Jakkalswater"])
   add_area(warden, east, "Namutoni", ["Chudop", "Koinachas", "Kalkheuwel"])
   add_area(warden, east, "Andoni", ["Tsumcor"])
+  with_animals(warden)
+}
+
+// Every area here can hide a rhino, so it's named until something changes.
+pub fn roomy_world() -> World {
+  warden = signed_in("warden")
+  (west, east) = (add_place(warden, 0, "West"), add_place(warden, 0, "East"))
+  add_area(warden, west, "Dolomite", ["Klippan", "Rateldraf", "Duineveld"])
+  add_area(warden, east, "Namutoni", ["Chudop", "Koinachas", "Twee Palms"])
+  add_area(warden, east, "Halali", ["Goas", "Nuamses", "Rietfontein", "Salvadora"])
+  with_animals(warden)
+}
+
+fn with_animals(warden: TestClient) -> World {
   rhino_id = warden.send(Server.species.add(rhino))
   elephant_id = warden.send(Server.species.add(elephant))
   World { warden, ranger: invited("Ndapewa").0, rhino_id, elephant_id }
@@ -33,6 +48,18 @@ pub fn World.park(self) -> Park { @warden.send(Server.places.map()) }
 
 pub fn World.id_of(self, name: Str) -> Int {
   (@park().sites.first_where(site => site.name == name) else panic("no such place")).place.id()
+}
+
+pub fn World.list(self, name: PlaceName, inside: Str) {
+  _ = add_place(@warden, @id_of(inside), name)
+}
+
+pub fn World.close(self, holes: [Str]) {
+  for hole in holes { @warden.send(Server.places.set_closed(@id_of(hole), true)) }
+}
+
+pub fn World.reopen(self, holes: [Str]) {
+  for hole in holes { @warden.send(Server.places.set_closed(@id_of(hole), false)) }
 }
 
 // Two rhinos, at dawn on the day that a scene starts.
@@ -55,6 +82,12 @@ pub fn World.old_rhino_at(self, hole: Str) -> Entry {
 
 pub fn World.log(self, entry: Entry) -> Text { @ranger.send(Server.sightings.add(entry)) }
 
+pub fn World.correct(self, id: Text, change: fn(Entry) -> Entry) {
+  saved = copy @ranger.send(Server.log.detail(id)).sighting
+  edited = Edit.of(saved.entry, change(saved.entry))
+  _ = @ranger.send(Server.sightings.correct(id, Seen.of(saved.held_because), edited))
+}
+
 pub fn World.set_rhino_minimum(self, minimum: Minimum) {
   @change_rhino(it => Species { ..it, minimum })
 }
@@ -69,6 +102,11 @@ pub fn World.queue(self) -> List<Pending> { @warden.send(Server.releases.queue()
 
 pub fn World.seen(self, id: Str) -> Seen<Pending> {
   Seen.of(@queue().first_where(it => it.id == id) else panic("it isn't in the queue"))
+}
+
+// The narrowest location that a warden can release.
+pub fn World.offered(self, id: Text) -> Text {
+  @park().name_of(@warden.send(Server.log.detail(id)).sighting.narrowest)
 }
 
 // Releases a sighting with its ranger's story.
