@@ -1,6 +1,9 @@
 // What a warden is offered when the map or the minimum changes between a sighting and its release.
+import time { Date }
 import server/scenarios { kill, start, wait }
+import ../share/blur { blur }
 import ../share/calendar { day }
+import ../share/park { Place, PlaceName, with_closed }
 import ../share/wildlife { Species }
 import ./main { play }
 import ./releases
@@ -101,4 +104,106 @@ test "a sighting from a day with too little water is released as the whole park"
     world.change_rhino(it => Species { ..it, delay_days: 0 })
     expect public_places() == ["The whole park"]
   })
+}
+
+type HoleNumber = Int where 0 <= it < 10
+type SmallMinimum = Int where 1 <= it <= 5
+type DaysAgo = Int where 0 <= it <= 2
+
+type Step =
+  | dry_up(HoleNumber)
+  | fill(HoleNumber)
+  | rains
+  | list_beside(HoleNumber)
+  | set_minimum(SmallMinimum)
+  | next_day
+
+type Steps = List<Step> where it.size <= 5
+type Drought = List<HoleNumber> where it.size <= 4
+
+// What a poacher has noted: each water hole that was dry, with each day on which it was.
+data Diary { today: Date, minimum: SmallMinimum, dry: List<(Place, Date)> = [] }
+
+test "a poacher who knows where there was water that day is left with enough of it" (
+  drought: Drought,
+  before_logging: Steps,
+  days_ago: DaysAgo,
+  before_release: Steps,
+) {
+  set_time_limit(5m)
+  watch(drought.map(at => Step.dry_up(at)) + before_logging, days_ago, before_release)
+}
+
+test "that's so when a water hole fills twice, or the park is left with too few" {
+  twice: List<Step> = [:dry_up(4), :rains, :next_day, :dry_up(4), :next_day, :rains, :next_day]
+  watch(twice, each(0, 1, 2), [:list_beside(4), :set_minimum(2)])
+
+  six: List<Step> = [:dry_up(0), :dry_up(3), :dry_up(6), :rains, :dry_up(1), :dry_up(4), :dry_up(7)]
+  watch(six + [:set_minimum(5)], 0, [:rains])
+}
+
+// A rhino is logged at each open water hole, and all are released as narrowly as the app allows.
+fn watch(before_logging: [Step], days_ago: DaysAgo, before_release: [Step]) {
+  play(() => {
+    world = roomy_world()
+    var diary = Diary { today: day("2027-03-01"), minimum: 3 }
+    for step in before_logging { take_step(world, step, edit diary) }
+
+    (seen_on, minimum) = (diary.today.plus_days(-days_ago) else never, diary.minimum)
+    map = world.park()
+    holes = map.sites.filter(site => site.is_open_hole())
+    ids = holes.map(site => rhino_on(world, site.name, "{seen_on}"))
+    dry_that_day = diary.dry.filter(it => it.1 == seen_on).map(it => it.0)
+    dry_since = diary.dry.filter(it => it.1 >= seen_on).map(it => it.0.id())
+    for step in before_release { take_step(world, step, edit diary) }
+
+    var reported = List<Place>()
+    for id in ids {
+      seen = world.seen(id)
+      world.warden.send(Server.releases.release(seen, seen.value.narrowest.id(), ""))
+      reported.push(seen.value.narrowest)
+    }
+
+    for place in reported {
+      var suspects = 0
+      for at, site in holes {
+        suspects += Int(reported[at] == place and not dry_that_day.has(site.place))
+      }
+
+      expect suspects >= minimum or minimum == 1 or place is :park
+    }
+
+    // Nor is any of them wider than it has to be.
+    (then, now) = (if minimum == 1 { map } else { with_closed(map, dry_since) }, world.park())
+    for at, site in holes {
+      expect reported[at] == blur(now, blur(then, site.place, minimum) else :park, diary.minimum)
+    }
+  })
+}
+
+// A step that would leave the park too small is passed over.
+fn take_step(world: World, step: Step, edit diary: Diary) {
+  park = world.park()
+  holes = park.sites.filter(site => site.is_hole())
+  match step {
+    :dry_up(at) => if park.cover(:park) > diary.minimum { world.close([holes[at].name]) }
+    :fill(at) => world.reopen([holes[at].name])
+    :rains => for site in holes.filter(it => it.is_closed) { world.reopen([site.name]) }
+    :list_beside(at) => {
+      name = PlaceName.of("Pan {holes.size}") else never
+      world.list(name, park.name_of(holes[at].place.parent()))
+    }
+    :set_minimum(minimum) => if minimum <= park.cover(:park) {
+      world.set_rhino_minimum(minimum)
+      diary.minimum = minimum
+    }
+    :next_day => {
+      wait(24h)
+      diary.today = diary.today.plus_days(1) else never
+    }
+  }
+
+  for site in world.park().sites.filter(it => it.is_closed) {
+    diary.dry.push((site.place, diary.today))
+  }
 }
