@@ -14,13 +14,6 @@
    phone or a bribed ranger gives away one log and not all of them.
 3. **Is the list of water holes itself a secret?** It's taken to be public, as on a tourist map. The
    app holds names and no coordinates.
-4. **Should a water hole count as cover if it was dry on the day of the sighting?** It does once it
-   has been reopened, and so does one that was listed later. This can give a water hole away. Say
-   that a rhino is seen at an area's only open one, and the rains reopen the others before the
-   warden releases it. The report then names that area and that day, and anyone who watched the map
-   knows the rest. The app could instead save the blurred location when a sighting is logged, and
-   never release it narrower, even if the minimum was lowered. Until then, clear the queue before
-   reopening or listing a water hole.
 5. **Must two reports of the same animal hide it together?** Only each by itself does. Say that a
    region has areas of three, three and one, and a rhino always drinks at the lone water hole. Its
    reports name the region, which means there or the first area. If that area gains a water hole,
@@ -53,7 +46,10 @@ What protects the animals:
 - A report's location always covers at least its species' minimum number of open water holes, even
   after the minimum is raised or a water hole is closed.
 - No one report of a rare animal can be narrowed down by elimination: at least the minimum number of
-  open water holes would have given the same report, even if its own has since closed.
+  open water holes would have given the same report, even if its own has since closed. Fixing its
+  location counts no water hole that was dry on the day of the sighting.
+- A report is never narrower than the location that was fixed for its sighting, whatever is
+  reopened, listed or lowered afterwards.
 - A report's location never narrows, even if the minimum is lowered, or the report is withdrawn and
   put back. A water hole that a report covers is never moved or taken off the map.
 - The app widens a report only when a water hole closes or its minimum rises, and only as far as the
@@ -65,6 +61,12 @@ What protects the animals:
   field notes, beyond the blurred location itself.
 
 ## Other rules
+- A sighting's narrowest location is fixed when it's logged, and afresh only when a correction
+  changes its species, water hole or day. If the minimum is above 1, each water hole that was
+  reopened on or after that day counts as closed. If too few are left, it's the whole park.
+- A release blurs that location again for today's map and minimum.
+- A sighting that was saved before locations were fixed is blurred from its water hole, until such a
+  correction. Reopenings from before then count for nothing.
 - A species whose minimum is 1 is reported at the water hole itself, or if that's closed, at the
   nearest place around it that has an open one.
 - No minimum can be more than the number of open water holes in the park.

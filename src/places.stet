@@ -1,7 +1,8 @@
 // The map. Anyone can read it, and wardens keep it.
 import calls { Edit }
 import unicode
-import server/backend { Staff, User }
+import server/backend { Staff, Tx, User }
+import ../share/calendar
 import ../share/park { Park, Place, PlaceName, Site }
 import ./access
 import ./state { State }
@@ -28,7 +29,7 @@ export mutation rename(_: Staff, edit db: State, id: Int, name: Edit<PlaceName>)
 }
 
 // For a water hole that has dried up, or has filled again.
-export mutation set_closed(_: Staff, edit db: State, id: Int, is_closed: Bool) {
+export mutation set_closed(_: Staff, edit db: State, edit tx: Tx, id: Int, is_closed: Bool) {
   at = position_of(db.park, id)
   if db.park.sites[at].place is not :hole(_, _, _) {
     fail calls.invalid("Only a water hole can be closed.")
@@ -40,6 +41,8 @@ export mutation set_closed(_: Staff, edit db: State, id: Int, is_closed: Bool) {
   if is_closed {
     check_every_species_can_hide(db)
     widening.widen_reports(edit db, none)
+  } else {
+    db.reopenings[id] = calendar.today(tx.now)
   }
 }
 
@@ -60,6 +63,7 @@ export mutation delete(staff: Staff, edit db: State, id: Int) {
   }
 
   _ = db.park.sites.remove(at)
+  _ = db.reopenings.swap_remove(id)
   check_every_species_can_hide(db)
 }
 

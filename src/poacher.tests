@@ -20,35 +20,39 @@ type Step = close(HoleNumber) | reopen(HoleNumber) | set_minimum(SmallMinimum) |
 type Steps = List<Step> where it.size <= 6
 
 test "a poacher is left with enough water holes, whatever the warden does" (
+  logged_with: SmallMinimum,
   before_release: Steps,
   after_release: Steps,
 ) {
   set_time_limit(5m)
-  watch(before_release, after_release)
+  watch(logged_with, before_release, after_release)
 }
 
 test "that's so when the lone water hole closes, before the release or after it" {
-  watch([:close(8)], [:reopen(8), :set_minimum(4)])
-  watch([], [:close(8), :restart])
+  watch(3, [:close(8)], [:reopen(8), :set_minimum(4)])
+  watch(3, [], [:close(8), :restart])
 }
 
 test "and when an area is left with no open water hole, or a common animal becomes rare" {
-  watch([:set_minimum(2)], [:close(3), :close(4), :set_minimum(3)])
-  watch([:set_minimum(1), :close(8)], [:close(0), :set_minimum(2)])
+  watch(2, [], [:close(3), :close(4), :set_minimum(3)])
+  watch(1, [:close(8)], [:close(0), :set_minimum(2)])
 }
 
 test "and when the park has no water hole to spare" {
   watch(
+    3,
     [:close(0), :close(5)],
     [:set_minimum(6), :close(8), :close(1), :set_minimum(5), :close(1), :set_minimum(6)],
   )
 }
 
-fn watch(before_release: [Step], after_release: [Step]) {
+fn watch(logged_with: SmallMinimum, before_release: [Step], after_release: [Step]) {
   play(() => {
     world = small_world()
-    holes = world.park().sites.filter(site => site.is_hole())
-    var ids = List<Text>(), minimum: SmallMinimum = 3
+    world.set_rhino_minimum(logged_with)
+    first_map = world.park()
+    holes = first_map.sites.filter(site => site.is_hole())
+    var ids = List<Text>(), minimum: SmallMinimum = logged_with
     for at, site in holes {
       ids.push(world.log(Entry { ..world.old_rhino_at(site.name), animals: at + 1 }))
     }
@@ -57,7 +61,8 @@ fn watch(before_release: [Step], after_release: [Step]) {
 
     park = world.park()
     for at, id in ids {
-      narrowest = blur(park, holes[at].place, minimum) else panic("no minimum is too large")
+      fixed = blur(first_map, holes[at].place, logged_with) else panic("no minimum is too large")
+      narrowest = blur(park, fixed, minimum) else panic("no minimum is too large")
       world.warden.send(Server.releases.release(world.seen(id), narrowest.id(), ""))
     }
 

@@ -7,7 +7,7 @@ import ../share/park { Place, PlaceName, with_closed }
 import ../share/wildlife { Species }
 import ./main { play }
 import ./releases
-import ./sightings { Entry }
+import ./sightings { Entry, at }
 import ./visitors { public_places }
 import ./world { World, roomy_world }
 
@@ -89,6 +89,41 @@ test "a waiting sighting follows the minimum, but never below where it was logge
   })
 }
 
+test "a location is fixed afresh by a new species, water hole or day, and by nothing else" {
+  play(() => {
+    world = roomy_world()
+    entry = world.rhino_at("Chudop")
+    (corrected, place) = each(
+      (Entry { ..entry, species_id: world.elephant_id }, "Chudop"),
+      (Entry { ..entry, hole_id: world.id_of("Goas") }, "Halali"),
+      (Entry { ..entry, day: day("2027-02-28") }, "Namutoni"),
+      (Entry { ..entry, time: at(7, 0), animals: 1, story: "", notes: "" }, "The whole park"),
+    )
+
+    world.set_rhino_minimum(4)
+    id = world.log(entry)
+    world.set_rhino_minimum(3)
+    world.warden.send(Server.releases.hold(world.seen(id), "Are you sure?"))
+    world.correct(id, _ => corrected)
+    expect world.offered(id) == place
+  })
+}
+
+test "a reopening counts from Namibia's date, outlasts a restart, and is made just once" {
+  play(() => {
+    world = roomy_world()
+    world.close(["Koinachas"])
+    wait(14h)  // It's now 01:00 on the 2nd in Namibia, and still the 1st in UTC.
+    world.reopen(["Koinachas"])
+    kill()
+    start([])
+    wait(48h)
+    world.reopen(["Koinachas"])
+    expect world.offered(rhino_on(world, "Chudop", "2027-03-02")) == "East"
+    expect world.offered(rhino_on(world, "Chudop", "2027-03-03")) == "Namutoni"
+  })
+}
+
 test "a sighting from a day with too little water is released as the whole park" {
   play(() => {
     world = roomy_world()
@@ -131,7 +166,7 @@ test "a poacher who knows where there was water that day is left with enough of 
   before_release: Steps,
 ) {
   set_time_limit(5m)
-  watch(drought.map(at => Step.dry_up(at)) + before_logging, days_ago, before_release)
+  watch(drought.map(i => Step.dry_up(i)) + before_logging, days_ago, before_release)
 }
 
 test "that's so when a water hole fills twice, or the park is left with too few" {
@@ -166,8 +201,8 @@ fn watch(before_logging: [Step], days_ago: DaysAgo, before_release: [Step]) {
 
     for place in reported {
       var suspects = 0
-      for at, site in holes {
-        suspects += Int(reported[at] == place and not dry_that_day.has(site.place))
+      for i, site in holes {
+        suspects += Int(reported[i] == place and not dry_that_day.has(site.place))
       }
 
       expect suspects >= minimum or minimum == 1 or place is :park
@@ -175,8 +210,8 @@ fn watch(before_logging: [Step], days_ago: DaysAgo, before_release: [Step]) {
 
     // Nor is any of them wider than it has to be.
     (then, now) = (if minimum == 1 { map } else { with_closed(map, dry_since) }, world.park())
-    for at, site in holes {
-      expect reported[at] == blur(now, blur(then, site.place, minimum) else :park, diary.minimum)
+    for i, site in holes {
+      expect reported[i] == blur(now, blur(then, site.place, minimum) else :park, diary.minimum)
     }
   })
 }
@@ -186,12 +221,12 @@ fn take_step(world: World, step: Step, edit diary: Diary) {
   park = world.park()
   holes = park.sites.filter(site => site.is_hole())
   match step {
-    :dry_up(at) => if park.cover(:park) > diary.minimum { world.close([holes[at].name]) }
-    :fill(at) => world.reopen([holes[at].name])
+    :dry_up(i) => if park.cover(:park) > diary.minimum { world.close([holes[i].name]) }
+    :fill(i) => world.reopen([holes[i].name])
     :rains => for site in holes.filter(it => it.is_closed) { world.reopen([site.name]) }
-    :list_beside(at) => {
+    :list_beside(i) => {
       name = PlaceName.of("Pan {holes.size}") else never
-      world.list(name, park.name_of(holes[at].place.parent()))
+      world.list(name, park.name_of(holes[i].place.parent()))
     }
     :set_minimum(minimum) => if minimum <= park.cover(:park) {
       world.set_rhino_minimum(minimum)

@@ -21,7 +21,12 @@ pub data Sighting {
   notes: FieldNotes,
   logged_at: Moment,
   held_because: Reason? = none,
-}
+  // No report of it is narrower than this. It's none if an earlier version saved the sighting.
+  fixed_place: Place? = none,
+} where fixed_place is none or fixed_place?.contains(hole) == true
+
+// The place that its release is blurred from.
+pub fn Sighting.starting_place(self) -> Place { @fixed_place else @hole }
 
 // What a warden has released of a sighting. It has no water hole, time of day or ranger, so nothing
 // that's worked out from reports can give those away.

@@ -38,7 +38,7 @@ pub fn Pending.of(db: State, logged: Logged) -> Pending {
     logged_on: calendar.today(logged.sighting.logged_at),
     delay_days: species.delay_days,
     minimum: species.minimum,
-    narrowest: blur(db.park, logged.sighting.hole, species.minimum)
+    narrowest: blur(db.park, logged.sighting.starting_place(), species.minimum)
       else panic("no minimum is more than the park's open water holes"),
     held_because: logged.sighting.held_because,
   }
@@ -63,8 +63,8 @@ export mutation release(
 ) {
   Logged { id, sighting, .. } = undecided(staff, db, seen)
   place = db.park.place(place_id) else fail places.gone()
-  narrowest = blur(db.park, sighting.hole, db.species_with_id(sighting.species_id).minimum)
-    else fail widening.park_too_small()
+  minimum = db.species_with_id(sighting.species_id).minimum
+  narrowest = blur(db.park, sighting.starting_place(), minimum) else fail widening.park_too_small()
   if not place.contains(narrowest) {
     message = "To hide this animal, choose {db.park.name_of(narrowest)} or a place around it."
     fail calls.invalid(message, field: "place_id")

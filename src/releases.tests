@@ -1,9 +1,13 @@
 import calls { Edit }
 import tasks
 import server/scenarios
+import ../share/calendar { day }
+import ../share/park { park_of }
 import ./main { play }
 import ./people { invited }
 import ./places
+import ./species { rhino }
+import ./state { sighting }
 import ./world { small_world }
 
 with scenarios
@@ -114,4 +118,14 @@ test "when two wardens release a sighting as its ranger deletes it, just one suc
       expect replies.all(reply => reply.status() < 500)
     })
   })
+}
+
+test "a sighting that an earlier version saved is blurred for today's map alone" {
+  var db = State { park: park_of([[3, 3]]) }
+  db.species.put(1, rhino)
+  db.reopenings[112] = day("2027-03-01")
+  logged = Logged { id: "old", ranger_id: "ann", sighting }
+  expect Pending.of(db, logged).narrowest == :area(1, 11)
+  expect Pending.of(db, Logged { ..logged, sighting: db.with_fixed_place(sighting) }).narrowest
+    == :region(1)
 }

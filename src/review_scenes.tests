@@ -6,7 +6,7 @@ import ./people { invited }
 import ./places
 import ./sightings { Entry }
 import ./visitors { public_places }
-import ./world { World, small_world }
+import ./world { World, roomy_world, small_world }
 
 with scenarios, test_tabs
 
@@ -134,14 +134,12 @@ test "a long queue is shown from its oldest, twenty at a time" {
 
 test "a location that narrows as the warden reads isn't published by their next press" {
   play(() => {
-    world = small_world()
+    world = roomy_world()
     _ = world.log(world.old_rhino_at("Chudop"))
+    world.close(["Koinachas"])
     tab = invited("Selma", :warden).0.open_tab("/review")
     expect tab.value(css("select")) == "{world.id_of("East")}"
-    for name in ["Aroe", "Okevi"] {
-      _ = world.warden.send(Server.places.add(world.id_of("Andoni"), name))
-    }
-
+    world.reopen(["Koinachas"])
     wait(3s)
     tab.click("Release Black rhino at Chudop")
     expect public_places().is_empty() and tab.has_text(css("body"), "changed since")

@@ -9,7 +9,8 @@ pub State is saved_state.Stored {
 
   fn rules(before: State, after: State, edit tx: saved_state.Tx) {
     // A new table won't compile until it's listed here.
-    State { names, park: _, species: _, sightings, reports, last_public_id: _ } = after
+    State { names, park: _, reopenings: _, species: _, sightings, reports, last_public_id: _ } =
+      after
     is_warden = tx.role >= Role.warden.rank()
 
     // ## Who may change what
@@ -89,7 +90,9 @@ fn guard_reports(before: State, after: State, edit checks: saved_state.Checks) {
 
 // Whether the map and the species are as they were.
 fn State.has_same_ground(self, before: State) -> Bool {
-  @park == before.park and @species.all_changes(before.species, (_, _, _) => false)
+  @park == before.park
+    and @reopenings == before.reopenings
+    and @species.all_changes(before.species, (_, _, _) => false)
 }
 
 // An owner is none before a sighting is logged, and after it's deleted.

@@ -36,7 +36,8 @@ export mutation load(_: Staff, edit db: State, edit tx: Tx) {
       if days_ago > 1 and dice.below(100) >= animal.percent_of_days { continue }
       day = calendar.today(tx.now - 24h * days_ago)
       sighting = invent(edit dice, animal, species_id, holes[dice.below(holes.size)], day)
-      add_sighting(edit db, edit tx, sighting, is_released: days_ago > days_unreleased)
+      fixed = db.with_fixed_place(sighting)
+      add_sighting(edit db, edit tx, fixed, is_released: days_ago > days_unreleased)
     }
   }
 }
@@ -107,6 +108,7 @@ fn add_sighting(edit db: State, edit tx: Tx, sighting: Sighting, is_released: Bo
   if not is_released { return }
 
   minimum = db.species_with_id(sighting.species_id).minimum
-  place = blur(db.park, sighting.hole, minimum) else panic("the sample park is large enough")
+  place =
+    blur(db.park, sighting.starting_place(), minimum) else panic("the sample park is large enough")
   db.reports.insert(id, Report.of(sighting, place, sighting.story))
 }

@@ -32,7 +32,7 @@ export mutation add(user: User, edit db: State, edit tx: Tx, entry: Entry) -> Te
   check_has_room(db, ranger.id)
   check_is_open(db, entry.hole_id)
   id = tx.new_id()
-  db.sightings.insert(id, Private(ranger.id, checked(db, entry, tx.now)))
+  db.sightings.insert(id, Private(ranger.id, db.with_fixed_place(checked(db, entry, tx.now))))
   id
 }
 
@@ -48,10 +48,17 @@ export mutation correct(
 ) -> Entry {
   saved = access.sighting_to_change(db, access.ranger(user), id)
   held_because.check_unchanged(saved.sighting.held_because)
-  corrected = change.over(Entry.of(saved.sighting))
-  if corrected.hole_id != saved.sighting.hole.id() { check_is_open(db, corrected.hole_id) }
+  was = saved.sighting
+  corrected = change.over(Entry.of(was))
+  if corrected.hole_id != was.hole.id() { check_is_open(db, corrected.hole_id) }
 
-  sighting = Sighting { ..checked(db, corrected, tx.now), logged_at: saved.sighting.logged_at }
+  typed = Sighting { ..checked(db, corrected, tx.now), logged_at: was.logged_at }
+  sighting = if (typed.species_id, typed.hole, typed.day) == (was.species_id, was.hole, was.day) {
+    Sighting { ..typed, fixed_place: was.fixed_place }
+  } else {
+    db.with_fixed_place(typed)
+  }
+
   db.sightings.put(id, Private(saved.ranger_id, sighting))
   corrected
 }

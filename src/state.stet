@@ -8,6 +8,7 @@ import server/private_rows { Private }
 import server/saved_state
 import server/store
 import ../share/blur { blur }
+import ../share/fixing { Reopenings }
 import ../share/park { Park, Place }
 import ../share/wildlife { Species }
 import ./records { Report, Sighting }
@@ -27,6 +28,8 @@ pub type State {
   // By user id. Show these to other staff, and not email addresses.
   pub names: store.Table<Text, UserName> = store.Table(),
   pub park: Park = Park {},
+  // Visitors aren't sent this, since it says which water holes were dry.
+  pub reopenings: Reopenings = Map(),
   pub species: store.Table<Int, Species> = store.Table(),
   pub last_public_id: Int = 0,
   // Each belongs to the ranger who logged it. access.stet says who may look inside.
@@ -48,6 +51,13 @@ pub fn State.new_public_id(edit self) -> Int {
 // For the id in a sighting or a report, whose species is never deleted.
 pub fn State.species_with_id(self, id: Int) -> Species {
   @species.get(id) else panic("a species that has been seen stays listed")
+}
+
+// Returns the sighting with its location fixed afresh.
+pub fn State.with_fixed_place(self, sighting: Sighting) -> Sighting {
+  minimum = @species_with_id(sighting.species_id).minimum
+  place = fixing.fix_location(@park, @reopenings, sighting.hole, sighting.day, minimum)
+  Sighting { ..sighting, fixed_place: place }
 }
 
 // The wardens' screens read every unreleased sighting, so no one ranger may pile up too many. This

@@ -5,7 +5,7 @@ import ../share/park { Place, hole, park_of }
 import ./sightings { at }
 import ./species { rhino }
 
-const sighting = Sighting {
+pub const sighting = Sighting {
   species_id: 1,
   hole: hole(111),
   day: day("1970-01-01"),
@@ -49,6 +49,8 @@ test "only a warden changes the map or a species" {
   expect broken_by(:ranger, db => db.species.put(2, rhino)) == rule
   expect broken_by(:warden, db => { db.park = park_of([[4, 3], [3]]) }) is none
   expect broken_by(:ranger, db => { db.park = park_of([[4, 3], [3]]) }) == rule
+  expect broken_by(:warden, db => { db.reopenings[111] = sighting.day }) is none
+  expect broken_by(:ranger, db => { db.reopenings[111] = sighting.day }) == rule
 }
 
 test "each place is listed once, inside another" {
