@@ -23,9 +23,10 @@ pub spec fn State.is_true(self, id: Text, report: Report) -> Bool {
     and report.day == seen.day
     and report.animals == seen.animals
     and report.place.contains(seen.hole)
+    and if seen.fixed_place is some(fixed) { report.place.contains(fixed) }
 }
 
-// A new report is at least as wide as its water hole is blurred to.
+// A new report is at least as wide as its water hole is blurred to, and as its fixed location is.
 spec fn blurs_each_release(before: State, after: State) -> Bool {
   every id: Text {
     if after.reports.row(id) is some(report) and before.reports.row(id) is none {
@@ -38,7 +39,62 @@ pub spec fn State.is_blurred(self, id: Text, report: Report) -> Bool {
   @sighting_of(id) is some(seen)
     and @blurred(seen.species_id, seen.hole) is some(narrowest)
     and report.place.contains(narrowest)
+    and if seen.fixed_place is some(fixed) {
+      @blurred(seen.species_id, fixed) is some(again) and report.place.contains(again)
+    }
 }
+
+// A location is fixed when a sighting is logged, and afresh only for a new species, water hole or
+// day.
+spec fn fixes_each_location(before: State, after: State) -> Bool {
+  every id: Text {
+    if after.sighting_of(id) is some(seen) {
+      if before.sighting_of(id) is some(was)
+          and (was.species_id, was.hole, was.day) == (seen.species_id, seen.hole, seen.day) {
+        seen.fixed_place == was.fixed_place
+      } else {
+        after.is_freshly_fixed(seen)
+      }
+    }
+  }
+}
+
+pub spec fn State.is_freshly_fixed(self, seen: Sighting) -> Bool {
+  @species.row(seen.species_id) is some(species)
+    and seen.fixed_place
+      == fixing.fix_location(@park, @reopenings, seen.hole, seen.day, species.minimum)
+}
+
+// A water hole that reopens is given today's date.
+spec fn dates_each_reopening(before: State, after: State, now: Moment) -> Bool {
+  every site in after.park.sites {
+    if is_dry(before.park, site.place) and is_wet(after.park, site.place) {
+      after.reopenings.get(site.place.id()) == calendar.today(now)
+    }
+  }
+}
+
+// It keeps that date until it's reopened again, or taken off the map.
+spec fn remembers_reopenings(before: State, after: State, now: Moment) -> Bool {
+  every id: Int {
+    if after.reopenings.get(id) != before.reopenings.get(id) {
+      after.reopenings.get(id) == calendar.today(now)
+          and before.park.sites.any(site => site.place.id() == id and site.is_closed)
+        or times_listed(after.park, id) < times_listed(before.park, id)
+    }
+  }
+}
+
+spec fn is_dry(park: Park, place: Place) -> Bool {
+  park.sites.any(site => site.place == place)
+    and park.sites.all(site => site.place != place or site.is_closed)
+}
+
+spec fn is_wet(park: Park, place: Place) -> Bool {
+  park.sites.all(site => site.place != place or not site.is_closed)
+}
+
+spec fn times_listed(park: Park, id: Int) -> Int { park.sites.count(site => site.place.id() == id) }
 
 pub spec fn State.sighting_of(self, id: Text) -> Sighting? {
   stored = try @sightings.row(id)

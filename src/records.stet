@@ -46,5 +46,5 @@ pub fn Report.of(sighting: Sighting, place: Place, story: Story) -> Report {
 
 pub fn Report.is_true_to(self, sighting: Sighting) -> Bool {
   (@species_id, @day, @animals) == (sighting.species_id, sighting.day, sighting.animals)
-    and @place.contains(sighting.hole)
+    and @place.contains(sighting.starting_place())
 }

@@ -57,6 +57,9 @@ pub State is saved_state.Stored {
       proved require if before.tells_the_truth() { after.tells_the_truth() }
 
       // Guards for these would have to go through every report, so they're only proved.
+      proved require fixes_each_location(before, after)
+      proved require dates_each_reopening(before, after, tx.now)
+      proved require remembers_reopenings(before, after, tx.now)
       proved require blurs_each_release(before, after)
       proved require follows_the_ground(before, after)
       proved require changes_one_at_a_time(before, after)

@@ -26,18 +26,17 @@ export mutation load(_: Staff, edit db: State, edit tx: Tx) {
   holes = add_map(edit db)
   var dice = random.new(1907)
   for animal in animals {
-    invariant only_adds_reports(old db, db)
+    invariant only_adds_reports(old db, db) and only_adds_sightings(old db, db)
 
     species_id = db.new_public_id()
     db.species.insert(species_id, animal.species)
     for days_ago in 1..=days_of_patrols {
-      invariant only_adds_reports(old db, db)
+      invariant only_adds_reports(old db, db) and only_adds_sightings(old db, db)
 
       if days_ago > 1 and dice.below(100) >= animal.percent_of_days { continue }
       day = calendar.today(tx.now - 24h * days_ago)
       sighting = invent(edit dice, animal, species_id, holes[dice.below(holes.size)], day)
-      fixed = db.with_fixed_place(sighting)
-      add_sighting(edit db, edit tx, fixed, is_released: days_ago > days_unreleased)
+      add_sighting(edit db, edit tx, sighting, is_released: days_ago > days_unreleased)
     }
   }
 }
@@ -52,6 +51,17 @@ spec fn only_adds_reports(before: State, after: State) -> Bool {
       after.is_true(id, report) and after.is_blurred(id, report)
     } else {
       true
+    }
+  }
+}
+
+// So are the sightings, and each new one has its location fixed.
+spec fn only_adds_sightings(before: State, after: State) -> Bool {
+  every id: Text {
+    if before.sighting_of(id) is some(seen) {
+      after.sighting_of(id) == seen
+    } else {
+      if after.sighting_of(id) is some(seen) { after.is_freshly_fixed(seen) }
     }
   }
 }
@@ -100,9 +110,10 @@ fn invent(
   }
 }
 
-fn add_sighting(edit db: State, edit tx: Tx, sighting: Sighting, is_released: Bool = true) {
-  claim only_adds_reports(old db, db)
+fn add_sighting(edit db: State, edit tx: Tx, invented: Sighting, is_released: Bool = true) {
+  claim only_adds_reports(old db, db) and only_adds_sightings(old db, db)
 
+  sighting = db.with_fixed_place(invented)
   id = tx.new_id()
   db.sightings.insert(id, Private(tx.user_id, sighting))
   if not is_released { return }
@@ -110,5 +121,6 @@ fn add_sighting(edit db: State, edit tx: Tx, sighting: Sighting, is_released: Bo
   minimum = db.species_with_id(sighting.species_id).minimum
   place =
     blur(db.park, sighting.starting_place(), minimum) else panic("the sample park is large enough")
+  prove blur(db.park, sighting.hole, minimum) is some(narrowest) and place.contains(narrowest)
   db.reports.insert(id, Report.of(sighting, place, sighting.story))
 }

@@ -8,6 +8,7 @@ import server/private_rows { Private }
 import server/saved_state
 import server/store
 import ../share/blur { blur }
+import ../share/calendar
 import ../share/fixing { Reopenings }
 import ../share/park { Park, Place }
 import ../share/wildlife { Species }

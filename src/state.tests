@@ -124,6 +124,15 @@ test "a report is true to its sighting" {
   expect broken_by(:warden, db => db.reports.put("nobody's", report)) == rule
 }
 
+test "a report that's narrower than its sighting's fixed location isn't true to it" {
+  var before = sample_state()
+  before.sightings.put("bo's", Private("bo", Sighting { ..sighting, fixed_place: report.place }))
+  narrower = Report { ..report, place: :area(1, 11) }
+  expect broken_by(:warden, db => db.reports.put("bo's", report), before: before) is none
+  expect broken_by(:warden, db => db.reports.put("bo's", narrower), before: before)
+    == "a report is true to its sighting"
+}
+
 test "a water hole that a report covers stays on the map" {
   expect broken_by(:warden, db => db.park.sites.retain(site => site.place != hole(211))) is none
   expect broken_by(:warden, db => db.park.sites.retain(site => site.place != hole(123)))
