@@ -38,7 +38,7 @@ Who may see and do what:
 - **Visitors** need no account. They see the map, the species and the public reports, and change
   nothing.
 - **Rangers** also log sightings. They see their own, and correct or delete them until they're
-  released.
+  released. They're sent the day on which each water hole was last reopened, and visitors aren't.
 - **Wardens** also see and correct every sighting. Only they keep the map and the species, release
   sightings, change reports and manage accounts.
 
@@ -64,7 +64,8 @@ What protects the animals:
 - A sighting's narrowest location is fixed when it's logged, and afresh only when a correction
   changes its species, water hole or day. If the minimum is above 1, each water hole that was
   reopened on or after that day counts as closed. If too few are left, it's the whole park.
-- A release blurs that location again for today's map and minimum.
+- A release blurs that location again for today's map and minimum. Where that's wider than today's
+  map alone would give, the review screen says why.
 - A sighting that was saved before locations were fixed is blurred from its water hole, until such a
   correction. Reopenings from before then count for nothing.
 - A species whose minimum is 1 is reported at the water hole itself, or if that's closed, at the

@@ -19,6 +19,7 @@ test "each route keeps users apart" with scenarios {
     :shared("/_calls/account/join"),
     :shared("/_calls/reset/*"),
     :shared("/_calls/places/map"),
+    :shared("/_calls/places/reopenings"),
     :shared("/_calls/species/list"),
     :shared("/_calls/species/one"),
     :shared("/_calls/visitors/browse"),
@@ -60,7 +61,7 @@ fn set_up_users(name: Str) -> Customer {
     staff_only: [
       "/_calls/account/check_is_warden",
       "/_calls/people/*",
-      "/_calls/places/* except /_calls/places/map",
+      "/_calls/places/* except /_calls/places/map /_calls/places/reopenings",
       "/_calls/releases/*",
       "/_calls/reports/*",
       "/_calls/sample/*",

@@ -3,12 +3,19 @@ import calls { Edit }
 import unicode
 import server/backend { Staff, Tx, User }
 import ../share/calendar
+import ../share/fixing { Reopenings }
 import ../share/park { Park, Place, PlaceName, Site }
 import ./access
 import ./state { State }
 import ./widening
 
 export query map(_user: User?, db: State) -> Park by anyone { db.park }
+
+// A ranger's page needs these to show where a sighting will be reported.
+export query reopenings(user: User, db: State) -> Reopenings {
+  _ = access.ranger(user)
+  db.reopenings
+}
 
 // Adds a region to the park, an area to a region or a water hole to an area, and returns its id.
 export mutation add(_: Staff, edit db: State, parent_id: Int, name: PlaceName) -> Int {

@@ -1,5 +1,7 @@
 import server/scenarios { anonymous }
+import ../share/calendar { day }
 import ./main { play }
+import ./people { invited }
 import ./visitors { public_places }
 import ./world { small_world }
 
@@ -39,6 +41,25 @@ test "a closed water hole isn't counted until it's reopened" {
 
     expect world.warden.send(Server.places.set_closed(world.id_of("East"), true)) fails e
       and e.message == "Only a water hole can be closed."
+  })
+}
+
+test "only staff are told when a water hole was reopened, for as long as it's on the map" {
+  play(() => {
+    world = small_world()
+    (map, id) = (world.park(), world.id_of("Chudop"))
+    world.close(["Chudop"])
+    world.reopen(["Chudop"])
+    expect anonymous().send(Server.places.map()) == map
+    expect world.ranger.send(Server.places.reopenings()).get(id) == day("2027-03-01")
+
+    (former, former_id) = invited("Tuli")
+    world.warden.send(Server.people.set_role(former_id, :visitor))
+    expect former.send(Server.places.reopenings()) fails e and e.kind is :forbidden
+    expect anonymous().send(Server.places.reopenings()) fails e and e.kind is :signed_out
+
+    world.warden.send(Server.places.delete(id))
+    expect world.ranger.send(Server.places.reopenings()).size == 0
   })
 }
 

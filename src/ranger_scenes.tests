@@ -5,7 +5,7 @@ import server/scenarios { wait }
 import ./log { log_one_of_each }
 import ./main { play }
 import ./people { invited }
-import ./world { small_world }
+import ./world { roomy_world, small_world }
 import ./releases
 import ./places
 
@@ -37,6 +37,43 @@ test "a ranger abroad logs a sighting in Namibian time, and sees what visitors w
     tab.click("Log it")
     expect tab.address() == "/log" and tab.is_visible("Mar 1, 2027, 06:15")
     expect world.queue().map(it => it.entry) == [world.rhino_at("Chudop")]
+  })
+}
+
+test "a ranger is shown the location that a late sighting will be given" {
+  play(() => {
+    world = roomy_world()
+    world.close(["Koinachas"])
+    world.reopen(["Koinachas"])
+    wait(24h)
+    tab = world.ranger.open_tab("/log/new")
+    fill_in_rhino(tab)
+    expect tab.texts(css(".preview .location")) == ["Namutoni area, among 3 water holes"]
+    tab.type("Day", "2027-03-01")
+    expect tab.texts(css(".preview .location")) == ["East region, among 7 water holes"]
+    tab.click("Log it")
+    expect world.offered(world.queue()[0].id) == "East"
+  })
+}
+
+test "a ranger is shown whether a correction keeps the location that was fixed" {
+  play(() => {
+    world = roomy_world()
+    world.set_rhino_minimum(4)
+    id = world.log(world.rhino_at("Chudop"))
+    world.set_rhino_minimum(3)
+    (field, typed, place) = each(
+      ("How many", "3", "The whole park"),
+      ("Species", "Elephant", "Chudop"),
+      ("Water hole", "Goas", "Halali"),
+      ("Day", "2027-02-28", "Namutoni"),
+    )
+
+    tab = world.ranger.open_tab("/log/{id}/correct")
+    tab.type(field, typed)
+    expect tab.has_text(css(".preview .location"), place)
+    tab.click("Save")
+    expect world.offered(id) == place
   })
 }
 

@@ -25,6 +25,7 @@ pub data Pending {
   logged_on: Date,
   delay_days: DelayDays,
   minimum: Minimum,
+  starting_place: Place,  // This was fixed when the sighting was logged.
   narrowest: Place,  // This changes with the map, and is published unless the warden widens it.
   held_because: Text?,
 }
@@ -38,6 +39,7 @@ pub fn Pending.of(db: State, logged: Logged) -> Pending {
     logged_on: calendar.today(logged.sighting.logged_at),
     delay_days: species.delay_days,
     minimum: species.minimum,
+    starting_place: logged.sighting.starting_place(),
     narrowest: blur(db.park, logged.sighting.starting_place(), species.minimum)
       else panic("no minimum is more than the park's open water holes"),
     held_because: logged.sighting.held_because,

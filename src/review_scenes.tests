@@ -31,6 +31,27 @@ test "a new sighting reaches the warden's queue, with the locations that may be 
   })
 }
 
+test "a warden is told why a location is wider than today's map would make it" {
+  play(() => {
+    world = roomy_world()
+    world.close(["Koinachas", "Twee Palms"])
+    for hole in ["Chudop", "Klippan"] { _ = world.log(world.old_rhino_at(hole)) }
+    tab = world.warden.open_tab("/review")
+    usual = "It has to hide among 3 water holes."
+    expect tab.texts(css("form small")) == [copy usual, copy usual]
+
+    world.reopen(["Koinachas", "Twee Palms"])
+    tab.reload()
+    expect tab.texts(css("form small")) == [
+      "Today's map alone would allow Namutoni area. But this location was fixed when it was logged, for the water on that day and the minimum then, and it never narrows.",
+      usual,
+    ]
+
+    tab.click("Release Black rhino at Chudop")
+    expect public_places() == ["East"]
+  })
+}
+
 test "a warden is warned of an old date and of a story that names a place, and then releases" {
   play(() => {
     world = small_world()

@@ -7,9 +7,11 @@ import time { TimeOfDay }
 import widgets/toasts
 import ../../share/blur { blur }
 import ../../share/calendar
-import ../../share/park { Park }
+import ../../share/fixing { Reopenings }
+import ../../share/park { Park, Place }
 import ../../src/log
 import ../../src/places
+import ../../src/releases { Pending }
 import ../../src/sightings { Entry }
 import ../../src/species { Listed }
 import ./layout { Field, RangerPage }
@@ -18,6 +20,7 @@ import ./spoor { Emblem }
 
 view NewEntryScreen() at "/log/new" in RangerPage {
   live park = await Server.places.map()
+  live reopenings = await Server.places.reopenings()
   live listed = await Server.species.list()
   var opened_at = Clock.now()
   var draft = Draft<Entry>.blank().preset((edit entry) => {
@@ -49,7 +52,13 @@ view NewEntryScreen() at "/log/new" in RangerPage {
             <button class="primary">"Log it"</button>
           </footer>
         </form>
-        <Preview entry={@draft.value()} park={@park} listed={@listed}/>
+        <Preview
+          entry={@draft.value()}
+          saved={none}
+          park={@park}
+          reopenings={@reopenings}
+          listed={@listed}
+        />
       </div>
     }
   </main>
@@ -57,6 +66,7 @@ view NewEntryScreen() at "/log/new" in RangerPage {
 
 view CorrectEntryScreen(id: Text) at "/log/{id}/correct" in RangerPage {
   live park = await Server.places.map()
+  live reopenings = await Server.places.reopenings()
   live listed = await Server.species.list()
   live detail = await Server.log.detail(id)
   live hold = calls.deciding_on(@detail.sighting.held_because)
@@ -82,7 +92,13 @@ view CorrectEntryScreen(id: Text) at "/log/{id}/correct" in RangerPage {
           <button class="primary">"Save"</button>
         </footer>
       </form>
-      <Preview entry={@draft.value()} park={@park} listed={@listed}/>
+      <Preview
+        entry={@draft.value()}
+        saved={@detail.sighting}
+        park={@park}
+        reopenings={@reopenings}
+        listed={@listed}
+      />
     </div>
   </main>
 }
@@ -144,12 +160,20 @@ view HoleOptions(park: Park, chosen_id: Int?) {
   }
 }
 
-view Preview(entry: Entry?, park: Park, listed: List<Listed>) {
+view Preview(
+  entry: Entry?,
+  saved: Pending?,
+  park: Park,
+  reopenings: Reopenings,
+  listed: List<Listed>,
+) {
   <section class="stack preview">
     <h2>"What visitors will see"</h2>
     if entry is some(it) and park.place(it.hole_id) is some(hole) {
       species = species_in(listed, it.species_id)
-      place = blur(park, hole, species.minimum) else return
+      start = kept_place(saved, it)
+        else fixing.fix_location(park, reopenings, hole, it.day, species.minimum)
+      place = blur(park, start, species.minimum) else return
       <div class="report">
         <Emblem spoor={species.spoor}/>
         <ReportText
@@ -167,4 +191,11 @@ view Preview(entry: Entry?, park: Park, listed: List<Listed>) {
     }
     <p class="muted">"They never see the time, your name or your field notes."</p>
   </section>
+}
+
+// Returns none unless this is a correction that leaves the sighting's location as it was fixed.
+fn kept_place(saved: Pending?, entry: Entry) -> Place? {
+  Pending { entry: was, starting_place, .. } = try saved
+  is_kept = (entry.species_id, entry.hole_id, entry.day) == (was.species_id, was.hole_id, was.day)
+  if is_kept { starting_place } else { none }
 }
