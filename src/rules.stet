@@ -51,6 +51,11 @@ pub State is saved_state.Stored {
     kept_frozen = tx.keeps_rule("a released sighting never changes", keeps_released(before, after))
     proved require kept_frozen
 
+    tx.guard_rule(
+      "no story is published while it names a place or a better-protected species",
+      vets_stories(before, after),
+    )
+
     // `invariants` guards these two, and here it's proved that no mutation trips those guards.
     if not tx.skips_proof {
       proved require if before.hides_every_report() { after.hides_every_report() }
@@ -132,6 +137,20 @@ fn keeps_holes(before: State, after: State) -> Bool {
 fn keeps_released(before: State, after: State) -> Bool {
   after.sightings.all_changes(before.sightings, (id, old_row, _) => {
     old_row is none or not before.reports.has(id)
+  })
+}
+
+// A story is published when it's released, reworded or put back.
+fn vets_stories(before: State, after: State) -> Bool {
+  after.reports.all_changes(before.reports, (_, old_report, new_report) => {
+    report = new_report else return true
+    if old_report is some(was) and was.story == report.story {
+      if report.is_withdrawn or not was.is_withdrawn { return true }
+    }
+
+    own = after.species.get(report.species_id) else return true  // The invariants refuse that.
+    stories.place_named_in(after.park, report.story) is none
+      and stories.rarer_species_named_in(after.species.all().values(), own, report.story) is none
   })
 }
 

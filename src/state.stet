@@ -14,6 +14,7 @@ import ../share/park { Park, Place }
 import ../share/wildlife { Species }
 import ./records { Report, Sighting }
 import ./roles { Role }
+import ./stories
 
 // A form shows the message that follows each `where`.
 pub type UserName = Text

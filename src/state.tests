@@ -133,6 +133,26 @@ test "a report that's narrower than its sighting's fixed location isn't true to 
     == "a report is true to its sighting"
 }
 
+test "no story is published while it names a place or a better-protected species" {
+  rule = "no story is published while it names a place or a better-protected species"
+  var before = sample_state()
+  before.species.put(2, Species { ..rhino, name: "Pangolin", delay_days: 30 })
+  telling = Report { ..report, story: each("At water hole 111.", "A pangolin passed.") }
+  hidden = Report { ..telling, is_withdrawn: true }
+  for id in ["bo's", "released"] {
+    expect broken_by(:warden, db => db.reports.put(id, telling), before: before) == rule
+    expect broken_by(:warden, db => db.reports.put(id, hidden), before: before) == rule
+  }
+
+  before.reports.put("released", telling)
+  for fair in [copy hidden, Report { ..telling, place: :park }] {
+    expect broken_by(:warden, db => db.reports.put("released", fair), before: before) is none
+  }
+
+  before.reports.put("released", hidden)
+  expect broken_by(:warden, db => db.reports.put("released", telling), before: before) == rule
+}
+
 test "a water hole that a report covers stays on the map" {
   expect broken_by(:warden, db => db.park.sites.retain(site => site.place != hole(211))) is none
   expect broken_by(:warden, db => db.park.sites.retain(site => site.place != hole(123)))
