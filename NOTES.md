@@ -56,6 +56,8 @@ What protects the animals:
   blurring takes it, since that can't be undone.
 - A report tells the truth: its species, day and number of animals are the sighting's, and its
   location includes the water hole. A released sighting never changes.
+- No story is released, reworded or put back while it names a place or a better-protected species,
+  which is one with a longer delay or a higher minimum than the report's own.
 - Visitors see, find and count a report only once a warden has released it and its delay has passed.
 - Nothing that a visitor is sent depends on the exact water hole, the time of day, the ranger or the
   field notes, beyond the blurred location itself.
@@ -79,9 +81,14 @@ What protects the animals:
 - A sighting can't be in the future, give or take a quarter of an hour for a phone's clock.
 - Nobody can have more than 1,000 unreleased sightings, counting those that are held back. Past that
   they can't log another until one is released or deleted.
-- A story that names a place on the map is refused when it's released or reworded, whatever its
-  case, accents, punctuation and click signs, and even if the name's words are run together. The
-  warden has the last word on the story's wording.
+- A text names a place on the map whatever its case, accents, punctuation and click signs, and even
+  if the name's words are run together.
+- A story names a species if it has, in the same way, its whole name or that name's last word, with
+  or without a final "s" or "es". So "a wild dog" names "Wild dogs", and "a badger" names
+  "Honey-badger". The last word alone doesn't count if the report's own species ends in it too,
+  unless it's the other's whole name.
+- A story's refusal says which place or species it names. Withdrawing and widening are never refused
+  for the story. The warden has the last word on its wording.
 - A warden can choose a wider location than the app does, at release or later.
 - A release is refused, and can be made again, if the sighting, its species' protection or the
   location that the app chose has changed since it was shown.

@@ -5,7 +5,6 @@ import ../share/wildlife { Species }
 import ./log
 import ./main { play }
 import ./records { Story }
-import ./releases
 import ./reports { Wording }
 import ./sightings { Entry }
 import ./species { rhino }

@@ -72,7 +72,7 @@ export mutation release(
     fail calls.invalid(message, field: "place_id")
   }
 
-  stories.check_names_no_place(db.park, story)
+  stories.check_can_publish(db, sighting.species_id, story)
   db.reports.insert(id, Report.of(sighting, place, story))
 }
 

@@ -20,7 +20,7 @@ export mutation revise(_: Staff, edit db: State, id: Text, change: Edit<Wording>
     fail calls.invalid("A released location can be widened, but never narrowed.", field: "place_id")
   }
 
-  if story != saved.story { stories.check_names_no_place(db.park, story) }
+  if story != saved.story { stories.check_can_publish(db, saved.species_id, story) }
   db.reports.put(id, Report { ..saved, place, story })
   Wording { place_id, story }
 }
@@ -28,6 +28,10 @@ export mutation revise(_: Staff, edit db: State, id: Text, change: Edit<Wording>
 // A withdrawn report is hidden from visitors, and keeps its location in case it's put back.
 export mutation set_withdrawn(_: Staff, edit db: State, id: Text, is_withdrawn: Bool) {
   saved = db.reports.get(id) else fail not_released()
+  if saved.is_withdrawn and not is_withdrawn {
+    stories.check_can_publish(db, saved.species_id, saved.story)
+  }
+
   db.reports.put(id, Report { ..saved, is_withdrawn })
 }
 

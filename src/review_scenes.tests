@@ -1,10 +1,12 @@
 // How a warden releases sightings, through the page.
 import test_tabs { BrowserTab, css }
 import server/scenarios { becomes_true, wait }
+import ../share/wildlife { Species }
 import ./main { play }
 import ./people { invited }
 import ./places
 import ./sightings { Entry }
+import ./species
 import ./visitors { public_places }
 import ./world { World, roomy_world, small_world }
 
@@ -134,6 +136,28 @@ test "a warden widens a report, withdraws it and puts it back" {
     wait(1s)
     tab.click("Put back")
     expect tab.is_visible("Public") and public_places() == ["The whole park"]
+  })
+}
+
+test "a warden is told why a report can't be put back, and rewords it" {
+  play(() => {
+    world = small_world()
+    id = world.log(Entry { ..world.old_rhino_at("Chudop"), story: "A pangolin shuffled past." })
+    world.release(id, "East")
+    pangolin = Species { name: "Pangolin", delay_days: 30, minimum: 3 }
+    _ = world.warden.send(Server.species.add(pangolin))
+    tab = world.warden.open_tab("/log/{id}")
+    tab.click("Withdraw")
+    wait(1s)
+    tab.click("Put back")
+    expect tab.has_text(css("body"), "The story names Pangolin, which is better protected.")
+    expect public_places().is_empty()
+
+    tab.click("Widen or reword")
+    tab.type("Story for visitors", "On the move.")
+    tab.click("Save")
+    tab.click("Put back")
+    expect public_places() == ["East"]
   })
 }
 

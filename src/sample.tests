@@ -20,12 +20,11 @@ test "a warden can load the sample into an empty park, once" with scenarios {
   })
 }
 
-test "none of the sample's stories names a place" {
+test "none of the sample's stories names a place or a better-protected species" {
   var db = State {}
   _ = add_map(edit db)
-  for animal in animals {
-    for (_, story) in animal.stories {
-      expect stories.check_names_no_place(db.park, story) succeeds
-    }
+  for id, animal in animals { db.species.put(id, animal.species) }
+  for id, animal in animals {
+    for (_, story) in animal.stories { expect stories.check_can_publish(db, id, story) succeeds }
   }
 }

@@ -5,10 +5,17 @@ import text_search
 import unicode
 import ../share/park { Park }
 import ../share/wildlife { Species }
+import ./state { State }
 
-pub fn check_names_no_place(park: Park, story: Str) {
-  if place_named_in(park, story) is some(name) {
+pub fn check_can_publish(db: State, species_id: Int, story: Str) {
+  if place_named_in(db.park, story) is some(name) {
     fail calls.invalid("The story names {name}. Leave places out of it.", field: "story")
+  }
+
+  own = db.species_with_id(species_id)
+  if rarer_species_named_in(db.species.all().values(), own, story) is some(name) {
+    message = "The story names {name}, which is better protected. Leave that animal out of it."
+    fail calls.invalid(message, field: "story")
   }
 }
 

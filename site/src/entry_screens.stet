@@ -134,7 +134,7 @@ view EntryFields(edit entry: Draft<Entry>, park: Park, listed: List<Listed>) {
       "Story for visitors"
       <textarea
         value={edit @entry.story}
-        placeholder="What were they doing? Leave out places and landmarks."
+        placeholder="What were they doing? Leave out places, landmarks and rarer animals."
       ></textarea>
     </label>
   </div>
