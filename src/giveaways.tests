@@ -7,7 +7,7 @@ import ./main { play }
 import ./records { Story }
 import ./reports { Wording }
 import ./sightings { Entry }
-import ./species { rhino }
+import ./species { elephant, rhino }
 import ./visitors { public_places }
 import ./world { World, roomy_world }
 
@@ -98,5 +98,25 @@ test "a story that has come to name a species or a place stays up, but isn't put
     revise(world, id, it => Wording { ..it, story: "A mud bath." })
     world.warden.send(putting_back)
     expect public_places() == ["East"]
+  })
+}
+
+test "a protected species' description can't name a place, but its protection can always change" {
+  play(() => {
+    world = roomy_world()
+    refusal =
+      "The description names Chudop. Leave places out of it, since this animal is protected."
+    expect world.change_rhino(it => Species { ..it, about: "Drinks at Chudop" }) fails e
+      and e.message == refusal
+    cheetah = Species { ..rhino, name: "Cheetah", about: "Drinks at Chudop" }
+    expect world.warden.send(Server.species.add(cheetah)) fails e and e.message == refusal
+
+    described = Species { ..elephant, about: "Drinks at Chudop" }
+    protected = Species { ..described, minimum: 3 }
+    _ = world.warden.send(Server.species.change(world.elephant_id, Edit.of(elephant, described)))
+    _ = world.warden.send(Server.species.change(world.elephant_id, Edit.of(described, protected)))
+    moved = Edit.of(protected, Species { ..protected, about: "Drinks at Goas" })
+    expect world.warden.send(Server.species.change(world.elephant_id, moved)) fails e
+      and e.message.starts_with("The description names Goas.")
   })
 }
