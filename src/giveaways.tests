@@ -120,3 +120,16 @@ test "a protected species' description can't name a place, but its protection ca
       and e.message.starts_with("The description names Goas.")
   })
 }
+
+test "a new description is judged by the protection that's saved along with it" {
+  play(() => {
+    world = roomy_world()
+    (id, was) = each((world.rhino_id, rhino), (world.elephant_id, elephant))
+    (delay_days, minimum, status) = each((0, 1, 200), (1, 1, 400), (0, 2, 400))
+    changed = Species { ..was, about: "Fond of twee-palms.", delay_days, minimum }
+    changing = Server.species.change(id, Edit.of(was, changed))
+    expect world.warden.post_call(changing).status() == status
+    adding = Server.species.add(Species { ..changed, name: "Lion" })
+    expect world.warden.post_call(adding).status() == status
+  })
+}

@@ -56,6 +56,11 @@ pub State is saved_state.Stored {
       vets_stories(before, after),
     )
 
+    tx.guard_rule(
+      "no protected species is given a description that names a place",
+      vets_descriptions(before, after),
+    )
+
     // `invariants` guards these two, and here it's proved that no mutation trips those guards.
     if not tx.skips_proof {
       proved require if before.hides_every_report() { after.hides_every_report() }
@@ -151,6 +156,15 @@ fn vets_stories(before: State, after: State) -> Bool {
     own = after.species.get(report.species_id) else return true  // The invariants refuse that.
     stories.place_named_in(after.park, report.story) is none
       and stories.rarer_species_named_in(after.species.all().values(), own, report.story) is none
+  })
+}
+
+fn vets_descriptions(before: State, after: State) -> Bool {
+  after.species.all_changes(before.species, (_, old_species, new_species) => {
+    species = new_species else return true
+    old_species?.about == species.about
+      or (species.delay_days, species.minimum) == (0, 1)
+      or stories.place_named_in(after.park, species.about) is none
   })
 }
 

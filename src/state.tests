@@ -153,6 +153,18 @@ test "no story is published while it names a place or a better-protected species
   expect broken_by(:warden, db => db.reports.put("released", telling), before: before) == rule
 }
 
+test "no protected species is given a description that names a place" {
+  common = Species { name: "Lion", about: "Drinks at water hole 111.", delay_days: 0, minimum: 1 }
+  protected = each(Species { ..common, delay_days: 1 }, Species { ..common, minimum: 2 })
+  expect broken_by(:warden, db => db.species.put(2, common)) is none
+  expect broken_by(:warden, db => db.species.put(each(1, 2), protected))
+    == "no protected species is given a description that names a place"
+
+  var before = sample_state()
+  before.species.put(2, common)
+  expect broken_by(:warden, db => db.species.put(2, protected), before: before) is none
+}
+
 test "a water hole that a report covers stays on the map" {
   expect broken_by(:warden, db => db.park.sites.retain(site => site.place != hole(211))) is none
   expect broken_by(:warden, db => db.park.sites.retain(site => site.place != hole(123)))
