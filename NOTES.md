@@ -89,6 +89,9 @@ What protects the animals:
   unless it's the other's whole name.
 - A story's refusal says which place or species it names. Withdrawing and widening are never refused
   for the story. The warden has the last word on its wording.
+- A description that names a place is refused if its species has a delay, or a minimum above 1. It's
+  checked when the species is added or the description changes, so it never stops a warden from
+  changing only the protection.
 - A warden can choose a wider location than the app does, at release or later.
 - A release is refused, and can be made again, if the sighting, its species' protection or the
   location that the app chose has changed since it was shown.

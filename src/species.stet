@@ -5,6 +5,7 @@ import server/backend { Staff, User }
 import ../share/wildlife { Species }
 import ./access
 import ./state { State }
+import ./stories
 import ./widening
 
 pub data Listed { key id: Int, species: Species }
@@ -23,6 +24,7 @@ export query one(_user: User?, db: State, id: Int) -> Species by anyone {
 export mutation add(_: Staff, edit db: State, species: Species) -> Int {
   id = db.new_public_id()
   check_can_list(db, id, species)
+  check_description(db, species)
   db.species.insert(id, species)
   id
 }
@@ -32,6 +34,7 @@ export mutation change(_: Staff, edit db: State, id: Int, species: Edit<Species>
   saved = db.species.get(id) else fail gone()
   changed = species.over(saved)
   check_can_list(db, id, changed)
+  if changed.about != saved.about { check_description(db, changed) }
   db.species.put(id, changed)
   if changed.minimum > saved.minimum { widening.widen_reports(edit db, id) }
   changed
@@ -62,5 +65,14 @@ fn check_can_list(db: State, id: Int, species: Species) {
     if row.key() != id and unicode.name_key(row.value().name) == unicode.name_key(species.name) {
       fail calls.invalid("There's already a species with that name.", field: "name")
     }
+  }
+}
+
+fn check_description(db: State, species: Species) {
+  is_protected = species.delay_days > 0 or species.minimum > 1
+  if is_protected and stories.place_named_in(db.park, species.about) is some(name) {
+    message =
+      "The description names {name}. Leave places out of it, since this animal is protected."
+    fail calls.invalid(message, field: "about")
   }
 }

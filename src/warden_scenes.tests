@@ -1,8 +1,10 @@
 // How a warden sets up the park, through the page.
 import test_tabs { BrowserTab, css, open_tab }
 import server/scenarios
+import ../share/wildlife { Species }
 import ./account { signed_in }
 import ./main { play }
+import ./species
 import ./visitors { public_places }
 import ./world { small_world }
 
@@ -91,6 +93,23 @@ test "a warden is warned before a change to a species moves its reports" {
     expect tab.count(css(".alert")) == 2
     tab.click("Save")
     expect tab.is_visible("Delayed 13 days") and public_places() == ["The whole park"]
+  })
+}
+
+test "a warden protects a species whatever its description says, but can't then name a place" {
+  play(() => {
+    world = small_world()
+    lion = Species { name: "Lion", about: " Drinks\r\nat Chudop \n", delay_days: 0, minimum: 1 }
+    id = world.warden.send(Server.species.add(lion))
+    tab = world.warden.open_tab("/animals/{id}/edit")
+    tab.type("Water holes to hide among", "2")
+    tab.click("Save")
+    expect tab.is_visible("Among 2+ water holes")
+
+    tab.click("Edit Lion")
+    tab.type("About it, for visitors", "Drinks at Klippan")
+    tab.click("Save")
+    expect tab.has_text(css("form"), "The description names Klippan.")
   })
 }
 
