@@ -4,6 +4,7 @@ import server/scenarios
 import ../share/wildlife { Species }
 import ./account { signed_in }
 import ./main { play }
+import ./places
 import ./species
 import ./visitors { public_places }
 import ./world { small_world }
@@ -58,6 +59,20 @@ test "the sample park is offered only while there's no map" {
     tab.click("Load a sample park")
     expect tab.has_text(css("hgroup"), "Open: 35 water holes.")
     expect not tab.is_visible("Load a sample park")
+  })
+}
+
+test "a warden is asked before the sample park is loaded, and can cancel" {
+  play(() => {
+    warden = signed_in("warden")
+    tab = warden.open_tab("/park")
+    tab.click("Load a sample park")
+    expect warden.send(Server.places.map()).sites.is_empty()
+    expect tab.has_text(css("dialog"), "Its map and its made-up reports can't be deleted.")
+
+    tab.click("Cancel")
+    expect warden.send(Server.places.map()).sites.is_empty()
+    expect warden.send(Server.species.list()).is_empty() and tab.is_visible("Load a sample park")
   })
 }
 
