@@ -99,7 +99,8 @@ What protects the animals:
   queue, but a correction is refused if the hold has changed since it was shown.
 - A warden can withdraw a report from public view, and put it back.
 - No two species share a name, and nor do two places of the same kind.
-- A warden can load a sample park, but only while there's no map.
+- A warden can load a sample park, but only while there's no map. They're asked first, and told
+  that its map and made-up reports can't be deleted.
 - A closed water hole hides nothing and takes no new sightings, though earlier ones can still be
   released. It can be reopened.
 - A place can be deleted only if nothing is listed or was seen in it, and no report covers it. A

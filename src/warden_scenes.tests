@@ -56,7 +56,7 @@ test "a warden closes a water hole, which widens a report, and reopens it" {
 test "the sample park is offered only while there's no map" {
   play(() => {
     tab = signed_in("warden").open_tab("/park")
-    tab.click("Load a sample park")
+    for button in ["Load a sample park", "Load it"] { tab.click(button) }
     expect tab.has_text(css("hgroup"), "Open: 35 water holes.")
     expect not tab.is_visible("Load a sample park")
   })

@@ -1,5 +1,6 @@
 // Where a warden keeps the map.
 import icons { Icon }
+import widgets/dialog
 import ../../share/park { Park, Place, Site }
 import ../../src/places
 import ../../src/sample
@@ -35,12 +36,19 @@ view ParkScreen() at "/park" in WardenPage {
 }
 
 view FirstSteps() {
+  fn load_sample() {
+    detail = "Its map and its made-up reports can't be deleted. Don't load it where you'll keep a real park."
+    if await dialog.confirm("Load the sample park?", detail: detail, accept: "Load it", is_destructive: true) {
+      await Server.sample.load()
+    }
+  }
+
   <div class="empty">
     <h2>"Begin with the map"</h2>
     <p>
       "Add a region below, then its areas, and then their water holes. List the animals after that."
     </p>
-    <button on.click={await Server.sample.load()}>"Load a sample park"</button>
+    <button on.click={await load_sample()}>"Load a sample park"</button>
     <small>
       "The sample is for trying the app. Its reports can be withdrawn, but not deleted."
     </small>
