@@ -1,4 +1,5 @@
 // What a warden is offered when the map or the minimum changes between a sighting and its release.
+import tasks
 import time { Date }
 import server/scenarios { kill, start, wait }
 import ../share/blur { blur }
@@ -6,6 +7,7 @@ import ../share/calendar { day }
 import ../share/park { Place, PlaceName, with_closed }
 import ../share/wildlife { Species }
 import ./main { play }
+import ./places
 import ./releases
 import ./sightings { Entry, at }
 import ./visitors { public_places }
@@ -138,6 +140,23 @@ test "a sighting from a day with too little water is released as the whole park"
     world.warden.send(Server.releases.release(world.seen(id), 0, ""))
     world.change_rhino(it => Species { ..it, delay_days: 0 })
     expect public_places() == ["The whole park"]
+  })
+}
+
+test "a sighting that races the rains is fixed for the drought, whichever comes first" {
+  play(() => {
+    simulate(only: [], () => {
+      world = roomy_world()
+      world.close(["Koinachas"])
+      logging = Server.sightings.add(world.rhino_at("Chudop"))
+      reopening = Server.places.set_closed(world.id_of("Koinachas"), false)
+      replies = tasks.map_index(2, i => {
+        if i == 0 { world.ranger.post_call(logging) } else { world.warden.post_call(reopening) }
+      })
+
+      expect replies.all(reply => reply.status() == 200)
+      expect world.offered(world.queue()[0].id) == "East"
+    })
   })
 }
 
