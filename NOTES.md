@@ -1,43 +1,20 @@
 # Notes
 
 ## Open questions
-1. **Is it enough for a place to cover the minimum?** Not against someone who knows how the app
-   works. Say that a region has one area of five water holes and another of one, and the rhino's
-   minimum is three. If sightings in the large area were reported by that area, then every report
-   that named the region would come from the lone water hole. So the app sometimes widens further
-   than the brief asks: when too few water holes are left over to hide one another, the smallest
-   area (or region) that's large enough is reported along with them. That goes on even if all of
-   those water holes are closed, since what was seen there can still be published, and they may
-   fill again. So an area that has dried up costs a neighbor its name for as long as its water
-   holes are on the map. The owner may prefer the narrower reports, and the risk.
-2. **Should rangers see each other's exact sightings?** The brief doesn't say. They don't, so a lost
-   phone or a bribed ranger gives away one log and not all of them.
-3. **Is the list of water holes itself a secret?** It's taken to be public, as on a tourist map. The
-   app holds names and no coordinates.
-5. **Must two reports of the same animal hide it together?** Only each by itself does. Say that a
-   region has areas of three, three and one, and a rhino always drinks at the lone water hole. Its
-   reports name the region, which means there or the first area. If that area gains a water hole,
-   the second keeps the lone one company instead, so only the lone one fits both an old report and a
-   new one. The app could remember which areas have given company and never name them again, which
-   would make reports wider as the years go by.
-6. **Should closing a water hole widen reports that didn't rely on it?** It blurs every report again
-   for today's map. So if a small area was listed since a report was released, a closing anywhere in
-   the park can widen that report for good. Sparing those would need a new proof that elimination
-   fails. Until then, list all of a new area's or region's water holes before closing any.
-7. **Should other public text be checked for places?** Only a story is, when it's released or
-   reworded. A species' description can say "Drinks at Chudop", and a story isn't checked again when
-   it's put back, or when a place is listed or renamed. Refusing those would also stop harmless
-   text, such as where to see elephants.
-8. **Is 1,000 unreleased sightings enough for one ranger?** The brief has no limit, but without one
-   a stolen phone could fill the server. The number is `max_unreleased` in src/state.stet.
-9. **Should a half-typed sighting stay on the phone?** The browser keeps it, with its water hole,
-   until it's saved or the ranger signs out. Keeping it off would lose it at a reload.
+1. **Should a water hole count as cover for a day before it was listed?** It does if the sighting is
+   logged, or its species, water hole or day is corrected, after the listing. Only reopenings are
+   dated. So a late sighting at an area's only water hole names that area if two more were listed in
+   between. Dating the listings too would widen every sighting from before the map was drawn to the
+   whole park. For now, have rangers log what they've seen before you list a water hole.
+2. **Should a higher minimum count only the water of the sighting's day?** It counts what's open
+   when it's applied. So a sighting that was logged with a minimum of 1, at an area's only water,
+   names that area if the rains come and the minimum is then raised to 3. A warden can widen it.
 
 ## Rules that must always hold
 Who may see and do what:
-- **Visitors** need no account. They see the map, the species and the public reports, and change
-  nothing.
-- **Rangers** also log sightings. They see their own, and correct or delete them until they're
+- **Visitors** need no account. They see the map with its water holes' names, the species and the
+  public reports, and change nothing. The app holds no coordinates.
+- **Rangers** also log sightings. They see only their own, and correct or delete them until they're
   released. They're sent the day on which each water hole was last reopened, and visitors aren't.
 - **Wardens** also see and correct every sighting. Only they keep the map and the species, release
   sightings, change reports and manage accounts.
@@ -47,7 +24,8 @@ What protects the animals:
   after the minimum is raised or a water hole is closed.
 - No one report of a rare animal can be narrowed down by elimination: at least the minimum number of
   open water holes would have given the same report, even if its own has since closed. Fixing its
-  location counts no water hole that was dry on the day of the sighting.
+  location counts no water hole that was dry on the day of the sighting. Each report has to hide the
+  animal by itself, and no more.
 - A report is never narrower than the location that was fixed for its sighting, whatever is
   reopened, listed or lowered afterwards.
 - A report's location never narrows, even if the minimum is lowered, or the report is withdrawn and
@@ -63,6 +41,11 @@ What protects the animals:
   field notes, beyond the blurred location itself.
 
 ## Other rules
+- When a region's small areas have too few open water holes to hide one another, its smallest area
+  that's large enough is reported as the region too. Otherwise a report of the region would point at
+  the small ones. That's also so beside an area that has dried up, and for regions within the park.
+- Closing a water hole blurs every report again for today's map, even one that didn't rely on it. So
+  list all of a new area's or region's water holes before closing any.
 - A sighting's narrowest location is fixed when it's logged, and afresh only when a correction
   changes its species, water hole or day. If the minimum is above 1, each water hole that was
   reopened on or after that day counts as closed. If too few are left, it's the whole park.
@@ -97,6 +80,8 @@ What protects the animals:
   location that the app chose has changed since it was shown.
 - A warden can hold a sighting back, with a reason for its ranger. Correcting it puts it back in the
   queue, but a correction is refused if the hold has changed since it was shown.
+- A half-typed sighting stays on the phone, with its water hole, until it's saved or its ranger signs
+  out.
 - A warden can withdraw a report from public view, and put it back.
 - No two species share a name, and nor do two places of the same kind.
 - A warden can load a sample park, but only while there's no map. They're asked first, and told

@@ -7,23 +7,26 @@ A rangers' sighting log for a Namibian park. Rangers log what they see at each w
 
 Open http://127.0.0.1:8081, choose **Staff sign-in**, and you're the warden. Under **Park**, draw your map or load the sample one. Under **People**, invite rangers: `stet run` prints the mail with their link. Wardens can demote or disable each other. Visitors need no account. Stet needs Node 22.15 or later for this and for the tests.
 
-[NOTES.md](NOTES.md) has the rules, and the open questions about them. In the code, start with share/blur.stet, which widens a location, and src/rules.stet, which every change has to pass. src/access.stet says who reads a sighting, and src/visitors.stet what a visitor is sent. The page is in site/.
+[NOTES.md](NOTES.md) has the rules, and the open questions about them. In the code, start with share/blur.stet, which widens a location, share/fixing.stet, which fixes one for the day of the sighting, and src/rules.stet, which every change has to pass. src/access.stet says who reads a sighting, and src/visitors.stet what a visitor is sent. The page is in site/.
 
 ## What's proved
 **Of every mutation** (src/rules.stet and src/promises.stet):
 - **Every report covers at least its species' minimum number of open water holes,** even after a minimum is raised or a water hole is closed.
 - **No report is narrowed or removed,** and no released sighting changes.
 - **A report is true to its sighting.** It has the same species, day and number of animals, and its location includes the water hole.
-- **A release is at least as wide as the blurring gives.**
+- **A sighting's location is fixed when it's logged,** and afresh only when its species, water hole or day changes. **No report is narrower than that.**
+- **A reopening is dated with that day,** and the date is kept until the next one, or until the water hole is deleted.
+- **A release is at least as wide as the blurring gives,** both from its water hole and from its fixed location.
 - **Closing a water hole blurs every report again, and raising a minimum does that species',** and each goes just as far as that takes it. No other change to the map or to a species touches a report, and any other change touches one at most.
 - **A withdrawn report is never put back along with another change to it,** such as a new story.
 - **Only a warden** releases a sighting, or changes a report, a species or the map.
 
 A server that refused every change would keep those too. That a fair one is accepted is only tested, and so is that a sighting is saved as its ranger typed it. Rows that an earlier version saved are checked at the start for their cover and their truth, but aren't blurred again.
 
-**Of the blurring** (share/blur_proof.stet and share/widening_proof.stet):
+**Of the blurring** (share/blur_proof.stet, share/fixing_proof.stet and share/widening_proof.stet):
 - **No one report can be undone by elimination.** If a species' minimum is more than 1, at least that many open water holes would have given the same report, even if the animal's own is now closed. That's also so each time that the report is widened, whatever maps and minimums came before. It counts the water holes that are open at that time, and is about the locations that the app chooses, and not a wider one that a warden does. It says nothing of two reports of the same animal taken together.
-- **It goes no further than it must.** Where every area that has a water hole is large enough, it goes no wider than the area. Elsewhere, an area or a region that's large enough goes unnamed only if the small ones beside it can't hide one another. It's then the only one, and the smallest.
+- **A fixed location hides the animal among the water of its own day.** If the minimum is then more than 1, at least that many water holes would have been given the same location, counting only those that are open and weren't reopened on or after that day. If the park has too few of those, it's the whole park. That it's no wider than the blurring gives for that day's water is only tested.
+- **On any one map, it goes no further than it must.** Where every area that has a water hole is large enough, it goes no wider than the area. Elsewhere, an area or a region that's large enough goes unnamed only if the small ones beside it can't hide one another. It's then the only one, and the smallest.
 
 **Of a visitor's search** (src/visitors.stet, src/visitors_proof.stet and src/search_spec.stet), while the server's clock is between 1970 and 9999:
 - **A search is made over just the reports that aren't withdrawn and whose delay has passed by Namibia's date,** each of them once.
@@ -36,15 +39,24 @@ A server that refused every change would keep those too. That a fair one is acce
 All of this takes the store's word for what it saves and reads, and is about calls that return.
 
 ## Checked on every change, and tested
-A water hole that a report covers stays on the map, and none is listed twice, which the counts of cover rely on. Only its ranger or a warden changes a sighting, and nobody logs one past their limit.
+A water hole that a report covers stays on the map, and none is listed twice, which the counts of cover rely on. Only its ranger or a warden changes a sighting, and nobody logs one past their limit. No story is released, reworded or put back while it names a place or a better-protected species, and no protected species is given a description that names a place.
 
 ## Only tested
-Everything on the page, the check that a story names no place, and that a warden's release or revision publishes the place and the story that they chose. Scenes also try lost replies, races, stale screens and restarts. src/secrecy.tests compares every reply to a visitor and to another ranger, with and without a secret. src/poacher.tests tries elimination on the real server's reports, while water holes close and reopen and the minimum changes. test/limits.mjs sends the built server the longest searches, and all the sightings that one ranger can.
+Everything on the page, what counts as naming a place or a species, and that a warden's release or revision publishes the place and the story that they chose. Scenes also try lost replies, races, stale screens and restarts. src/secrecy.tests compares every reply to a visitor and to another ranger, with and without a secret. src/poacher.tests tries elimination on the real server's reports, while water holes close and reopen and the minimum changes. src/rains.tests does so for a poacher who knows which were dry on the day. test/limits.mjs sends the built server the longest searches, and all the sightings that one ranger can.
 
 ## What it can't protect against
-- A story can give a place away by misspelling its name or without naming it, and a common animal's exact report can hint at where that day's patrol went. The warden can widen or hold back either. A species' description isn't checked at all.
-- Widening or withdrawing a report doesn't take it from those who have read it. Someone who knows which water holes were dry or unlisted on the day of a sighting, or knows a species' habits, may still rule some out. So may someone who compares reports of one animal from before and after a change to the map.
+- Nicknames and misspellings get through the checks on stories and descriptions, and so do a plural such as "oxen" and text that gives a place away without naming it. A common animal's exact report can also hint at where that day's patrol went. The warden can reword, widen or hold back a report.
+- Published text isn't checked again when the map or a species changes. So after you list or rename a place or a species, or change a species' protection, search the reports for its name and read the descriptions. A description is only checked for places, and only if its own species is protected.
+- Widening or withdrawing a report doesn't take it from those who have read it. Someone who knows a species' habits may still rule some water holes out. So may someone who knows of one that was dry but not marked as closed when the sighting was logged, or that was listed only after its day. A minimum that's raised later counts the water holes that are open by then.
+- Each report hides the animal by itself. Two reports of one animal, from before and after a change to the map, can together leave a single water hole.
 - A browser keeps what's typed in a form until it's saved, and that includes a sighting.
+
+## After an upgrade
+An upgrade leaves released reports as they are. **To have reports from an earlier version blurred again,** reopen a closed water hole under **Park** and close it again at once, since a closing blurs every report for today's map. If none is closed, close one and reopen it. That can widen reports for good, and the water hole counts as dry for sightings up to that day that are logged later.
+
+That doesn't know which water holes used to be dry, and nor does a waiting sighting that an earlier version saved. So if a rare animal was seen in a drought back then, widen its report by hand. Older stories and descriptions aren't checked again either.
+
+Back up first, since an earlier version can't open the data once this one has.
 
 ## How large it can grow
 Each visitor's search reads every report. With stories of 200 characters, that took 0.1 s at 50,000 reports and 0.35 s at 100,000. At 150,000 it needed more than a request's 256 MiB, so the first screen failed. Well before then, raise `memory` for that route (`stet doc SERVER-DEFAULTS`), or index the reports.
