@@ -38,7 +38,12 @@ view ParkScreen() at "/park" in WardenPage {
 view FirstSteps() {
   fn load_sample() {
     detail = "Its map and its made-up reports can't be deleted. Don't load it where you'll keep a real park."
-    if await dialog.confirm("Load the sample park?", detail: detail, accept: "Load it", is_destructive: true) {
+    if await dialog.confirm(
+      "Load the sample park?",
+      detail: detail,
+      accept: "Load it",
+      is_destructive: true,
+    ) {
       await Server.sample.load()
     }
   }
