@@ -1,31 +1,39 @@
 # Notes
 
 ## Open questions
-1. **Should a water hole count as cover for a day before it was listed?** It does if the sighting is
-   logged, or its species, water hole or day is corrected, after the listing. Only reopenings are
-   dated. So a late sighting at an area's only water hole names that area if two more were listed in
-   between. Dating the listings too would widen every sighting from before the map was drawn to the
-   whole park. For now, have rangers log what they've seen before you list a water hole.
-2. **Should a higher minimum count only the water of the sighting's day?** It counts what's open
-   when it's applied. So a sighting that was logged with a minimum of 1, at an area's only water,
-   names that area if the rains come and the minimum is then raised to 3. A warden can widen it.
+1. **Should a listing be dated while the log is empty, if a phone may hold unsent sightings?** It
+   isn't, as the ticket says, and the server can't know of them. So if the park's very first patrol
+   is still out when a water hole is listed, that one counts as cover for it. Finish the map before
+   the first patrol, or widen those reports by hand.
 
 ## Rules that must always hold
 Who may see and do what:
 - **Visitors** need no account. They see the map with its water holes' names, the species and the
   public reports, and change nothing. The app holds no coordinates.
 - **Rangers** also log sightings. They see only their own, and correct or delete them until they're
-  released. They're sent the day on which each water hole was last reopened, and visitors aren't.
+  released. They're sent the days on which each water hole was listed or last reopened, and last
+  closed, and visitors aren't.
 - **Wardens** also see and correct every sighting. Only they keep the map and the species, release
   sightings, change reports and manage accounts.
+
+What a phone does with a sighting:
+- One that the phone has accepted reaches the log exactly once, as typed and under its own ranger's
+  name, or stays on the phone until that ranger gives it up.
+- Sending one again, however much later, never doubles it, undoes a correction or brings back a
+  deleted sighting. Two that were logged separately are two, even if they're alike.
+- The app shows a ranger's unsent sightings to no other account and to no visitor, and no other
+  account sends them.
+- For working with no signal, the phone stores no sightings but the unsent ones, and erases each
+  once it has arrived.
 
 What protects the animals:
 - A report's location always covers at least its species' minimum number of open water holes, even
   after the minimum is raised or a water hole is closed.
 - No one report of a rare animal can be narrowed down by elimination: at least the minimum number of
-  open water holes would have given the same report, even if its own has since closed. Fixing its
-  location counts no water hole that was dry on the day of the sighting. Each report has to hide the
-  animal by itself, and no more.
+  open water holes would have given the same report, even if its own has since closed. Each report
+  has to hide the animal by itself, and no more.
+- However late a sighting arrives, it's hidden among the water of its own day. Fixing its location
+  counts no water hole that was dry on that day, or that was listed on it or later.
 - A report is never narrower than the location that was fixed for its sighting, whatever is
   reopened, listed or lowered afterwards.
 - A report's location never narrows, even if the minimum is lowered, or the report is withdrawn and
@@ -46,9 +54,11 @@ What protects the animals:
   the small ones. That's also so beside an area that has dried up, and for regions within the park.
 - Closing a water hole blurs every report again for today's map, even one that didn't rely on it. So
   list all of a new area's or region's water holes before closing any.
-- A sighting's narrowest location is fixed when it's logged, and afresh only when a correction
-  changes its species, water hole or day. If the minimum is above 1, each water hole that was
-  reopened on or after that day counts as closed. If too few are left, it's the whole park.
+- A sighting's narrowest location is fixed when it arrives, and afresh only when a correction
+  changes its species, water hole or day. If the minimum is above 1, each water hole that was listed
+  or reopened on or after that day counts as closed. If too few are left, it's the whole park.
+- A water hole that was listed while the log had no sightings, or by an earlier version, counts as
+  always listed.
 - A release blurs that location again for today's map and minimum. Where that's wider than today's
   map alone would give, the review screen says why.
 - A sighting that was saved before locations were fixed is blurred from its water hole, until such a
@@ -80,14 +90,30 @@ What protects the animals:
   location that the app chose has changed since it was shown.
 - A warden can hold a sighting back, with a reason for its ranger. Correcting it puts it back in the
   queue, but a correction is refused if the hold has changed since it was shown.
-- A half-typed sighting stays on the phone, with its water hole, until it's saved or its ranger signs
-  out.
+- Wherever a warden can release a sighting that's dated more than 7 days before it arrived, they're
+  warned, with the number of days.
+- A half-typed sighting stays on the phone, with its water hole, until it's logged or its ranger
+  signs out.
+- Every new sighting is stored on the phone first, even with a signal. If it can't be, the form says
+  so and stays filled. The form refuses at once a bad count, overlong text, a time that's in the
+  future by the phone's clock, and a water hole that the phone's map has as closed by that day.
+- "Log and add another" keeps the water hole, day and time, and resets the rest.
+- Unsent sightings go in the order logged. The server judges each by its own map, species and limit.
+  One that it refuses stays on the phone with the reason, holds up no other, and is tried again only
+  by "Send now" or a correction.
+- If an unsent sighting is corrected or discarded when it had in fact arrived, the log keeps it as
+  it arrived. The phone says that the change wasn't made, until the ranger dismisses that.
+- "Sign out" with unsent sightings asks first, says how many, and erases them. A session that ends
+  in any other way, as when someone sets a password on that phone, leaves them for the account's
+  next sign-in.
 - A warden can withdraw a report from public view, and put it back.
 - No two species share a name, and nor do two places of the same kind.
 - A warden can load a sample park, but only while there's no map. They're asked first, and told
   that its map and made-up reports can't be deleted.
-- A closed water hole hides nothing and takes no new sightings, though earlier ones can still be
-  released. It can be reopened.
+- A closed water hole hides nothing, and can be reopened. It takes a sighting that's dated on or
+  before the day that it last closed, and the form offers it for such a day. One that an earlier
+  version closed takes none. A sighting that's already there can still be released and corrected,
+  but its day can't be moved to after the closing.
 - A place can be deleted only if nothing is listed or was seen in it, and no report covers it. A
   species can be deleted only if it has no sightings.
 - The review screen shows the oldest 20 sightings that are waiting, and counts the rest.
