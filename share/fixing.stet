@@ -1,4 +1,4 @@
-// The location that's fixed for a sighting when it's logged. A report gives the day, so the animal
+// The location that's fixed for a sighting when it arrives. A report gives the day, so the animal
 // has to hide among the water of that day, however much there is by the time of its release.
 part fixing_proof
 
@@ -7,7 +7,7 @@ import ./blur { blur }
 import ./park { Park, Place, Site }
 import ./wildlife { Minimum }
 
-// The day on which each water hole was last reopened, by its id.
+// The day on which each water hole was last reopened, by its id. A listing counts as a reopening.
 pub type Reopenings = Map<Int, Date>
 
 pub fn fix_location(

@@ -3,6 +3,7 @@ import server/access_test { Customer }
 import server/scenarios { TestClient, anonymous }
 import server/two_worlds
 import ../share/calendar { day }
+import ../share/park { PlaceName }
 import ../share/wildlife { Species }
 import ./account { joined, signed_in }
 import ./main { play }
@@ -72,11 +73,14 @@ fn set_up_users(name: Str) -> Customer {
   }
 }
 
-// Lists a water hole and a species, and returns a sighting whose texts have the ranger's name.
+// Lists two water holes and a species, and returns a sighting whose texts have the ranger's name.
 fn own_entry(warden: TestClient, name: Str) -> Entry {
   label = "Number {warden.send(Server.species.list()).size}"
-  var hole_id = 0
-  for _ in 0..3 { hole_id = warden.send(Server.places.add(hole_id, label)) }
+  var area_id = 0
+  for _ in 0..2 { area_id = warden.send(Server.places.add(area_id, label)) }
+  hole_id = warden.send(Server.places.add(area_id, label))
+  spare_id = warden.send(Server.places.add(area_id, PlaceName.of("{label} b") else never))
+  for is_closed in [true, false] { warden.send(Server.places.set_closed(spare_id, is_closed)) }
   species_id = warden.send(Server.species.add(Species { ..elephant, name: label }))
   Entry { species_id, hole_id, day: day("2027-02-01"), time: at(6, 0), notes: "notes of {name}" }
 }

@@ -18,12 +18,18 @@ export query reopenings(user: User, db: State) -> Reopenings {
 }
 
 // Adds a region to the park, an area to a region or a water hole to an area, and returns its id.
-export mutation add(_: Staff, edit db: State, parent_id: Int, name: PlaceName) -> Int {
+export mutation add(_: Staff, edit db: State, edit tx: Tx, parent_id: Int, name: PlaceName) -> Int {
   parent = db.park.place(parent_id) else fail gone()
   id = db.new_public_id()
   place = parent.child(id) else fail calls.invalid("Nothing can be listed inside a water hole.")
   check_name_is_free(db.park, place, name)
   db.park.sites.push(Site { place, name })
+
+  // The first map isn't dated, or every sighting from before it was drawn would be the whole park.
+  if place is :hole(_, _, _) and db.sightings.size() > 0 {
+    db.reopenings[id] = calendar.today(tx.now)
+  }
+
   id
 }
 

@@ -76,6 +76,24 @@ test "listing water holes doesn't narrow a sighting that's waiting" {
   })
 }
 
+test "a water hole is no cover for the day of its listing, or for an earlier one" {
+  play(() => {
+    world = roomy_world()
+    world.list("Otjovasandu", "West")
+    world.list("Renostervlei", "Otjovasandu")
+    _ = world.log(world.elephant_at("Goas"))
+    wait(38h)  // It's now 01:00 on the 3rd in Namibia, and still the 2nd in UTC.
+    world.list("Jakkalswater", "Otjovasandu")
+    world.list("Okawao", "Otjovasandu")
+    wait(48h)
+    late = ["2027-03-02", "2027-03-03", "2027-03-04"].map(it => rhino_on(world, "Renostervlei", it))
+    expect late.map(id => world.offered(id)) == ["West", "West", "Otjovasandu"]
+
+    // The rest of the map was listed while the log was empty.
+    expect world.offered(rhino_on(world, "Chudop", "2027-02-01")) == "Namutoni"
+  })
+}
+
 test "a waiting sighting follows the minimum, but never below where it was logged" {
   play(() => {
     world = roomy_world()
@@ -175,17 +193,25 @@ type Step =
 type Steps = List<Step> where it.size <= 5
 type Drought = List<HoleNumber> where it.size <= 4
 
-// What a poacher has noted: each water hole that was dry, with each day on which it was.
-data Diary { today: Date, minimum: SmallMinimum, dry: List<(Place, Date)> = [] }
+// What a poacher has noted: each water hole that was dry or not yet listed, with each day on which
+// it was. One that was listed while the log was empty counts as always listed.
+data Diary { today: Date, minimum: SmallMinimum, is_log_empty: Bool, dry: List<(Place, Date)> = [] }
 
 test "a poacher who knows where there was water that day is left with enough of it" (
   drought: Drought,
   before_logging: Steps,
   days_ago: DaysAgo,
   before_release: Steps,
+  is_log_empty: Bool,
 ) {
   set_time_limit(5m)
-  watch(drought.map(i => Step.dry_up(i)) + before_logging, days_ago, before_release)
+  steps = drought.map(i => Step.dry_up(i)) + before_logging
+  watch(steps, days_ago, before_release, is_log_empty: is_log_empty)
+}
+
+test "that's so when a water hole is listed in place of one that has dried up" {
+  steps: List<Step> = [:dry_up(4), :next_day, :list_beside(4), :next_day]
+  watch(steps, each(0, 1, 2), [], is_log_empty: each(false, true))
 }
 
 test "that's so when a water hole fills twice, or the park is left with too few" {
@@ -197,10 +223,16 @@ test "that's so when a water hole fills twice, or the park is left with too few"
 }
 
 // A rhino is logged at each open water hole, and all are released as narrowly as the app allows.
-fn watch(before_logging: [Step], days_ago: DaysAgo, before_release: [Step]) {
+fn watch(
+  before_logging: [Step],
+  days_ago: DaysAgo,
+  before_release: [Step],
+  is_log_empty: Bool = true,
+) {
   play(() => {
     world = roomy_world()
-    var diary = Diary { today: day("2027-03-01"), minimum: 3 }
+    if not is_log_empty { _ = world.log(world.elephant_at("Goas")) }
+    var diary = Diary { today: day("2027-03-01"), minimum: 3, is_log_empty }
     for step in before_logging { take_step(world, step, edit diary) }
 
     (seen_on, minimum) = (diary.today.plus_days(-days_ago) else never, diary.minimum)
@@ -246,6 +278,12 @@ fn take_step(world: World, step: Step, edit diary: Diary) {
     :list_beside(i) => {
       name = PlaceName.of("Pan {holes.size}") else never
       world.list(name, park.name_of(holes[i].place.parent()))
+      listed = world.park().place(world.id_of(name)) else never
+      for days_ago in 0..=7 {
+        if not diary.is_log_empty {
+          diary.dry.push((listed, diary.today.plus_days(-days_ago) else never))
+        }
+      }
     }
     :set_minimum(minimum) => if minimum <= park.cover(:park) {
       world.set_rhino_minimum(minimum)

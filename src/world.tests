@@ -80,6 +80,11 @@ pub fn World.old_rhino_at(self, hole: Str) -> Entry {
   Entry { ..@rhino_at(hole), day: day("2027-02-01") }
 }
 
+// One elephant, at the same time.
+pub fn World.elephant_at(self, hole: Str) -> Entry {
+  Entry { ..@rhino_at(hole), species_id: @elephant_id, animals: 1, story: "", notes: "" }
+}
+
 pub fn World.log(self, entry: Entry) -> Text { @ranger.send(Server.sightings.add(entry)) }
 
 pub fn World.correct(self, id: Text, change: fn(Entry) -> Entry) {
