@@ -19,6 +19,7 @@ test "each route keeps users apart" with scenarios {
   access_test.run(play, set_up_users, [
     :shared("/_calls/account/join"),
     :shared("/_calls/reset/*"),
+    :shared("/_calls/field/kit"),
     :shared("/_calls/places/map"),
     :shared("/_calls/places/reopenings"),
     :shared("/_calls/species/list"),

@@ -11,7 +11,7 @@ import ./widening
 
 export query map(_user: User?, db: State) -> Park by anyone { db.park }
 
-// A ranger's page needs these to show where a sighting will be reported.
+// For a tab that's still on an earlier release. The page now gets these from `field.kit`.
 export query reopenings(user: User, db: State) -> Reopenings {
   _ = access.ranger(user)
   db.reopenings
@@ -52,6 +52,7 @@ export mutation set_closed(_: Staff, edit db: State, edit tx: Tx, id: Int, is_cl
 
   db.park.sites[at].is_closed = is_closed
   if is_closed {
+    db.closings[id] = calendar.today(tx.now)
     check_every_species_can_hide(db)
     widening.widen_reports(edit db, none)
   } else {
@@ -77,6 +78,7 @@ export mutation delete(staff: Staff, edit db: State, id: Int) {
 
   _ = db.park.sites.remove(at)
   _ = db.reopenings.swap_remove(id)
+  _ = db.closings.swap_remove(id)
   check_every_species_can_hide(db)
 }
 

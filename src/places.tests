@@ -1,5 +1,6 @@
 import server/scenarios { anonymous }
 import ../share/calendar { day }
+import ./field
 import ./main { play }
 import ./people { invited }
 import ./visitors { public_places }
@@ -44,7 +45,7 @@ test "a closed water hole isn't counted until it's reopened" {
   })
 }
 
-test "only staff are told when a water hole was reopened, for as long as it's on the map" {
+test "only staff are told when a water hole closed or reopened, for as long as it's on the map" {
   play(() => {
     world = small_world()
     (map, id) = (world.park(), world.id_of("Chudop"))
@@ -52,14 +53,19 @@ test "only staff are told when a water hole was reopened, for as long as it's on
     world.reopen(["Chudop"])
     expect anonymous().send(Server.places.map()) == map
     expect world.ranger.send(Server.places.reopenings()).get(id) == day("2027-03-01")
+    kit = world.ranger.send(Server.field.kit())
+    expect [kit.reopenings, kit.closings].all(it => it.get(id) == day("2027-03-01"))
 
     (former, former_id) = invited("Tuli")
     world.warden.send(Server.people.set_role(former_id, :visitor))
     expect former.send(Server.places.reopenings()) fails e and e.kind is :forbidden
     expect anonymous().send(Server.places.reopenings()) fails e and e.kind is :signed_out
+    expect former.send(Server.field.kit()) fails e and e.kind is :forbidden
+    expect anonymous().send(Server.field.kit()) fails e and e.kind is :signed_out
 
     world.warden.send(Server.places.delete(id))
     expect world.ranger.send(Server.places.reopenings()).size == 0
+    expect world.ranger.send(Server.field.kit()).closings.size == 0
   })
 }
 

@@ -77,13 +77,17 @@ test "a ranger is shown whether a correction keeps the location that was fixed" 
   })
 }
 
-test "a closed water hole is offered only to a sighting that's already there" {
+test "a closed water hole is offered up to the day it closed, and to a sighting that's there" {
   play(() => {
     world = small_world()
     id = world.log(world.rhino_at("Chudop"))
     world.warden.send(Server.places.set_closed(world.id_of("Chudop"), true))
+    wait(24h)
     tab = world.ranger.open_tab("/log/new")
     expect tab.count(css("optgroup option")) == 8
+    tab.type("Day", "2027-03-01")
+    expect tab.count(css("optgroup option")) == 9
+    tab.click("Cancel")
 
     tab.visit("/log/{id}/correct")
     expect tab.count(css("optgroup option")) == 9

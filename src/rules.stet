@@ -9,8 +9,17 @@ pub State is saved_state.Stored {
 
   fn rules(before: State, after: State, edit tx: saved_state.Tx) {
     // A new table won't compile until it's listed here.
-    State { names, park: _, reopenings: _, species: _, sightings, reports, last_public_id: _ } =
-      after
+    State {
+      names,
+      park: _,
+      reopenings: _,
+      closings: _,
+      species: _,
+      sightings,
+      reports,
+      last_public_id: _,
+    } = after
+
     is_warden = tx.role >= Role.warden.rank()
 
     // ## Who may change what
@@ -105,6 +114,7 @@ fn guard_reports(before: State, after: State, edit checks: saved_state.Checks) {
 fn State.has_same_ground(self, before: State) -> Bool {
   @park == before.park
     and @reopenings == before.reopenings
+    and @closings == before.closings
     and @species.all_changes(before.species, (_, _, _) => false)
 }
 

@@ -3,7 +3,7 @@ import calls { Edit, Seen }
 import time { Date, TimeOfDay }
 import server/backend { Tx, User }
 import server/private_rows { Private }
-import ../share/calendar
+import ../share/accepting
 import ./access
 import ./records { FieldNotes, HeadCount, Sighting, Story }
 import ./state { State, max_unreleased }
@@ -24,13 +24,10 @@ pub fn Entry.of(sighting: Sighting) -> Entry {
   Entry { species_id, hole_id: hole.id(), day, time: at, animals, story, notes }
 }
 
-// The form's first time comes from the phone, whose clock may be a little fast.
-const clock_slack = 15m
-
 export mutation add(user: User, edit db: State, edit tx: Tx, entry: Entry) -> Text {
   ranger = access.ranger(user)
   check_has_room(db, ranger.id)
-  check_is_open(db, entry.hole_id)
+  accepting.check_was_open(db.park, db.closings, entry.hole_id, entry.day)
   id = tx.new_id()
   db.sightings.insert(id, Private(ranger.id, db.with_fixed_place(checked(db, entry, tx.now))))
   id
@@ -50,7 +47,12 @@ export mutation correct(
   held_because.check_unchanged(saved.sighting.held_because)
   was = saved.sighting
   corrected = change.over(Entry.of(was))
-  if corrected.hole_id != was.hole.id() { check_is_open(db, corrected.hole_id) }
+
+  // If an earlier version closed its water hole, there's no closing day to hold a new day to.
+  is_redated = corrected.day != was.day and db.closings.has(corrected.hole_id)
+  if corrected.hole_id != was.hole.id() or is_redated {
+    accepting.check_was_open(db.park, db.closings, corrected.hole_id, corrected.day)
+  }
 
   typed = Sighting { ..checked(db, corrected, tx.now), logged_at: was.logged_at }
   sighting = if (typed.species_id, typed.hole, typed.day) == (was.species_id, was.hole, was.day) {
@@ -77,15 +79,6 @@ fn check_has_room(db: State, ranger_id: Text) {
   }
 }
 
-fn check_is_open(db: State, hole_id: Int) {
-  if db.park.site(hole_id) is some(site) and site.is_closed {
-    fail calls.invalid(
-      "{site.name} has been closed. Ask the warden to reopen it.",
-      field: "hole_id",
-    )
-  }
-}
-
 fn checked(db: State, entry: Entry, now: Moment) -> Sighting {
   Entry { species_id, hole_id, day, time: at, animals, story, notes } = entry
   if not db.species.has(species_id) {
@@ -97,10 +90,6 @@ fn checked(db: State, entry: Entry, now: Moment) -> Sighting {
     fail calls.invalid("Choose one of the park's water holes.", field: "hole_id")
   }
 
-  if calendar.moment_of(day, at) > now + clock_slack {
-    field = if day > calendar.today(now) { "day" } else { "time" }
-    fail calls.invalid("That's still in the future, by Namibian time.", field: field)
-  }
-
+  accepting.check_has_come(day, at, now)
   Sighting { species_id, hole, day, time: at, animals, story, notes, logged_at: now }
 }

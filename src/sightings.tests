@@ -1,5 +1,6 @@
-import server/scenarios { anonymous, kill, start }
+import server/scenarios { anonymous, kill, start, wait }
 import ../share/calendar { day }
+import ../share/park { park_of, with_closed }
 import ./log
 import ./main { play }
 import ./people { invited }
@@ -58,16 +59,14 @@ test "a ranger who is made a visitor loses their log" {
 }
 
 // A scene starts on 2027-03-01, just after 11:00 in Namibia.
-test "a sighting needs a listed species, an open water hole and a time that has come" {
+test "a sighting needs a listed species, a listed water hole and a time that has come" {
   play(() => {
     world = small_world()
-    world.warden.send(Server.places.set_closed(world.id_of("Chudop"), true))
     good = world.rhino_at("Klippan")
     mistakes = [
       (Entry { ..good, species_id: 999 }, "Choose one of the park's species."),
       (Entry { ..good, hole_id: 999 }, "Choose one of the park's water holes."),
       (Entry { ..good, hole_id: world.id_of("West") }, "Choose one of the park's water holes."),
-      (world.rhino_at("Chudop"), "Chudop has been closed. Ask the warden to reopen it."),
       (Entry { ..good, day: day("9999-12-31") }, "That's still in the future, by Namibian time."),
       (Entry { ..good, time: at(11, 30) }, "That's still in the future, by Namibian time."),
     ]
@@ -78,6 +77,47 @@ test "a sighting needs a listed species, an open water hole and a time that has 
 
     _ = world.log(Entry { ..good, time: at(11, 10) })
   })
+}
+
+const chudop_is_closed = "Chudop has been closed. Ask the warden to reopen it."
+
+test "a closed water hole takes a sighting up to the day that it last closed" {
+  play(() => {
+    world = small_world()
+    world.close(["Chudop"])
+    world.reopen(["Chudop"])
+    wait(14h)  // It's now 01:00 on the 2nd in Namibia, and still the 1st in UTC.
+    world.close(["Chudop"])
+    kill()
+    start([])
+    wait(48h)
+    world.close(["Chudop"])
+    entry = world.rhino_at("Chudop")
+    for seen_on in ["2027-02-01", "2027-03-02"] {
+      _ = world.log(Entry { ..entry, day: day(seen_on) })
+    }
+
+    expect world.log(Entry { ..entry, day: day("2027-03-03") }) fails e
+      and e.message == chudop_is_closed
+  })
+}
+
+test "a correction can't put a sighting at a water hole after it closed" {
+  play(() => {
+    world = small_world()
+    world.close(["Chudop"])
+    wait(24h)
+    (id, chudop) = (world.log(world.rhino_at("Klippan")), world.id_of("Chudop"))
+    too_late = Entry { ..world.rhino_at("Chudop"), day: day("2027-03-02") }
+    expect world.correct(id, _ => too_late) fails e and e.message == chudop_is_closed
+    world.correct(id, it => Entry { ..it, hole_id: chudop })
+    expect world.correct(id, _ => too_late) fails e and e.message == chudop_is_closed
+    world.correct(id, it => Entry { ..it, day: day("2027-02-28") })
+  })
+}
+
+test "a water hole that an earlier version closed takes no sighting" (seen_on: Date) {
+  expect accepting.check_was_open(with_closed(park_of([[2]]), [111]), Map(), 111, seen_on) fails _
 }
 
 test "a sighting is logged once, even if it's sent again after the server is killed" {

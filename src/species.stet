@@ -10,8 +10,9 @@ import ./widening
 
 pub data Listed { key id: Int, species: Species }
 
-// Gives them in the order of their names.
-export query list(_user: User?, db: State) -> List<Listed> by anyone {
+export query list(_user: User?, db: State) -> List<Listed> by anyone { by_name(db) }
+
+pub fn by_name(db: State) -> List<Listed> {
   listed = db.species.all().map(row => Listed { id: row.key(), species: row.value() })
   listed.sorted_by(it => unicode.name_key(it.species.name))
 }

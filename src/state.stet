@@ -7,6 +7,7 @@ import server/members
 import server/private_rows { Private }
 import server/saved_state
 import server/store
+import ../share/accepting { Closings }
 import ../share/blur { blur }
 import ../share/calendar
 import ../share/fixing { Reopenings }
@@ -30,8 +31,9 @@ pub type State {
   // By user id. Show these to other staff, and not email addresses.
   pub names: store.Table<Text, UserName> = store.Table(),
   pub park: Park = Park {},
-  // Visitors aren't sent this, since it says which water holes were dry.
+  // Visitors aren't sent these two, since they say which water holes were dry.
   pub reopenings: Reopenings = Map(),
+  pub closings: Closings = Map(),
   pub species: store.Table<Int, Species> = store.Table(),
   pub last_public_id: Int = 0,
   // Each belongs to the ranger who logged it. access.stet says who may look inside.

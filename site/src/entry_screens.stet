@@ -3,25 +3,23 @@ import calls
 import editing { Draft }
 import icons { Icon }
 import router
-import time { TimeOfDay }
+import time { Date, TimeOfDay }
 import widgets/toasts
+import ../../share/accepting
 import ../../share/blur { blur }
 import ../../share/calendar
-import ../../share/fixing { Reopenings }
-import ../../share/park { Park, Place }
+import ../../share/fixing
+import ../../share/park { Place, Site }
+import ../../src/field { Kit }
 import ../../src/log
-import ../../src/places
 import ../../src/releases { Pending }
 import ../../src/sightings { Entry }
-import ../../src/species { Listed }
 import ./layout { Field, RangerPage }
 import ./parts { HoldReason, PublicDay, ReportText, species_in }
 import ./spoor { Emblem }
 
 view NewEntryScreen() at "/log/new" in RangerPage {
-  live park = await Server.places.map()
-  live reopenings = await Server.places.reopenings()
-  live listed = await Server.species.list()
+  live kit = await Server.field.kit()
   var opened_at = Clock.now()
   var draft = Draft<Entry>.blank().preset((edit entry) => {
     entry.day.set(calendar.today(@opened_at))
@@ -31,7 +29,7 @@ view NewEntryScreen() at "/log/new" in RangerPage {
   <title>"Log a sighting"</title>
   <main class="flow">
     <h1>"Log a sighting"</h1>
-    if @listed.is_empty() {
+    if @kit.listed.is_empty() {
       <p class="empty">"The warden has to list the park's water holes and animals first."</p>
     } else {
       <div class="with-aside">
@@ -46,28 +44,20 @@ view NewEntryScreen() at "/log/new" in RangerPage {
             router.push("/log")
           }
         >
-          <EntryFields entry={edit @draft} park={@park} listed={@listed}/>
+          <EntryFields entry={edit @draft} kit={@kit}/>
           <footer>
             <button type="button" on.click={router.push("/log")}>"Cancel"</button>
             <button class="primary">"Log it"</button>
           </footer>
         </form>
-        <Preview
-          entry={@draft.value()}
-          saved={none}
-          park={@park}
-          reopenings={@reopenings}
-          listed={@listed}
-        />
+        <Preview entry={@draft.value()} saved={none} kit={@kit}/>
       </div>
     }
   </main>
 }
 
 view CorrectEntryScreen(id: Text) at "/log/{id}/correct" in RangerPage {
-  live park = await Server.places.map()
-  live reopenings = await Server.places.reopenings()
-  live listed = await Server.species.list()
+  live kit = await Server.field.kit()
   live detail = await Server.log.detail(id)
   live hold = calls.deciding_on(@detail.sighting.held_because)
   var draft = Draft.of(@detail.sighting.entry)
@@ -86,31 +76,25 @@ view CorrectEntryScreen(id: Text) at "/log/{id}/correct" in RangerPage {
           router.push("/log/{id}")
         }
       >
-        <EntryFields entry={edit @draft} park={@park} listed={@listed}/>
+        <EntryFields entry={edit @draft} kit={@kit}/>
         <footer>
           <button type="button" on.click={router.push("/log/{id}")}>"Cancel"</button>
           <button class="primary">"Save"</button>
         </footer>
       </form>
-      <Preview
-        entry={@draft.value()}
-        saved={@detail.sighting}
-        park={@park}
-        reopenings={@reopenings}
-        listed={@listed}
-      />
+      <Preview entry={@draft.value()} saved={@detail.sighting} kit={@kit}/>
     </div>
   </main>
 }
 
-view EntryFields(edit entry: Draft<Entry>, park: Park, listed: List<Listed>) {
+view EntryFields(edit entry: Draft<Entry>, kit: Kit) {
   <div class="pair">
     <div>
       <label>
         "Species"
         <select value={edit @entry.species_id} required>
           <option value="">"Choose…"</option>
-          for it in listed { <option value={it.id}>{it.species.name}</option> }
+          for it in kit.listed { <option value={it.id}>{it.species.name}</option> }
         </select>
       </label>
     </div>
@@ -121,7 +105,7 @@ view EntryFields(edit entry: Draft<Entry>, park: Park, listed: List<Listed>) {
       "Water hole"
       <select value={edit @entry.hole_id} required>
         <option value="">"Choose…"</option>
-        <HoleOptions park={park} chosen_id={@entry.hole_id.value()}/>
+        <HoleOptions kit={kit} day={@entry.day.value()} chosen_id={@entry.hole_id.value()}/>
       </select>
     </label>
   </div>
@@ -149,35 +133,37 @@ view EntryFields(edit entry: Draft<Entry>, park: Park, listed: List<Listed>) {
   </div>
 }
 
-// A closed water hole is offered only if it's already chosen.
-view HoleOptions(park: Park, chosen_id: Int?) {
-  for area in park.sites if area.place is :area(_, _) {
-    <optgroup label="{area.name}, {park.name_of(area.place.parent())}">
-      for hole in park.sites_in(area.place) if not hole.is_closed or hole.place.id() == chosen_id {
+// A closed water hole is offered for a day up to its closing, or if it's already chosen.
+view HoleOptions(kit: Kit, day: Date?, chosen_id: Int?) {
+  live park = kit.park
+
+  fn is_offered(hole: Site) -> Bool {
+    not hole.is_closed
+      or hole.place.id() == chosen_id
+      or day is some(seen_on) and accepting.takes_sightings(hole, kit.closings, seen_on)
+  }
+
+  for area in @park.sites if area.place is :area(_, _) {
+    <optgroup label="{area.name}, {@park.name_of(area.place.parent())}">
+      for hole in @park.sites_in(area.place) if is_offered(hole) {
         <option value={hole.place.id()}>{hole.name}</option>
       }
     </optgroup>
   }
 }
 
-view Preview(
-  entry: Entry?,
-  saved: Pending?,
-  park: Park,
-  reopenings: Reopenings,
-  listed: List<Listed>,
-) {
+view Preview(entry: Entry?, saved: Pending?, kit: Kit) {
   <section class="stack preview">
     <h2>"What visitors will see"</h2>
-    if entry is some(it) and park.place(it.hole_id) is some(hole) {
-      species = species_in(listed, it.species_id)
+    if entry is some(it) and kit.park.place(it.hole_id) is some(hole) {
+      species = species_in(kit.listed, it.species_id)
       start = kept_place(saved, it)
-        else fixing.fix_location(park, reopenings, hole, it.day, species.minimum)
-      place = blur(park, start, species.minimum) else return
+        else fixing.fix_location(kit.park, kit.reopenings, hole, it.day, species.minimum)
+      place = blur(kit.park, start, species.minimum) else return
       <div class="report">
         <Emblem spoor={species.spoor}/>
         <ReportText
-          park={park}
+          park={kit.park}
           name={species.name}
           animals={it.animals}
           place={place}
