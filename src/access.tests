@@ -6,6 +6,7 @@ import ../share/calendar { day }
 import ../share/park { PlaceName }
 import ../share/wildlife { Species }
 import ./account { joined, signed_in }
+import ./deliveries { numbered }
 import ./main { play }
 import ./people { invited }
 import ./sightings { Entry, at }
@@ -25,6 +26,8 @@ test "each route keeps users apart" with scenarios {
     :shared("/_calls/species/list"),
     :shared("/_calls/species/one"),
     :shared("/_calls/visitors/browse"),
+    :shared_input("/_calls/deliveries/deliver", "species_id"),
+    :shared_input("/_calls/deliveries/deliver", "hole_id"),
     :shared_input("/_calls/sightings/*", "species_id"),
     :shared_input("/_calls/sightings/*", "hole_id"),
   ])
@@ -53,6 +56,7 @@ fn set_up_users(name: Str) -> Customer {
   (leaver, leaver_id) = invited("left-{name}")
   entry = own_entry(warden, name)
   for ranger in [copy user, copy leaver] {
+    _ = ranger.send(Server.deliveries.deliver(numbered(1), 0, entry))
     id = ranger.send(Server.sightings.add(entry))
     _ = ranger.send(Server.sightings.correct(id, Seen.of(none), Edit.of(entry, entry)))
   }

@@ -19,7 +19,7 @@ pub data Sighting {
   animals: HeadCount,
   story: Story,
   notes: FieldNotes,
-  logged_at: Moment,
+  logged_at: Moment,  // when it reached the server
   held_because: Reason? = none,
   // No report of it is narrower than this. It's none if an earlier version saved the sighting.
   fixed_place: Place? = none,
@@ -27,6 +27,10 @@ pub data Sighting {
 
 // The place that its release is blurred from.
 pub fn Sighting.starting_place(self) -> Place { @fixed_place else @hole }
+
+// What became of a sighting that was logged on a phone. This outlasts the sighting, so it has none
+// of its details.
+pub type Receipt = arrived(sighting_id: Text, revision: Int) | discarded
 
 // What a warden has released of a sighting. It has no water hole, time of day or ranger, so nothing
 // that's worked out from reports can give those away.

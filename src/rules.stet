@@ -17,6 +17,7 @@ pub State is saved_state.Stored {
       species: _,
       sightings,
       reports,
+      receipts,
       last_public_id: _,
     } = after
 
@@ -43,6 +44,15 @@ pub State is saved_state.Stored {
     )
 
     tx.guard_rule("no ranger has too many unreleased sightings", limits_backlogs(before, after))
+
+    kept_receipts = tx.keeps_rule(
+      "a receipt is added only by its own ranger, and never changes",
+      receipts.all_changes(
+        before.receipts,
+        (key, old_row, _) => old_row is none and key.0 == tx.user_id,
+      ),
+    )
+    proved require kept_receipts
 
     kept_releases = tx.keeps_rule(
       "only a warden releases a sighting or changes a report",

@@ -5,6 +5,7 @@ import server/backend { Tx, User }
 import server/private_rows { Private }
 import ../share/accepting
 import ./access
+import ./access { Ranger }
 import ./records { FieldNotes, HeadCount, Sighting, Story }
 import ./state { State, max_unreleased }
 
@@ -24,8 +25,13 @@ pub fn Entry.of(sighting: Sighting) -> Entry {
   Entry { species_id, hole_id: hole.id(), day, time: at, animals, story, notes }
 }
 
+// For a tab that's still on an earlier release. The page now calls `deliveries.deliver`.
 export mutation add(user: User, edit db: State, edit tx: Tx, entry: Entry) -> Text {
-  ranger = access.ranger(user)
+  save_new(access.ranger(user), edit db, edit tx, entry)
+}
+
+// Returns the sighting's id.
+pub fn save_new(ranger: Ranger, edit db: State, edit tx: Tx, entry: Entry) -> Text {
   check_has_room(db, ranger.id)
   accepting.check_was_open(db.park, db.closings, entry.hole_id, entry.day)
   id = tx.new_id()

@@ -13,7 +13,7 @@ import ../share/calendar
 import ../share/fixing { Reopenings }
 import ../share/park { Park, Place }
 import ../share/wildlife { Species }
-import ./records { Report, Sighting }
+import ./records { Receipt, Report, Sighting }
 import ./roles { Role }
 import ./stories
 
@@ -41,6 +41,8 @@ pub type State {
     store.Table(),
   // By the id of the sighting. A report is never removed, so its location can't start afresh.
   pub reports: store.Table<Text, Report> = store.Table(),
+  // By the ranger's id and their phone's key. One is never removed, since a phone can be any age.
+  pub receipts: store.Table<(Text, Text), Receipt> = store.Table(),
 }
 
 pub State is store.Tables

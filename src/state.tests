@@ -93,6 +93,17 @@ test "no ranger has too many unreleased sightings" {
   expect broken_by(:ranger, db => db.sightings.remove("0"), before: before) is none
 }
 
+test "a receipt is added only by its own ranger, and never changes" {
+  rule = "a receipt is added only by its own ranger, and never changes"
+  var before = sample_state()
+  before.receipts.put(("ann", "old"), :arrived("ann's", 0))
+  role = each(Role.ranger, Role.warden)
+  expect broken_by(role, db => db.receipts.put(("ann", "new"), :discarded), before: before) is none
+  expect broken_by(role, db => db.receipts.put(("bo", "new"), :discarded), before: before) == rule
+  expect broken_by(role, db => db.receipts.put(("ann", "old"), :discarded), before: before) == rule
+  expect broken_by(role, db => db.receipts.remove(("ann", "old")), before: before) == rule
+}
+
 test "only a warden releases a sighting or changes a report" {
   (id, wider) = (each("ann's", "released"), Report { ..report, place: :park })
   expect broken_by(:warden, db => db.reports.put(id, wider)) is none
