@@ -12,10 +12,12 @@ pub fn name_of(db: State, user_id: Str) -> Text { db.names.get(user_id) else "" 
 
 pub data Me { name: Text, role: Role }
 
-// Gives none to a visitor who hasn't signed in.
-export query me(user: User?, db: State) -> Me? by anyone {
-  user.map(it => Me { name: name_of(db, it.id), role: roles.with_rank(it.role) })
+pub fn Me.of(db: State, user: User) -> Me {
+  Me { name: name_of(db, user.id), role: roles.with_rank(user.role) }
 }
+
+// Gives none to a visitor who hasn't signed in.
+export query me(user: User?, db: State) -> Me? by anyone { user.map(it => Me.of(db, it)) }
 
 // The wardens' screens wait for this, since most of what they show is public.
 export query check_is_warden(user: User) {

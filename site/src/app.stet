@@ -2,7 +2,7 @@
 // import that file here.
 import calls { CallError }
 import site
-import ./layout { Shell }
+import ./layout { Refusal, Shell }
 import ./account_screen
 import ./animals_screen
 import ./entry_screens
@@ -14,21 +14,11 @@ import ./reset_screens
 import ./species_screens
 import ./review_screen
 import ./sighting_screen
-import ./sign_in { SignInForm }
+import ./sign_in
 
-// The page's settings, which an ordinary app leaves as they are.
-const config = site.Config {}
+// A browser keeps a copy of the page's code, so that it opens with no signal.
+const config = site.Config { offline: site.Offline {} }
 
 // This takes a screen's place if there's no such address, or if a query that the screen awaits is
 // refused.
-view ErrorPage(error: CallError) at else in Shell {
-  // If a session has just ended, the layout is already offering a sign-in.
-  if error.kind is :signed_out and not Server.session_ended {
-    <main class="flow narrow"><SignInForm/></main>
-  } else {
-    <main class="flow narrow">
-      <h1>{error.message}</h1>
-      <a href="/">"Go to the sightings"</a>
-    </main>
-  }
-}
+view ErrorPage(error: CallError) at else in Shell { <Refusal error={error}/> }

@@ -14,12 +14,16 @@ import ../../src/field { Kit }
 import ../../src/log
 import ../../src/releases { Pending }
 import ../../src/sightings { Entry }
-import ./layout { Field, RangerPage }
-import ./parts { HoldReason, PublicDay, ReportText, species_in }
+import ./field_kit
+import ./layout { Field, FieldPage, RangerPage }
+import ./parts { FetchedAt, HoldReason, PublicDay, ReportText, species_in }
 import ./spoor { Emblem }
 
-view NewEntryScreen() at "/log/new" in RangerPage {
-  live kit = await Server.field.kit()
+view NewEntryScreen() at "/log/new" in FieldPage {
+  if field_kit.fetched is some(fetched) { <NewEntry kit={fetched.kit} fetched_at={fetched.at}/> }
+}
+
+view NewEntry(kit: Kit, fetched_at: Moment) {
   var opened_at = Clock.now()
   var draft = Draft<Entry>.blank().preset((edit entry) => {
     entry.day.set(calendar.today(@opened_at))
@@ -28,8 +32,8 @@ view NewEntryScreen() at "/log/new" in RangerPage {
 
   <title>"Log a sighting"</title>
   <main class="flow">
-    <h1>"Log a sighting"</h1>
-    if @kit.listed.is_empty() {
+    <hgroup><h1>"Log a sighting"</h1><FetchedAt at={fetched_at}/></hgroup>
+    if kit.listed.is_empty() {
       <p class="empty">"The warden has to list the park's water holes and animals first."</p>
     } else {
       <div class="with-aside">
@@ -44,13 +48,13 @@ view NewEntryScreen() at "/log/new" in RangerPage {
             router.push("/log")
           }
         >
-          <EntryFields entry={edit @draft} kit={@kit}/>
+          <EntryFields entry={edit @draft} kit={kit}/>
           <footer>
             <button type="button" on.click={router.push("/log")}>"Cancel"</button>
             <button class="primary">"Log it"</button>
           </footer>
         </form>
-        <Preview entry={@draft.value()} saved={none} kit={@kit}/>
+        <Preview entry={@draft.value()} saved={none} kit={kit}/>
       </div>
     }
   </main>

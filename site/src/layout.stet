@@ -1,12 +1,16 @@
 // What the screens share.
 import avatar { Avatar }
+import calls { CallError }
 import icons { Icon }
 import router
 import widgets/dialog
 import widgets/toasts
 import ../../src/account { Me }
+import ../../src/field
 import ../../src/log
-import ./sign_in { SignInAgain }
+import ./field_kit
+import ./field_kit { KeepKit }
+import ./sign_in { SignInAgain, SignInForm }
 import ./spoor { Track }
 
 // Goes around everything.
@@ -25,7 +29,9 @@ pub view Layout(children: view()) {
 
 // The bar, with the links that suit whoever is reading. Each screen draws its own <main>.
 pub view Shell(children: view()) in Layout {
-  live me = await Server.account.me()
+  // This isn't awaited, so that the bar is there with no signal.
+  live answer = Server.account.me()
+  live me = @answer else field_kit.fetched?.kit.me
   live role = @me?.role else :visitor
 
   // Staff work together, so their screens follow each other's changes.
@@ -33,6 +39,12 @@ pub view Shell(children: view()) in Layout {
     run while @role != :visitor
 
     await Server.follow_changes()
+  }
+
+  task forget_a_former_ranger {
+    run while @me?.role == :visitor
+
+    field_kit.forget()
   }
 
   <div class="shell">
@@ -52,8 +64,9 @@ pub view Shell(children: view()) in Layout {
           <NavLink to="/people" icon={icons.users}>"People"</NavLink>
         }
       </nav>
-      <AccountLinks me={@me}/>
+      if @answer is not none or @me is not none { <AccountLinks me={@me}/> }
     </header>
+    if @role != :visitor { <KeepKit/> }
     children()
   </div>
 }
@@ -72,6 +85,46 @@ pub view WardenPage(children: view()) in Shell {
   live _allowed = await Server.account.check_is_warden()
 
   children()
+}
+
+// For the rangers' screens that work with no signal. They're drawn once the phone has a kit, and
+// don't wait for the server.
+pub view FieldPage(children: view()) in Shell {
+  live allowed = Server.field.kit()
+  live has_kit = field_kit.fetched is not none
+
+  // If a session has just ended, the screen stays, and keeps its typing.
+  fn shuts_out(error: CallError) -> Bool {
+    error.kind is :forbidden or error.kind is :signed_out and not Server.session_ended
+  }
+
+  if @allowed.failure is some(error) and (shuts_out(error) or not @has_kit) {
+    <Refusal error={error}/>
+  } else if @has_kit {
+    children()
+  }
+}
+
+// What takes the place of a screen that can't be shown.
+pub view Refusal(error: CallError) {
+  <main class="flow narrow">
+    // If a session has just ended, the layout is already offering a sign-in.
+    if error.kind is :signed_out and not Server.session_ended {
+      <SignInForm/>
+    } else if error.kind is :unreachable and field_kit.fetched is not none {
+      <hgroup>
+        <h1>"This screen needs a signal"</h1>
+        <p>"You can log without one. Your sightings are sent when it's back."</p>
+      </hgroup>
+      <div class="row">
+        <a class="button primary" href="/log/new">"Log a sighting"</a>
+        <a class="button" href="/log">"Patrol log"</a>
+      </div>
+    } else {
+      <h1>{error.message}</h1>
+      <a href="/">"Go to the sightings"</a>
+    }
+  </main>
 }
 
 view NavLink(to: Href, icon: icons.Drawing, children: view()) {

@@ -2,15 +2,14 @@
 import calls
 import locale
 import extra/data_table { DataTable, Query }
-import ../../src/account
 import ../../src/log { Line, Status }
-import ./layout { RangerPage }
+import ./field_kit
+import ./layout { FieldPage }
 import ./parts { StatusBadge, clock_time, status_label }
 import ./spoor { Track }
 
-view LogScreen() at "/log" in RangerPage {
-  live me = await Server.account.me()
-  live is_warden = @me?.role == :warden
+view LogScreen() at "/log" in FieldPage {
+  live is_warden = field_kit.fetched?.kit.me.role == :warden
 
   // This isn't kept in the address, where a water hole's name would reach the browser's history.
   var query = Query {}
@@ -43,20 +42,24 @@ view LogScreen() at "/log" in RangerPage {
       </hgroup>
       <a class="button primary" href="/log/new">"Log a sighting"</a>
     </header>
-    if @latest.failure is some(failure) { <p class="alert danger">{failure.message}</p> }
-    <DataTable table={@table} label="Sightings" empty="Nothing has been logged yet.">
-      view cell(line, field) {
-        match field {
-          "species" => <a class="row-link with-icon" href="/log/{line.id}">
-            <span class="spoor-{line.spoor.name} with-icon"><Track spoor={line.spoor}/></span>
-            {line.species}
-          </a>
-          "day" => "{locale.date(line.day)}, {clock_time(line.time)}"
-          "status" => <StatusBadge status={line.status}/>
-          else => "{@table.cell_text(line, field)}"
+    if @latest.failure is some(failure) and failure.kind is :unreachable {
+      <p class="empty">"Sightings that have been sent can only be shown with a signal."</p>
+    } else {
+      if @latest.failure is some(failure) { <p class="alert danger">{failure.message}</p> }
+      <DataTable table={@table} label="Sightings" empty="Nothing has been logged yet.">
+        view cell(line, field) {
+          match field {
+            "species" => <a class="row-link with-icon" href="/log/{line.id}">
+              <span class="spoor-{line.spoor.name} with-icon"><Track spoor={line.spoor}/></span>
+              {line.species}
+            </a>
+            "day" => "{locale.date(line.day)}, {clock_time(line.time)}"
+            "status" => <StatusBadge status={line.status}/>
+            else => "{@table.cell_text(line, field)}"
+          }
         }
-      }
-    </DataTable>
+      </DataTable>
+    }
   </main>
 }
 

@@ -82,6 +82,12 @@ pub view PublicDay(seen_on: Date, delay: DelayDays) {
   </p>
 }
 
+pub view FetchedAt(at: Moment) {
+  live when = "{locale.date(calendar.today(at))}, {clock_time(calendar.time_of_day(at))}"
+
+  <p>"Map and species last fetched {@when}."</p>
+}
+
 pub view HoldReason(reason: Text?) {
   if reason is some(text) { <p class="alert danger">"The warden says: {text}"</p> }
 }
