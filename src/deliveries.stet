@@ -17,6 +17,8 @@ export mutation deliver(
   revision: Int,
   entry: Entry,
 ) -> Receipt {
+  run in background
+
   ranger = access.ranger(user)
   if db.receipts.get((ranger.id, "{key}")) is some(earlier) { return earlier }
 
@@ -28,6 +30,8 @@ export mutation deliver(
 // Makes sure that a try which is still on its way won't be accepted. If one already has been, the
 // sighting stays in the log.
 export mutation discard(user: User, edit db: State, key: Uuid) -> Receipt {
+  run in background
+
   ranger = access.ranger(user)
   if db.receipts.get((ranger.id, "{key}")) is some(earlier) { return earlier }
 

@@ -87,3 +87,24 @@ test "nor is a ranger who has been made a visitor" {
     expect not tab.is_visible("Log a sighting")
   })
 }
+
+test "with no signal, the log says why it doesn't show what has been sent" {
+  play(() => {
+    tab = in_the_field(roomy_world(), "/log")
+    wait(5s)
+    expect tab.is_visible("Sightings that have been sent can only be shown with a signal.")
+    tab.set_network(:ok)
+    wait(5s)
+    expect tab.is_visible("Nothing has been logged yet.")
+  })
+}
+
+test "a phone that can't store its map still shows the log while it has a signal" {
+  play(() => {
+    tab = roomy_world().ranger.open_tab("/log")
+    tab.store(:local, "field kit", none, is_heard: false)
+    tab.set_storage_full(true)
+    tab.reload()
+    expect tab.is_visible("Nothing has been logged yet.")
+  })
+}

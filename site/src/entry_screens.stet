@@ -16,8 +16,10 @@ import ../../src/releases { Pending }
 import ../../src/sightings { Entry }
 import ./field_kit
 import ./layout { Field, FieldPage, RangerPage }
+import ./outbox
 import ./parts { FetchedAt, HoldReason, PublicDay, ReportText, species_in }
 import ./spoor { Emblem }
+import ./unsent { Typed }
 
 view NewEntryScreen() at "/log/new" in FieldPage {
   if field_kit.fetched is some(fetched) { <NewEntry kit={fetched.kit} fetched_at={fetched.at}/> }
@@ -29,6 +31,8 @@ view NewEntry(kit: Kit, fetched_at: Moment) {
     entry.day.set(calendar.today(@opened_at))
     entry.time.set(TimeOfDay { ..calendar.time_of_day(@opened_at), second: 0, ms: 0 })
   })
+
+  fn log_it(entry: Entry) { outbox.add(checked(kit, entry)) }
 
   <title>"Log a sighting"</title>
   <main class="flow">
@@ -42,9 +46,9 @@ view NewEntry(kit: Kit, fetched_at: Moment) {
           edits={edit @draft}
           key={0}
           on.submit={
-            _ = await Server.sightings.add(form)
+            log_it(form)
             form.reset()
-            toasts.show("Logged, and waiting for the warden.", kind: :success)
+            toasts.show("Logged. The warden gets it as soon as there's a signal.", kind: :success)
             router.push("/log")
           }
         >
@@ -58,6 +62,17 @@ view NewEntry(kit: Kit, fetched_at: Moment) {
       </div>
     }
   </main>
+}
+
+// Refuses what the server would, as far as the phone can tell.
+fn checked(kit: Kit, entry: Entry) -> Typed {
+  accepting.check_was_open(kit.park, kit.closings, entry.hole_id, entry.day)
+  accepting.check_has_come(entry.day, entry.time, Clock.now())
+  Typed {
+    entry,
+    species: species_in(kit.listed, entry.species_id).name,
+    hole: kit.park.site(entry.hole_id)?.name else "Unlisted water hole",
+  }
 }
 
 view CorrectEntryScreen(id: Text) at "/log/{id}/correct" in RangerPage {

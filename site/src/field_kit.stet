@@ -1,4 +1,5 @@
 // What a phone remembers so that it can log with no signal. A sign-out erases it.
+import calls { CallError }
 import json { Json }
 import storage
 import tab
@@ -11,26 +12,61 @@ pub Fetched is Json
 live slot = storage.slot<Fetched?>("field kit", none, shows_notice: false)
 pub live fetched = @slot.value
 
-fn remember(kit: Kit) { @slot.set(Fetched { kit, at: Clock.now() }) }
-pub fn forget() { @slot.set(none) }
+var is_reached = false
+
+// The page sends no form while a live query lacks its result. So the screens for the field, and
+// their layouts, have one only while this is true, and pass its failure to `note_failure`.
+pub live has_signal = tab.online and @is_reached
+
+pub fn note_failure(error: CallError) {
+  @is_reached = false
+  if error.kind is :forbidden { @slot.set(none) }  // They're no longer a ranger.
+}
+
+fn remember(kit: Kit) {
+  @is_reached = true
+  @slot.set(Fetched { kit, at: Clock.now() })
+}
+
+fn fetch() {
+  remember(await Server.field.kit()) catch error { note_failure(error) }
+}
 
 // Draws nothing. While it's there, the phone's copy follows the server's.
 pub view KeepKit() {
-  live latest = Server.field.kit()
+  task look_for_a_signal {
+    run while tab.online and not @is_reached and not Server.session_ended
 
-  task follow_changes {
-    restart on @latest
-
-    if @latest is some(kit) { remember(kit) }
+    loop {
+      await fetch()
+      if @is_reached { return }
+      await sleep(5s)
+    }
   }
 
   // A kit that hasn't changed isn't sent again, and would seem to be older than it is.
   task keep_its_time_true {
-    run while tab.online and tab.visible
+    run while @has_signal and tab.visible
 
-    loop {
-      remember(await Server.field.kit()) catch _ {}  // It's then as old as it says.
+    while @has_signal {
       await sleep(5m)
+      await fetch()
+    }
+  }
+
+  if @has_signal { <FollowKit/> }
+}
+
+view FollowKit() {
+  live latest = Server.field.kit()
+
+  task follow {
+    restart on @latest, @latest.failure
+
+    if @latest.failure is some(error) {
+      note_failure(error)
+    } else if @latest is some(kit) {
+      remember(kit)
     }
   }
 }

@@ -10,6 +10,7 @@ import ../../src/field
 import ../../src/log
 import ./field_kit
 import ./field_kit { KeepKit }
+import ./outbox { KeepSending }
 import ./sign_in { SignInAgain, SignInForm }
 import ./spoor { Track }
 
@@ -27,12 +28,24 @@ pub view Layout(children: view()) {
   if Server.session_ended { <title>"Sign in again"</title> }
 }
 
-// The bar, with the links that suit whoever is reading. Each screen draws its own <main>.
+// Each screen draws its own <main>. This awaits nothing, so that it's there with no signal.
 pub view Shell(children: view()) in Layout {
-  // This isn't awaited, so that the bar is there with no signal.
+  <div class="shell">
+    if field_kit.fetched is some(fetched) { <Bar me={fetched.kit.me}/> } else { <BarWithoutKit/> }
+    children()
+  </div>
+}
+
+// For visitors, and for staff who have just signed in.
+view BarWithoutKit() {
   live answer = Server.account.me()
-  live me = @answer else field_kit.fetched?.kit.me
-  live role = @me?.role else :visitor
+
+  <Bar me={@answer else none}/>
+}
+
+// The links that suit whoever is reading.
+view Bar(me: Me?) {
+  live role = me?.role else :visitor
 
   // Staff work together, so their screens follow each other's changes.
   task follow {
@@ -41,34 +54,27 @@ pub view Shell(children: view()) in Layout {
     await Server.follow_changes()
   }
 
-  task forget_a_former_ranger {
-    run while @me?.role == :visitor
-
-    field_kit.forget()
-  }
-
-  <div class="shell">
-    <header>
-      <a class="brand" href="/"><Track spoor={:three_toes}/>"Spoor"</a>
-      <nav>
-        <NavLink to="/" icon={icons.binoculars}>"Sightings"</NavLink>
-        <NavLink to="/animals" icon={icons.paw_print}>"Animals"</NavLink>
-        if @role != :visitor {
-          <NavLink to="/log" icon={icons.notebook_pen}>
-            "Log" if @role == :ranger { <ToDo/> }
-          </NavLink>
-        }
-        if @role == :warden {
-          <NavLink to="/review" icon={icons.stamp}>"Review" <ToDo/></NavLink>
-          <NavLink to="/park" icon={icons.map}>"Park"</NavLink>
-          <NavLink to="/people" icon={icons.users}>"People"</NavLink>
-        }
-      </nav>
-      if @answer is not none or @me is not none { <AccountLinks me={@me}/> }
-    </header>
-    if @role != :visitor { <KeepKit/> }
-    children()
-  </div>
+  if @role != :visitor { <KeepKit/> <KeepSending/> }
+  <header>
+    <a class="brand" href="/"><Track spoor={:three_toes}/>"Spoor"</a>
+    <nav>
+      <NavLink to="/" icon={icons.binoculars}>"Sightings"</NavLink>
+      <NavLink to="/animals" icon={icons.paw_print}>"Animals"</NavLink>
+      if @role != :visitor {
+        <NavLink to="/log" icon={icons.notebook_pen}>
+          "Log" if @role == :ranger and field_kit.has_signal { <ToDo/> }
+        </NavLink>
+      }
+      if @role == :warden {
+        <NavLink to="/review" icon={icons.stamp}>
+          "Review" if field_kit.has_signal { <ToDo/> }
+        </NavLink>
+        <NavLink to="/park" icon={icons.map}>"Park"</NavLink>
+        <NavLink to="/people" icon={icons.users}>"People"</NavLink>
+      }
+    </nav>
+    <AccountLinks me={me}/>
+  </header>
 }
 
 // For a screen that's just a form or a short list.
@@ -90,19 +96,13 @@ pub view WardenPage(children: view()) in Shell {
 // For the rangers' screens that work with no signal. They're drawn once the phone has a kit, and
 // don't wait for the server.
 pub view FieldPage(children: view()) in Shell {
-  live allowed = Server.field.kit()
-  live has_kit = field_kit.fetched is not none
+  if field_kit.fetched is none { <WhyNoKit/> } else { children() }
+}
 
-  // If a session has just ended, the screen stays, and keeps its typing.
-  fn shuts_out(error: CallError) -> Bool {
-    error.kind is :forbidden or error.kind is :signed_out and not Server.session_ended
-  }
+view WhyNoKit() {
+  live kit = Server.field.kit()
 
-  if @allowed.failure is some(error) and (shuts_out(error) or not @has_kit) {
-    <Refusal error={error}/>
-  } else if @has_kit {
-    children()
-  }
+  if @kit.failure is some(error) { <Refusal error={error}/> }
 }
 
 // What takes the place of a screen that can't be shown.
@@ -138,6 +138,12 @@ view NavLink(to: Href, icon: icons.Drawing, children: view()) {
 // How many sightings need this person.
 view ToDo() {
   live count = Server.log.to_do()
+
+  task give_up {
+    restart on @count.failure
+
+    if @count.failure is some(error) { field_kit.note_failure(error) }
+  }
 
   if @count is some(count) and count > 0 { <b class="count">{count}</b> }
 }

@@ -7,6 +7,7 @@ import ./field_kit
 import ./layout { FieldPage }
 import ./parts { StatusBadge, clock_time, status_label }
 import ./spoor { Track }
+import ./unsent_list { UnsentList }
 
 view LogScreen() at "/log" in FieldPage {
   live is_warden = field_kit.fetched?.kit.me.role == :warden
@@ -42,6 +43,7 @@ view LogScreen() at "/log" in FieldPage {
       </hgroup>
       <a class="button primary" href="/log/new">"Log a sighting"</a>
     </header>
+    <UnsentList/>
     if @latest.failure is some(failure) and failure.kind is :unreachable {
       <p class="empty">"Sightings that have been sent can only be shown with a signal."</p>
     } else {

@@ -1,0 +1,204 @@
+// How what's logged on a phone reaches the log.
+import calls { Seen }
+import test_tabs { BrowserTab, css, open_tab }
+import extra/data_table { Query }
+import server/scenarios { kill, start, wait }
+import ./field_scenes { in_the_field }
+import ./log
+import ./main { play }
+import ./sightings { Entry, at }
+import ./world { World, roomy_world }
+
+with scenarios, test_tabs
+
+// Starts and ends on the log's screen.
+pub fn log_on(tab: BrowserTab, species: Str, animals: Int, hole: Str, seen_on: Str = "2027-03-01") {
+  wait(1s)
+  tab.click("Log a sighting")
+  tab.type("Day", seen_on)
+  tab.type("Time in Namibia", "06:15")
+  tab.type("Species", species)
+  tab.type("How many", "{animals}")
+  tab.type("Water hole", hole)
+  tab.click("Log it")
+  expect tab.address() == "/log"
+}
+
+pub fn unsent(tab: BrowserTab) -> List<Text> { tab.texts(css(".unsent li b")) }
+
+// All that the phone has stored for whoever is signed in.
+pub fn on_the_phone(tab: BrowserTab) -> Text {
+  var texts = ""
+  for area in [test_tabs.TabStorageArea.unsent, :local, :session, :device, :tab] {
+    for key in tab.stored_keys(area) { texts.add(tab.stored(area, key) else "") }
+  }
+
+  texts
+}
+
+pub fn counts_in_log(world: World) -> List<Int> {
+  world.warden.send(Server.log.lines(Query { sort: "animals" })).rows.map(it => it.animals)
+}
+
+pub fn close_for(tab: BrowserTab, time: Duration) -> BrowserTab {
+  tab.close()
+  wait(time)
+  open_tab("/log", browser: "phone")
+}
+
+test "a patrol that's logged with no signal arrives by itself, in order and as typed" {
+  play(() => {
+    world = roomy_world()
+    var tab = in_the_field(world, "/log/new")
+    tab.type("Species", "Black rhino")
+    tab.type("How many", "2")
+    tab.type("Water hole", "Chudop")
+    tab.type("Time in Namibia", "06:15")
+    tab.type("Story for visitors", "A cow and her calf.")
+    tab.type("Field notes", "Ear notch 17.")
+    tab.click("Log it")
+    log_on(tab, "Elephant", 7, "Chudop")
+    log_on(tab, "Elephant", 3, "Goas")
+
+    tab = close_for(tab, 1m)
+    expect tab.texts(css(".unsent h2")) == ["Not sent yet 3"]
+    expect unsent(tab) == ["Black rhino × 2", "Elephant × 7", "Elephant × 3"]
+    expect world.queue().is_empty() and on_the_phone(tab).contains("Ear notch")
+    tab.click("Send now")
+    wait(5s)
+    expect tab.is_visible("The server can't be reached. They'll go when there's a signal.")
+
+    tab.set_network(:ok)
+    wait(5s)
+    expect world.queue().map(it => it.entry) == [
+      world.rhino_at("Chudop"),
+      Entry { ..world.elephant_at("Chudop"), animals: 7 },
+      Entry { ..world.elephant_at("Goas"), animals: 3 },
+    ]
+    expect world.queue().all(it => it.ranger == "Ndapewa")
+    expect world.offered(world.queue()[0].id) == "Namutoni"
+    expect unsent(tab).is_empty() and tab.count(css("tbody tr")) == 3
+    expect tab.stored_keys(:unsent).is_empty() and not on_the_phone(tab).contains("Ear notch")
+  })
+}
+
+test "they go when the server is back, though the phone never knew that it was away" {
+  play(() => {
+    world = roomy_world()
+    tab = world.ranger.open_tab("/log", browser: "phone")
+    kill()
+    if each(false, true) {
+      // It has just found a network that leads nowhere.
+      tab.set_network(:offline, optional: true)
+      tab.set_network(:ok)
+      wait(4s)
+    }
+
+    log_on(tab, "Elephant", 1, "Goas")
+    log_on(tab, "Elephant", 1, "Goas")
+    wait(1m)
+    tab.click("Animals")
+    start([])
+    wait(30s)
+    expect counts_in_log(world) == [1, 1] and tab.browser_messages().is_empty()
+  })
+}
+
+test "a sighting whose reply was lost isn't logged again, days later and from two tabs" {
+  set_time_limit(2m)
+  play(() => {
+    world = roomy_world()
+    tab = world.ranger.open_tab("/log", browser: "phone")
+    tab.set_network(:lost_reply(100))
+    log_on(tab, "Black rhino", 2, "Chudop")
+    wait(1s)
+    expect unsent(tab) == ["Black rhino × 2"]
+    tab.set_network(:offline)
+    tab.close()
+
+    arrived = copy world.queue()[0]
+    (fate, counts) = each(
+      ("waiting", List.filled(1, 2)),
+      ("released", List.filled(1, 2)),
+      ("corrected", List.filled(1, 3)),
+      ("deleted", List<Int>()),
+    )
+    match fate {
+      "released" => world.release(arrived.id, "East")
+      "corrected" => world.correct(arrived.id, it => Entry { ..it, animals: 3 })
+      "deleted" => world.warden.send(Server.sightings.delete(arrived.id, Seen.of(arrived.entry)))
+      else => {}
+    }
+
+    kill()
+    start([])
+    wait(72h)
+    tabs = [open_tab("/log", browser: "phone"), open_tab("/log", browser: "phone")]
+    tabs[0].set_network(:ok)
+    wait(15s)
+    expect counts_in_log(world) == counts
+    expect tabs.all(it => unsent(it).is_empty()) and tabs[0].stored_keys(:unsent).is_empty()
+  })
+}
+
+test "two tabs share what's unsent, and each sighting arrives once and in order" {
+  play(() => {
+    world = roomy_world()
+    tabs = [in_the_field(world, "/log"), open_tab("/log", browser: "phone")]
+    for i in 0..4 { log_on(tabs[i % 2], "Elephant", i + 1, "Goas") }
+    expect tabs.all(it => unsent(it).size == 4)
+    tabs[0].set_network(
+      each(:ok, :lost_request(3), :lost_reply(3), :late_request(20s), :repeat(1s))
+    )
+    wait(1m)
+    expect world.queue().map(it => it.entry.animals) == [1, 2, 3, 4]
+    expect tabs.all(it => unsent(it).is_empty())
+  })
+}
+
+test "those past a ranger's limit stay with the reason, until Send now" {
+  set_time_limit(3m)
+  play(() => {
+    world = roomy_world()
+    entry = world.elephant_at("Goas")
+    ids = List.filled_by(999, _ => world.log(entry))
+    var tab = in_the_field(world, "/log")
+    for animals in 2..=4 { log_on(tab, "Elephant", animals, "Goas") }
+    tab.set_network(:ok)
+    wait(5s)
+    for id in ids[..2] { world.release(id, "Goas") }
+
+    tab = close_for(tab, 1m)
+    wait(15s)
+    reason = "Refused: You have 1,000 unreleased sightings. Ask a warden to review them."
+    expect unsent(tab) == ["Elephant × 3", "Elephant × 4"]
+    expect tab.texts(css(".unsent .danger")) == [reason, reason]
+    tab.click("Send now")
+    expect unsent(tab).is_empty() and world.warden.send(Server.log.to_do()) == 1_000
+  })
+}
+
+test "with no signal, the form refuses a mistake at once, and says if the phone is full" {
+  play(() => {
+    tab = in_the_field(roomy_world(), "/log/new")
+    tab.type("Species", "Elephant")
+    tab.type("Water hole", "Goas")
+    (field, typed, message) = each(
+      ("How many", "100001", "Enter how many you saw, from 1 to 100,000."),
+      ("Story for visitors", "a".repeat(401), "Keep the story to 400 characters."),
+      ("Field notes", "a".repeat(2_001), "Keep the notes to 2,000 characters."),
+      ("Time in Namibia", "11:30", "That's still in the future, by Namibian time."),
+      (
+        "How many",
+        "4",
+        "This sighting wasn't kept, since the phone's storage is full or turned off.",
+      ),
+    )
+
+    tab.set_storage_full(typed == "4")
+    if typed.size > 400 { tab.paste(field, typed) } else { tab.type(field, typed) }
+    tab.click("Log it")
+    expect tab.is_visible(message) and tab.value(field) == typed
+    expect tab.stored_keys(:unsent).all(key => not key.starts_with("sighting"))
+  })
+}
