@@ -6,7 +6,7 @@ import server/scenarios { kill, start, wait }
 import ./field_scenes { in_the_field }
 import ./log
 import ./main { play }
-import ./sightings { Entry, at }
+import ./sightings { Entry }
 import ./world { World, roomy_world }
 
 with scenarios, test_tabs

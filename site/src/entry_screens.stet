@@ -4,6 +4,7 @@ import editing { Draft }
 import icons { Icon }
 import router
 import time { Date, TimeOfDay }
+import uuid { Uuid }
 import widgets/toasts
 import ../../share/accepting
 import ../../share/blur { blur }
@@ -19,7 +20,7 @@ import ./layout { Field, FieldPage, RangerPage }
 import ./outbox
 import ./parts { FetchedAt, HoldReason, PublicDay, ReportText, species_in }
 import ./spoor { Emblem }
-import ./unsent { Typed }
+import ./unsent { Item, Typed }
 
 view NewEntryScreen() at "/log/new" in FieldPage {
   if field_kit.fetched is some(fetched) { <NewEntry kit={fetched.kit} fetched_at={fetched.at}/> }
@@ -62,6 +63,50 @@ view NewEntry(kit: Kit, fetched_at: Moment) {
       </div>
     }
   </main>
+}
+
+view CorrectUnsentScreen(key: Uuid) at "/log/unsent/{key}/correct" in FieldPage {
+  // The form stays if the sighting is sent meanwhile, and saving it then says so.
+  var opened = outbox.stored(key)
+
+  <title>"Correct a sighting"</title>
+  <main class="flow">
+    fetched = field_kit.fetched else return
+    <hgroup><h1>"Correct a sighting"</h1><FetchedAt at={fetched.at}/></hgroup>
+    if @opened is some(item) and item.stage is :unsent(sighting) {
+      <CorrectUnsent item={item} entry={sighting.typed.entry} kit={fetched.kit}/>
+    } else {
+      <p class="empty">"That sighting isn't waiting on this phone."</p>
+    }
+  </main>
+}
+
+view CorrectUnsent(item: Item, entry: Entry, kit: Kit) {
+  var draft = Draft.of(entry)
+
+  fn save(corrected: Entry) { outbox.correct(item, checked(kit, corrected)) }
+
+  <div class="with-aside">
+    // Typing that the page kept would still be on the phone once the sighting had arrived.
+    <form
+      class="card"
+      data-never-store=""
+      edits={edit @draft}
+      key={item.key}
+      on.submit={
+        save(form)
+        form.reset()
+        router.push("/log")
+      }
+    >
+      <EntryFields entry={edit @draft} kit={kit}/>
+      <footer>
+        <button type="button" on.click={router.push("/log")}>"Cancel"</button>
+        <button class="primary">"Save"</button>
+      </footer>
+    </form>
+    <Preview entry={@draft.value()} saved={none} kit={kit}/>
+  </div>
 }
 
 // Refuses what the server would, as far as the phone can tell.

@@ -10,42 +10,81 @@ import tab
 import uuid { Uuid }
 import ../../src/account
 import ../../src/deliveries
-import ./unsent { Typed, Unsent, is_refusal }
+import ../../src/records { Receipt }
+import ./unsent { Item, Typed, Unsent, is_refusal }
 
 const prefix = "sighting/"
 
 // In the order that they were logged.
 pub var all = read_all()
-live due = @all.filter(it => it.refusal is none)
+pub live unsent_count = @all.count(it => it.stage is :unsent(_))
+live due = @all.filter(it => it.is_due())
 live _other_tabs = storage.watch(prefix, on.outside_change: @all = read_all())
 
-fn read_all() -> List<Unsent> {
+fn read_all() -> List<Item> {
   names = Storage.keys(:unsent).filter(name => name.starts_with(prefix))
   names.filter_map(name => read(name)).sorted_by(it => it.number)
 }
 
-fn read(name: Str) -> Unsent? { json.try_decode<Unsent>(try Storage.get(:unsent, name)) }
-fn stored(key: Uuid) -> Unsent? { read("{prefix}{key}") }
+fn read(name: Str) -> Item? { json.try_decode<Item>(try Storage.get(:unsent, name)) }
 
-fn store(item: Unsent) -> Bool {
-  Storage.set(:unsent, "{prefix}{item.key}", json.encode(item))
+// A change starts from this, since a tab that was frozen may not have heard of another's.
+pub fn stored(key: Uuid) -> Item? { read("{prefix}{key}") }
+
+fn store(item: Item) -> Bool { Storage.set(:unsent, "{prefix}{item.key}", json.encode(item)) }
+
+fn show(item: Item) {
+  match @all.find_where(it => it.key == item.key) {
+    some(at) => @all[at] = item
+    none => @all.push(item)
+  }
 }
 
-fn erase(key: Uuid) {
+pub fn erase(key: Uuid) {
   _ = Storage.set(:unsent, "{prefix}{key}", none)
   @all.retain(it => it.key != key)
 }
 
-pub fn add(typed: Typed) {
-  @all = read_all()  // A tab that was frozen may not have heard of another's.
-  item = Unsent { key: uuid.v4(Random.bytes(16)), number: (@all.last()?.number else 0) + 1, typed }
+// For what a ranger has done, which is either stored or refused.
+fn keep(item: Item, what: Str) {
   if not store(item) {
-    fail calls.invalid(
-      "This sighting wasn't kept, since the phone's storage is full or turned off."
-    )
+    fail calls.invalid("This {what} wasn't kept, since the phone's storage is full or turned off.")
   }
 
-  @all.push(item)
+  show(item)
+}
+
+// For what the server has said. If there's no room to store it, the next page asks again.
+fn note(item: Item) {
+  _ = store(item)
+  show(item)
+}
+
+pub fn add(typed: Typed) {
+  @all = read_all()
+  number = (@all.last()?.number else 0) + 1
+  keep(Item { key: uuid.v4(Random.bytes(16)), number, stage: :unsent(Unsent { typed }) }, "sighting")
+}
+
+// `shown` is what the ranger's form began from.
+pub fn correct(shown: Item, typed: Typed) {
+  sighting = stored(shown.key)?.unsent() else fail calls.invalid(
+    "This change wasn't made, since the sighting has now been sent or discarded. Look for it in the log."
+  )
+
+  if sighting.revision != shown.unsent()?.revision {
+    fail calls.invalid("This change wasn't made, since another tab has corrected the sighting.")
+  }
+
+  keep(Item { ..shown, stage: :unsent(sighting.corrected(typed)) }, "change")
+}
+
+// Its details go at once. Its key stays, to ask the server whether it had arrived.
+pub fn discard(shown: Item) {
+  keep(Item { ..shown, stage: :discarded }, "change") catch _ {
+    erase(shown.key)
+    fail calls.invalid("It's gone from the phone. But if it had already arrived, it's still in the log.")
+  }
 }
 
 // Draws nothing. While it's there, sightings go by themselves.
@@ -68,7 +107,7 @@ pub fn send_now() {
 }
 
 // Stops at the first that gets no answer, so that none overtakes it.
-fn send_each(take items: List<Unsent>) {
+fn send_each(take items: List<Item>) {
   // A phone often thinks it's online when it isn't. Unlike a save, a query that's lost holds up
   // nothing, and leaves no doubt about what arrived.
   _ = await Server.account.me()
@@ -76,25 +115,27 @@ fn send_each(take items: List<Unsent>) {
 }
 
 fn send(key: Uuid) {
-  item = stored(key) else return @all.retain(it => it.key != key)  // Another tab has sent it.
-  _ = await calls.with_timeout(
-    30s,
-    () => await Server.deliveries.deliver(key, 0, item.typed.entry),
-  ) catch error {
+  sent = stored(key) else return @all.retain(it => it.key != key)  // Another tab has sent it.
+  if sent.stage is :too_late(_, _) { return show(sent) }
+
+  receipt = await calls.with_timeout(30s, () => await ask_for_receipt(sent)) catch error {
+    sighting = sent.unsent() else fail error
     if not is_refusal(error) { fail error }
-    return note_refusal(item, error.message)
+    if stored(key) == sent {
+      note(Item { ..sent, stage: :unsent(Unsent { ..sighting, refusal: error.message }) })
+    }
+
+    return
   }
 
-  erase(key)
+  // The ranger may have changed it while it was on its way.
+  match stored(key)?.stage.after(receipt) {
+    some(stage) => note(Item { ..sent, stage })
+    none => erase(key)
+  }
 }
 
-fn note_refusal(sent: Unsent, reason: Text) {
-  if stored(sent.key) != sent { return }
-
-  // If there's no room for the reason, it's still shown, and the next page tries again.
-  refused = Unsent { ..sent, refusal: reason }
-  _ = store(refused)
-  for edit item in @all {
-    if item.key == sent.key { item = copy refused }
-  }
+fn ask_for_receipt(item: Item) -> Receipt {
+  sighting = item.unsent() else return await Server.deliveries.discard(item.key)
+  await Server.deliveries.deliver(item.key, sighting.revision, sighting.typed.entry)
 }

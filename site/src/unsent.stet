@@ -1,20 +1,56 @@
-// A sighting that's on a phone, until the server has it.
+// What a phone holds of a sighting, until the server has answered for it.
 import calls { CallError }
 import json { Json }
 import uuid { Uuid }
+import ../../src/records { Receipt }
 import ../../src/sightings { Entry }
 
 // It has the names that its ranger chose, since a warden may take either off the list meanwhile.
 pub data Typed { entry: Entry, species: Text, hole: Text }
 
-pub data Unsent {
-  key key: Uuid,
-  number: Int,  // Its place in the order that they were logged, whatever the phone's clock does.
-  typed: Typed,
-  refusal: Text? = none,
+// `revision` counts its corrections, so a receipt can say whether the latest has arrived.
+pub data Unsent { typed: Typed, revision: Int = 0, refusal: Text? = none }
+
+pub type Change = correction | discard
+
+// Only the first of these has any of the sighting's details.
+pub type Stage =
+  | unsent(Unsent)
+  | discarded  // The server has yet to say whether it had arrived.
+  | too_late(sighting_id: Text, change: Change)  // The ranger has yet to read that it had.
+
+// `number` is its place in the order that they were logged, whatever the phone's clock does.
+pub data Item { key key: Uuid, number: Int, stage: Stage }
+
+pub Item is Json { is_saved = true }
+
+pub fn Item.unsent(self) -> Unsent? {
+  if @stage is :unsent(sighting) { sighting } else { none }
 }
 
-pub Unsent is Json { is_saved = true }
+// Whether it goes by itself.
+pub fn Item.is_due(self) -> Bool {
+  match @stage {
+    :unsent(sighting) => sighting.refusal is none
+    :discarded => true
+    :too_late(_, _) => false
+  }
+}
+
+pub fn Unsent.corrected(self, typed: Typed) -> Unsent {
+  Unsent { typed, revision: if typed.entry == @typed.entry { @revision } else { @revision + 1 } }
+}
+
+// What's left on the phone once the server has given this receipt.
+pub fn Stage.after(self, receipt: Receipt) -> Stage? {
+  match (self, receipt) {
+    (_, :discarded) => none
+    (:unsent(sighting), :arrived(_, revision)) if revision == sighting.revision => none
+    (:unsent(_), :arrived(id, _)) => some(:too_late(id, :correction))
+    (:discarded, :arrived(id, _)) => some(:too_late(id, :discard))
+    (:too_late(_, _), _) => self
+  }
+}
 
 // Whether the server has judged this sighting. Any other failure would befall the next one too.
 pub fn is_refusal(error: CallError) -> Bool {
