@@ -6,7 +6,7 @@ import server/scenarios { kill, start, wait }
 import ./field_scenes { in_the_field }
 import ./log
 import ./main { play }
-import ./sightings { Entry }
+import ./sightings { Entry, at }
 import ./world { World, roomy_world }
 
 with scenarios, test_tabs
@@ -26,7 +26,7 @@ pub fn log_on(tab: BrowserTab, species: Str, animals: Int, hole: Str, seen_on: S
 
 pub fn unsent(tab: BrowserTab) -> List<Text> { tab.texts(css(".unsent li b")) }
 
-// All that the phone has stored for whoever is signed in.
+// All that the app has stored for whoever is signed in. A test can't see the typing that's kept.
 pub fn on_the_phone(tab: BrowserTab) -> Text {
   var texts = ""
   for area in [test_tabs.TabStorageArea.unsent, :local, :session, :device, :tab] {
@@ -56,9 +56,20 @@ test "a patrol that's logged with no signal arrives by itself, in order and as t
     tab.type("Time in Namibia", "06:15")
     tab.type("Story for visitors", "A cow and her calf.")
     tab.type("Field notes", "Ear notch 17.")
-    tab.click("Log it")
-    log_on(tab, "Elephant", 7, "Chudop")
-    log_on(tab, "Elephant", 3, "Goas")
+    tab.click("Log and add another")
+    fields = ["Species", "How many", "Day", "Time in Namibia", "Story for visitors", "Field notes"]
+    expect fields.map(it => tab.value(it)) == ["", "1", "2027-03-01", "06:15", "", ""]
+    expect tab.value("Water hole") == "{world.id_of("Chudop")}" and tab.is_focused("Species")
+    expect tab.is_visible("Not sent yet: 1")
+    tab.type("Species", "Elephant")
+    tab.type("How many", "7")
+    tab.click("Log and add another")
+    tab.type("Species", "Elephant")
+    tab.type("Water hole", "Goas")
+    tab.type("Time in Namibia", "07:30")
+    tab.type("How many", "3")
+    tab.press("enter")
+    expect tab.address() == "/log"
 
     tab = close_for(tab, 1m)
     expect tab.texts(css(".unsent h2")) == ["Not sent yet 3"]
@@ -73,12 +84,30 @@ test "a patrol that's logged with no signal arrives by itself, in order and as t
     expect world.queue().map(it => it.entry) == [
       world.rhino_at("Chudop"),
       Entry { ..world.elephant_at("Chudop"), animals: 7 },
-      Entry { ..world.elephant_at("Goas"), animals: 3 },
+      Entry { ..world.elephant_at("Goas"), animals: 3, time: at(7, 30) },
     ]
     expect world.queue().all(it => it.ranger == "Ndapewa")
     expect world.offered(world.queue()[0].id) == "Namutoni"
     expect unsent(tab).is_empty() and tab.count(css("tbody tr")) == 3
     expect tab.stored_keys(:unsent).is_empty() and not on_the_phone(tab).contains("Ear notch")
+  })
+}
+
+test "typing outlasts a reload until it's logged, and a double press logs it once" {
+  play(() => {
+    world = roomy_world()
+    tab = world.ranger.open_tab("/log/new")
+    tab.type("Species", "Black rhino")
+    tab.type("Water hole", "Chudop")
+    tab.type("Field notes", "Ear notch 17.")
+    tab.reload()
+    wait(5s)
+    expect tab.value("Field notes") == "Ear notch 17."
+    tab.double_click(each("Log it", "Log and add another"))
+    wait(5s)
+    expect counts_in_log(world) == [1] and not on_the_phone(tab).contains("Ear notch")
+    tab.visit("/log/new")
+    expect tab.value("Water hole") == "" and not tab.screen().contains("Ear notch")
   })
 }
 

@@ -26,18 +26,42 @@ view NewEntryScreen() at "/log/new" in FieldPage {
   if field_kit.fetched is some(fetched) { <NewEntry kit={fetched.kit} fetched_at={fetched.at}/> }
 }
 
+// Where and when a new form starts.
+data Spot { hole_id: Int?, day: Date, time: TimeOfDay }
+
+fn spot_at(now: Moment) -> Spot {
+  on_the_minute = TimeOfDay { ..calendar.time_of_day(now), second: 0, ms: 0 }
+  Spot { hole_id: none, day: calendar.today(now), time: on_the_minute }
+}
+
+type Next = finish | add_another
+
 view NewEntry(kit: Kit, fetched_at: Moment) {
-  var opened_at = Clock.now()
+  var spot = spot_at(Clock.now())
   var draft = Draft<Entry>.blank().preset((edit entry) => {
-    entry.day.set(calendar.today(@opened_at))
-    entry.time.set(TimeOfDay { ..calendar.time_of_day(@opened_at), second: 0, ms: 0 })
+    if @spot.hole_id is some(id) { entry.hole_id.set(id) }
+    entry.day.set(@spot.day)
+    entry.time.set(@spot.time)
   })
 
-  fn log_it(entry: Entry) { outbox.add(checked(kit, entry)) }
+  fn log_it(entry: Entry, next: Next) {
+    outbox.add(checked(kit, entry))
+    toasts.show("Logged. The warden gets it as soon as there's a signal.", kind: :success)
+    match next {
+      :finish => router.push("/log")
+      :add_another => {
+        @spot = Spot { hole_id: entry.hole_id, day: entry.day, time: entry.time }
+        Window.focus("species")
+      }
+    }
+  }
 
   <title>"Log a sighting"</title>
   <main class="flow">
     <hgroup><h1>"Log a sighting"</h1><FetchedAt at={fetched_at}/></hgroup>
+    if outbox.unsent_count > 0 {
+      <p><a href="/log">"Not sent yet: {outbox.unsent_count.with_commas()}"</a></p>
+    }
     if kit.listed.is_empty() {
       <p class="empty">"The warden has to list the park's water holes and animals first."</p>
     } else {
@@ -49,14 +73,13 @@ view NewEntry(kit: Kit, fetched_at: Moment) {
           on.submit={
             log_it(form)
             form.reset()
-            toasts.show("Logged. The warden gets it as soon as there's a signal.", kind: :success)
-            router.push("/log")
           }
         >
           <EntryFields entry={edit @draft} kit={kit}/>
           <footer>
             <button type="button" on.click={router.push("/log")}>"Cancel"</button>
-            <button class="primary">"Log it"</button>
+            <button class="primary" name="next" value="finish">"Log it"</button>
+            <button name="next" value="add_another">"Log and add another"</button>
           </footer>
         </form>
         <Preview entry={@draft.value()} saved={none} kit={kit}/>
@@ -156,7 +179,7 @@ view EntryFields(edit entry: Draft<Entry>, kit: Kit) {
     <div>
       <label>
         "Species"
-        <select value={edit @entry.species_id} required>
+        <select id="species" value={edit @entry.species_id} required>
           <option value="">"Choose…"</option>
           for it in kit.listed { <option value={it.id}>{it.species.name}</option> }
         </select>
