@@ -10,6 +10,7 @@ import ../../src/field
 import ../../src/log
 import ./field_kit
 import ./field_kit { KeepKit }
+import ./outbox
 import ./outbox { KeepSending }
 import ./sign_in { SignInAgain, SignInForm }
 import ./spoor { Track }
@@ -153,7 +154,12 @@ view AccountLinks(me: Me?) {
     if me is some(account) {
       <a href="/account" aria-label="Your account"><Avatar name={account.name}/></a>
       // This waits for unfinished saves itself, and holds even if the tab is closed meanwhile.
-      <button class="ghost" on.click={Server.sign_out("/")}>"Sign out"</button>
+      <button
+        class="ghost"
+        on.click={if await outbox.agrees_to_sign_out() { Server.sign_out("/") }}
+      >
+        "Sign out"
+      </button>
     } else {
       <a class="button ghost" href="/sign-in">"Staff sign-in"</a>
     }

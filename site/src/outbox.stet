@@ -8,6 +8,7 @@ import json
 import storage
 import tab
 import uuid { Uuid }
+import widgets/dialog
 import ../../src/account
 import ../../src/deliveries
 import ../../src/records { Receipt }
@@ -31,7 +32,9 @@ fn read(name: Str) -> Item? { json.try_decode<Item>(try Storage.get(:unsent, nam
 // A change starts from this, since a tab that was frozen may not have heard of another's.
 pub fn stored(key: Uuid) -> Item? { read("{prefix}{key}") }
 
-fn store(item: Item) -> Bool { Storage.set(:unsent, "{prefix}{item.key}", json.encode(item)) }
+fn store(item: Item) -> Bool {
+  Storage.set(:unsent, "{prefix}{item.key}", json.encode(item))
+}
 
 fn show(item: Item) {
   match @all.find_where(it => it.key == item.key) {
@@ -63,7 +66,10 @@ fn note(item: Item) {
 pub fn add(typed: Typed) {
   @all = read_all()
   number = (@all.last()?.number else 0) + 1
-  keep(Item { key: uuid.v4(Random.bytes(16)), number, stage: :unsent(Unsent { typed }) }, "sighting")
+  keep(
+    Item { key: uuid.v4(Random.bytes(16)), number, stage: :unsent(Unsent { typed }) },
+    "sighting",
+  )
 }
 
 // `shown` is what the ranger's form began from.
@@ -83,7 +89,29 @@ pub fn correct(shown: Item, typed: Typed) {
 pub fn discard(shown: Item) {
   keep(Item { ..shown, stage: :discarded }, "change") catch _ {
     erase(shown.key)
-    fail calls.invalid("It's gone from the phone. But if it had already arrived, it's still in the log.")
+    fail calls.invalid(
+      "It's gone from the phone. But if it had already arrived, it's still in the log."
+    )
+  }
+}
+
+// Whether they may sign out. If so, their unsent sightings have been erased.
+pub fn agrees_to_sign_out() -> Bool {
+  loop {
+    @all = read_all()
+    at_stake = @all.filter(it => it.stage is :unsent(_))
+    if at_stake.is_empty() { return true }
+
+    is_agreed = await dialog.confirm(
+      "Sign out, and lose {at_stake.size.with_noun("unsent sighting", "unsent sightings")}?",
+      detail: "Signing out erases what hasn't been sent from this phone. Anything that has already arrived stays in the log.",
+      accept: "Erase and sign out",
+      is_destructive: true,
+    )
+    if not is_agreed { return false }
+
+    // If another tab has logged more meanwhile, they're asked about those too.
+    for item in at_stake { erase(item.key) }
   }
 }
 

@@ -20,7 +20,9 @@ pub view UnsentList() {
   if outbox.unsent_count > 0 {
     <section class="card stack unsent">
       <header class="row">
-        <h2>"Not sent yet " <span class="badge warning">{outbox.unsent_count.with_commas()}</span></h2>
+        <h2>
+          "Not sent yet " <span class="badge warning">{outbox.unsent_count.with_commas()}</span>
+        </h2>
         <button class="end" on.click={await outbox.send_now()}>"Send now"</button>
       </header>
       <ul class="list">
@@ -56,7 +58,11 @@ view UnsentRow(item: Item, sighting: Unsent) {
       </small>
       if sighting.refusal is some(reason) { <p class="danger">"Refused: {reason}"</p> }
     </div>
-    <button class="ghost small" aria-label="Discard {@title}" on.click={await discard()}>"Discard"</button>
-    <a class="button small" aria-label="Correct {@title}" href="/log/unsent/{item.key}/correct">"Correct"</a>
+    <button class="ghost small" aria-label="Discard {@title}" on.click={await discard()}>
+      "Discard"
+    </button>
+    <a class="button small" aria-label="Correct {@title}" href="/log/unsent/{item.key}/correct">
+      "Correct"
+    </a>
   </li>
 }

@@ -1,0 +1,143 @@
+// Whose unsent sightings are shown and sent, on a phone that several people use.
+import test_server
+import test_tabs { BrowserTab, css, open_tab }
+import server/scenarios { wait }
+import ./account { sign_in_by_form, signed_in }
+import ./field_scenes { in_the_field }
+import ./main { play }
+import ./outbox_scenes { close_for, counts_in_log, log_on, on_the_phone, unsent }
+import ./people { invited }
+import ./world { World, roomy_world }
+
+with scenarios, test_tabs
+
+fn end_session(world: World) {
+  expect world.ranger.post("/_calls/sign_out", "").status() == 204
+}
+
+fn sign_in_as(tab: BrowserTab, name: Str) {
+  if not tab.is_visible("Password") { tab.visit("/sign-in") }
+  sign_in_by_form(tab, name, "a-password")
+  wait(15s)
+}
+
+fn shows_nothing_unsent(tab: BrowserTab) -> Bool {
+  not tab.screen().contains("Not sent yet") and not tab.screen().contains("Elephant × ")
+}
+
+test "when a session ends, what's unsent waits for its own ranger" {
+  set_time_limit(2m)
+  play(() => {
+    var world = roomy_world()
+    _ = invited("Tuli")
+    var tab = in_the_field(world, "/log")
+    for animals in 1..=2 { log_on(tab, "Elephant", animals, "Goas") }
+    correcting = tab.attribute("Correct Elephant × 1", "href") else never
+    expect not shows_nothing_unsent(tab)
+
+    match each("ended", "ended while closed", "expired") {
+      "ended" => end_session(world)
+      "ended while closed" => {
+        end_session(world)
+        tab = close_for(tab, 1h)
+      }
+      else => {
+        tab = close_for(tab, 24h * 31)
+        world.warden = signed_in("warden")
+      }
+    }
+
+    tab.set_network(:ok)
+    wait(15s)
+    expect shows_nothing_unsent(tab) and tab.is_visible("Password")
+
+    // A visitor sees none, with a signal or without.
+    for network in [test_server.NetworkMode.offline, :ok] {
+      tab.set_network(network)
+      tab.visit("/log")
+      wait(5s)
+      expect shows_nothing_unsent(tab)
+    }
+
+    sign_in_as(tab, "Tuli")
+    tab.click("Log")
+    expect tab.is_visible("Nothing has been logged yet.") and shows_nothing_unsent(tab)
+    tab.visit(correcting)
+    expect tab.is_visible("That sighting isn't waiting on this phone.")
+    tab.click("Sign out")
+    expect world.queue().is_empty()
+
+    sign_in_as(tab, "Ndapewa")
+    expect world.queue().map(it => (it.ranger, it.entry.animals))
+      == [("Ndapewa", 1), ("Ndapewa", 2)]
+  })
+}
+
+test "whoever signs in over an ended session sends only their own" {
+  play(() => {
+    world = roomy_world()
+    _ = invited("Tuli")
+    tab = in_the_field(world, "/log")
+    log_on(tab, "Elephant", 1, "Goas")
+    end_session(world)
+    tab.set_network(:ok)
+    wait(15s)
+    name = each("Ndapewa", "Tuli")
+    sign_in_as(tab, name)
+    expect shows_nothing_unsent(tab) and tab.is_visible("Patrol log")
+    expect world.queue().map(it => it.ranger) == if name == "Tuli" { [] } else { ["Ndapewa"] }
+  })
+}
+
+test "a tab that's left open doesn't send under the account that has taken its place" {
+  play(() => {
+    world = roomy_world()
+    tab = in_the_field(world, "/log")
+    log_on(tab, "Elephant", 1, "Goas")
+    _ = invited("Tuli").0.open_tab("/healthz", browser: "phone")
+    tab.set_network(:ok)
+    wait(1m)
+    expect world.queue().is_empty() and shows_nothing_unsent(tab)
+  })
+}
+
+test "signing out with some unsent asks first, says how many, and erases them" {
+  play(() => {
+    world = roomy_world()
+    tab = in_the_field(world, "/log")
+    log_on(tab, "Elephant", 1, "Goas")
+    tab.click("Sign out")
+    expect tab.is_visible("Sign out, and lose 1 unsent sighting?")
+    tab.click("Cancel")
+    expect unsent(tab) == ["Elephant × 1"]
+
+    log_on(tab, "Elephant", 2, "Goas")
+    tab.click("Sign out")
+    expect tab.is_visible("Sign out, and lose 2 unsent sightings?")
+    tab.click("Erase and sign out")
+    wait(5s)
+    tab.visit("/log/new")
+    wait(5s)
+    expect not tab.is_visible("Log it") and on_the_phone(tab).is_empty()
+
+    tab.set_network(:ok)
+    wait(15s)
+    sign_in_as(tab, "Ndapewa")
+    tab.click("Log")
+    expect tab.is_visible("Nothing has been logged yet.") and counts_in_log(world).is_empty()
+    expect tab.stored_keys(:unsent).is_empty()
+  })
+}
+
+test "signing out doesn't erase one that another tab has logged since it asked" {
+  play(() => {
+    tab = in_the_field(roomy_world(), "/log")
+    for animals in 1..=2 { log_on(tab, "Elephant", animals, "Goas") }
+    tab.click("Sign out")
+    log_on(open_tab("/log", browser: "phone"), "Elephant", 3, "Goas")
+    tab.click("Erase and sign out")
+    expect tab.is_visible("Sign out, and lose 1 unsent sighting?")
+    tab.click("Cancel")
+    expect unsent(tab) == ["Elephant × 3"]
+  })
+}
