@@ -7,6 +7,7 @@ import ./field_scenes { in_the_field }
 import ./log
 import ./main { play }
 import ./sightings { Entry, at }
+import ./visitors { public_places }
 import ./world { World, roomy_world }
 
 with scenarios, test_tabs
@@ -229,5 +230,44 @@ test "with no signal, the form refuses a mistake at once, and says if the phone 
     tab.click("Log it")
     expect tab.is_visible(message) and tab.value(field) == typed
     expect tab.stored_keys(:unsent).all(key => not key.starts_with("sighting"))
+  })
+}
+
+test "rhinos that arrive after the rains hide in the drought, and the older has a warning" {
+  set_time_limit(2m)
+  play(() => {
+    world = roomy_world()
+    var tab = in_the_field(world, "/log")
+    world.close(["Koinachas", "Twee Palms"])
+    log_on(tab, "Black rhino", 1, "Chudop")
+    tab = close_for(tab, 24h)
+    log_on(tab, "Black rhino", 2, "Chudop", seen_on: "2027-03-02")
+    tab.close()
+    wait(72h)
+    world.reopen(["Koinachas", "Twee Palms"])
+    wait(96h)
+    tab = open_tab("/log", browser: "phone")
+    tab.set_network(:ok)
+    wait(5s)
+    tab.close()
+    ids = world.queue().map(it => it.id)
+    expect ids.map(id => world.offered(id)) == ["East", "East"]
+
+    warning = "This arrived 8 days after it was seen. Check the day, since the delay runs from it."
+    review = world.warden.open_tab("/review")
+    expect review.texts(css(".alert")) == [warning]
+    for (id, is_warned, first_day) in [(copy ids[0], true, 16), (copy ids[1], false, 17)] {
+      review.visit("/log/{id}")
+      expect review.is_visible(warning) == is_warned
+      expect review.is_visible("Once released, it's public from Mar {first_day}, 2027.")
+      world.release(id, "East")
+    }
+
+    review.close()
+    wait(24h * 5)
+    for public_by_then in 0..=2 {
+      wait(24h)  // to the 15th, the 16th and the 17th
+      expect public_places() == List.filled(public_by_then, Text("East"))
+    }
   })
 }

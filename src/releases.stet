@@ -25,7 +25,7 @@ pub data Pending {
   logged_on: Date,
   delay_days: DelayDays,
   minimum: Minimum,
-  starting_place: Place,  // This was fixed when the sighting was logged.
+  starting_place: Place,  // This was fixed when the sighting arrived.
   narrowest: Place,  // This changes with the map, and is published unless the warden widens it.
   held_because: Text?,
 }

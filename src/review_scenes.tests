@@ -45,7 +45,7 @@ test "a warden is told why a location is wider than today's map would make it" {
     world.reopen(["Koinachas", "Twee Palms"])
     tab.reload()
     expect tab.texts(css("form small")) == [
-      "Today's map alone would allow Namutoni area. But this location was fixed when it was logged, for the water on that day and the minimum then, and it never narrows.",
+      "Today's map alone would allow Namutoni area. But this location was fixed when it arrived, for the water on that day and the minimum then, and it never narrows.",
       usual,
     ]
 
@@ -59,7 +59,7 @@ test "a warden is warned of an old date and of a story that names a place, and t
     world = small_world()
     _ = world.log(world.old_rhino_at("Chudop"))
     tab = world.warden.open_tab("/review")
-    expect tab.has_text(css(".alert"), "This was logged 28 days after it was seen.")
+    expect tab.has_text(css(".alert"), "This arrived 28 days after it was seen.")
     expect tab.is_visible("It's public as soon as it's released.")
 
     tab.type("Story for visitors", "Heading for Koinachas.")

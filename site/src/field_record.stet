@@ -39,7 +39,7 @@ pub view FieldRecord(sighting: Pending, species: Species, park: Park) {
     </dl>
     if @days_late > suspicious_days {
       <p class="alert warning">
-        "This was logged {@days_late} days after it was seen. Check the day, since the delay runs from it."
+        "This arrived {@days_late} days after it was seen. Check the day, since the delay runs from it."
       </p>
     }
   </div>
