@@ -3,7 +3,8 @@
 import uuid { Uuid }
 import server/backend { Tx, User }
 import ./access
-import ./records { Receipt }
+import ./access { Ranger }
+import ./records { Receipt, Sighting }
 import ./sightings
 import ./sightings { Entry }
 import ./state { State }
@@ -19,12 +20,47 @@ export mutation deliver(
 ) -> Receipt {
   run in background
 
-  ranger = access.ranger(user)
-  if db.receipts.get((ranger.id, "{key}")) is some(earlier) { return earlier }
+  receive(access.ranger(user), edit db, edit tx, "{key}", revision, entry)
+}
+
+fn receive(
+  ranger: Ranger,
+  edit db: State,
+  edit tx: Tx,
+  key: Text,
+  revision: Int,
+  entry: Entry,
+) -> Receipt {
+  spec earlier = (old db).receipts.row((ranger.id, key))
+
+  // Sending it again gets the same answer, and changes nothing.
+  claim if earlier is some(receipt) { succeeds and result == receipt and identical(db, old db) }
+
+  // The first time, it adds one sighting, as typed and under this ranger's name.
+  claim if earlier is none and succeeds {
+    result is :arrived(id, arrived_revision)
+      and arrived_revision == revision
+      and db.receipts.row((ranger.id, key)) == result
+      and (old db).sightings.row(id) is none
+      and db.sightings.differs_only_at((old db).sightings, id)
+      and db.sightings.row(id)?.owner == ranger.id
+      and db.sighting_of(id) is some(saved)
+      and is_as_typed(saved, entry)
+      and db.is_freshly_fixed(saved)
+  }
+
+  if db.receipts.get((ranger.id, key)) is some(receipt) { return receipt }
 
   receipt = Receipt.arrived(sightings.save_new(ranger, edit db, edit tx, entry), revision)
-  db.receipts.insert((ranger.id, "{key}"), receipt)
+  db.receipts.insert((ranger.id, key), receipt)
   receipt
+}
+
+spec fn is_as_typed(saved: Sighting, entry: Entry) -> Bool {
+  (saved.species_id, saved.hole.id(), saved.day, saved.time, saved.animals)
+      == (entry.species_id, entry.hole_id, entry.day, entry.time, entry.animals)
+    and saved.story == entry.story
+    and saved.notes == entry.notes
 }
 
 // Makes sure that a try which is still on its way won't be accepted. If one already has been, the

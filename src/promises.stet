@@ -44,7 +44,7 @@ pub spec fn State.is_blurred(self, id: Text, report: Report) -> Bool {
     }
 }
 
-// A location is fixed when a sighting is logged, and afresh only for a new species, water hole or
+// A location is fixed when a sighting arrives, and afresh only for a new species, water hole or
 // day.
 spec fn fixes_each_location(before: State, after: State) -> Bool {
   every id: Text {
@@ -74,13 +74,33 @@ spec fn dates_each_reopening(before: State, after: State, now: Moment) -> Bool {
   }
 }
 
-// It keeps that date until it's reopened again, or taken off the map.
+// So is one that's listed, unless the log is empty.
+spec fn dates_each_listing(before: State, after: State, now: Moment) -> Bool {
+  before.sightings.size() == 0 or every site in after.park.sites {
+    if site.is_hole() and not before.park.sites.any(it => it.place == site.place) {
+      after.reopenings.get(site.place.id()) == calendar.today(now)
+    }
+  }
+}
+
+// It keeps that date until it's reopened again, or taken off the map. Nothing else is dated.
 spec fn remembers_reopenings(before: State, after: State, now: Moment) -> Bool {
   every id: Int {
     if after.reopenings.get(id) != before.reopenings.get(id) {
       after.reopenings.get(id) == calendar.today(now)
-          and before.park.sites.any(site => site.place.id() == id and site.is_closed)
+          and (before.park.sites.any(site => site.place.id() == id and site.is_closed)
+            or before.sightings.size() > 0
+              and times_listed(after.park, id) > times_listed(before.park, id))
         or times_listed(after.park, id) < times_listed(before.park, id)
+    }
+  }
+}
+
+// A water hole that closes is given today's date too.
+spec fn dates_each_closing(before: State, after: State, now: Moment) -> Bool {
+  every site in before.park.sites {
+    if is_wet(before.park, site.place) and is_dry(after.park, site.place) {
+      after.closings.get(site.place.id()) == calendar.today(now)
     }
   }
 }

@@ -19,7 +19,7 @@ const days_of_patrols = 84
 const days_unreleased = 2
 
 export mutation load(_: Staff, edit db: State, edit tx: Tx) {
-  if not db.park.sites.is_empty() or db.species.size() > 0 {
+  if not db.park.sites.is_empty() or db.species.size() > 0 or db.sightings.size() > 0 {
     fail calls.invalid("The sample can only be loaded into an empty park.")
   }
 

@@ -105,6 +105,7 @@ view CorrectUnsentScreen(key: Uuid) at "/log/unsent/{key}/correct" in FieldPage 
 }
 
 view CorrectUnsent(item: Item, entry: Entry, kit: Kit) {
+  // allow(unchecked-edit): `outbox.correct` checks that the revision is still this one.
   var draft = Draft.of(entry)
 
   fn save(corrected: Entry) { outbox.correct(item, checked(kit, corrected)) }

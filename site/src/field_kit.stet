@@ -35,11 +35,11 @@ fn fetch() {
 // Draws nothing. While it's there, the phone's copy follows the server's.
 pub view KeepKit() {
   task look_for_a_signal {
-    run while tab.online and not @is_reached and not Server.session_ended
+    run while tab.online and not Server.session_ended
 
     loop {
+      await until not @is_reached
       await fetch()
-      if @is_reached { return }
       await sleep(5s)
     }
   }

@@ -43,6 +43,19 @@ pub fn Unsent.corrected(self, typed: Typed) -> Unsent {
 
 // What's left on the phone once the server has given this receipt.
 pub fn Stage.after(self, receipt: Receipt) -> Stage? {
+  // A sighting is never dropped in silence, unless its latest version has arrived or it was given
+  // up.
+  claim if self is :unsent(sighting) and result is none {
+    receipt is :discarded or receipt is :arrived(_, revision) and revision == sighting.revision
+  }
+
+  // A discard that came too late is never passed over, and no details outlast a receipt.
+  claim if self is :discarded and receipt is :arrived(_, _) {
+    result is some(:too_late(_, :discard))
+  }
+
+  claim result is not some(:unsent(_))
+
   match (self, receipt) {
     (_, :discarded) => none
     (:unsent(sighting), :arrived(_, revision)) if revision == sighting.revision => none
