@@ -121,7 +121,6 @@ test "they go when the server is back, though the phone never knew that it was a
       // It has just found a network that leads nowhere.
       tab.set_network(:offline, optional: true)
       tab.set_network(:ok)
-      wait(4s)
     }
 
     log_on(tab, "Elephant", 1, "Goas")

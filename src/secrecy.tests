@@ -4,6 +4,7 @@ import calls { Edit }
 import server/scenarios { Reply, TestClient, anonymous }
 import server/two_worlds
 import ../share/calendar { day }
+import ./deliveries { numbered }
 import ./main { play }
 import ./people { invited }
 import ./search { Search }
@@ -28,6 +29,7 @@ fn pry(world: World, outsiders: [TestClient]) {
   for outsider in outsiders {
     _ = outsider.post_call(Server.reports.revise("a guess", Edit.of(wording, wording)))
     _ = outsider.post_call(Server.sample.load())
+    _ = outsider.post_call(Server.deliveries.discard(numbered(1)))
     for site in world.park().sites {
       _ = outsider.send(Server.visitors.browse(Search { place_id: site.place.id() }))
       _ = outsider.send(Server.visitors.browse(Search { words: site.name }))
@@ -64,6 +66,7 @@ test "nobody else can tell that there are unreleased, delayed or withdrawn sight
       world.release(withdrawn, "East")
       world.warden.send(Server.reports.set_withdrawn(withdrawn, true))
       _ = world.log(world.old_rhino_at("Klippan"))
+      _ = world.ranger.send(Server.deliveries.deliver(numbered(1), 0, world.rhino_at("Klippan")))
       log_and_release(world, Entry { ..world.rhino_at("Chudop"), day: day("2027-02-15") })
     })
 

@@ -2,6 +2,7 @@
 // Sends the built server the most that one ranger can, and checks that the wardens can still work.
 import assert from "node:assert/strict";
 import { spawn } from "node:child_process";
+import { randomUUID } from "node:crypto";
 import { once } from "node:events";
 import { mkdtempSync, rmSync } from "node:fs";
 import { tmpdir } from "node:os";
@@ -65,13 +66,16 @@ async function floodTheLog(warden, ranger) {
   let logged = 0;
   const logUntilRefused = async () => {
     while (logged < 30_000) {
-      const reply = await post(ranger, "sightings/add", { entry });
+      const delivery = { key: randomUUID(), revision: 0, entry };
+      const reply = await post(ranger, "deliveries/deliver", delivery);
       if (reply.status !== 200) return assert.equal(reply.status, 400, reply.text);
       logged += 1;
+      assert.equal((await post(ranger, "deliveries/deliver", delivery)).text, reply.text);
     }
   };
   await Promise.all(Array.from({ length: 8 }, logUntilRefused));
   assert.equal(logged, 1_000);
+  await checkRefused(ranger, "sightings/add", { entry });
 
   await send(warden, "releases/queue");
   await send(warden, "log/to_do");

@@ -12,19 +12,17 @@ pub Fetched is Json
 live slot = storage.slot<Fetched?>("field kit", none, shows_notice: false)
 pub live fetched = @slot.value
 
-var is_reached = false
-
 // The page sends no form while a live query lacks its result. So the screens for the field, and
 // their layouts, have one only while this is true, and pass its failure to `note_failure`.
-pub live has_signal = tab.online and @is_reached
+pub var has_signal = false
 
 pub fn note_failure(error: CallError) {
-  @is_reached = false
+  @has_signal = false
   if error.kind is :forbidden { @slot.set(none) }  // They're no longer a ranger.
 }
 
 fn remember(kit: Kit) {
-  @is_reached = true
+  @has_signal = true
   @slot.set(Fetched { kit, at: Clock.now() })
 }
 
@@ -34,11 +32,18 @@ fn fetch() {
 
 // Draws nothing. While it's there, the phone's copy follows the server's.
 pub view KeepKit() {
+  // The next network that it finds may lead nowhere.
+  task lose_the_signal {
+    run while not tab.online
+
+    @has_signal = false
+  }
+
   task look_for_a_signal {
     run while tab.online and not Server.session_ended
 
     loop {
-      await until not @is_reached
+      await until not @has_signal
       await fetch()
       await sleep(5s)
     }
