@@ -1,13 +1,14 @@
 // Whose unsent sightings are shown and sent, on a phone that several people use.
 import test_server
 import test_tabs { BrowserTab, css, open_tab }
-import server/scenarios { wait }
-import ./account { sign_in_by_form, signed_in }
+import server/scenarios { checkpoint, wait }
+import ./account { mailed_code, sign_in_by_form, signed_in }
 import ./field_scenes { in_the_field }
 import ./main { play }
 import ./outbox_scenes { close_for, counts_in_log, log_on, on_the_phone, unsent }
 import ./people { invited }
 import ./world { World, roomy_world }
+import ./species
 
 with scenarios, test_tabs
 
@@ -98,6 +99,26 @@ test "a tab that's left open doesn't send under the account that has taken its p
     tab.set_network(:ok)
     wait(1m)
     expect world.queue().is_empty() and shows_nothing_unsent(tab)
+  })
+}
+
+test "setting someone else's password on a ranger's phone doesn't erase what's unsent" {
+  play(() => {
+    world = roomy_world()
+    tab = in_the_field(world, "/log")
+    log_on(tab, "Elephant", 1, "Goas")
+    world.warden.send(Server.species.delete(world.elephant_id))  // so that it stays on the phone
+    since = checkpoint()
+    world.warden.send(Server.people.invite("Tuli", "Tuli@example.com", :ranger))
+    tab.set_network(:ok)
+    tab.visit("/reset#{mailed_code("Tuli", since)}")
+    tab.type("Password", "a-password")
+    for button in ["Set password", "Sign in with it"] { tab.click(button) }
+    sign_in_as(tab, "Tuli")
+    expect tab.is_visible("Patrol log") and shows_nothing_unsent(tab)
+    tab.click("Sign out")
+    sign_in_as(tab, "Ndapewa")
+    expect unsent(tab) == ["Elephant × 1"]
   })
 }
 
