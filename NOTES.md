@@ -106,6 +106,8 @@ What protects the animals:
 - "Sign out" with unsent sightings asks first, says how many, and erases them. A session that ends
   in any other way, as when someone sets a password on that phone, leaves them for the account's
   next sign-in.
+- With no signal, staff can log and see what's unsent, and other screens say that they need one. A
+  phone that learns that its ranger has been made a visitor hides the log, and keeps what's unsent.
 - A warden can withdraw a report from public view, and put it back.
 - No two species share a name, and nor do two places of the same kind.
 - A warden can load a sample park, but only while there's no map. They're asked first, and told

@@ -7,25 +7,41 @@ A rangers' sighting log for a Namibian park. Rangers log what they see at each w
 
 Open http://127.0.0.1:8081, choose **Staff sign-in**, and you're the warden. Under **Park**, draw your map or load the sample one. Under **People**, invite rangers: `stet run` prints the mail with their link. Wardens can demote or disable each other. Visitors need no account. Stet needs Node 22.15 or later for this and for the tests.
 
-[NOTES.md](NOTES.md) has the rules, and the open questions about them. In the code, start with share/blur.stet, which widens a location, share/fixing.stet, which fixes one for the day of the sighting, and src/rules.stet, which every change has to pass. src/access.stet says who reads a sighting, and src/visitors.stet what a visitor is sent. The page is in site/.
+[NOTES.md](NOTES.md) has the rules, and the open questions about them. In the code, start with share/blur.stet, which widens a location, share/fixing.stet, which fixes one for the day of the sighting, and src/rules.stet, which every change has to pass. src/access.stet says who reads a sighting, and src/visitors.stet what a visitor is sent. The page is in site/. A sighting goes from site/src/outbox.stet, on the phone, to src/deliveries.stet.
+
+## Getting a phone ready for a patrol
+1. At camp, with a signal, open the app at its https address and sign in. Don't use a private window. Over plain http, a browser won't open the app with no signal.
+2. Open **Log**, and then **Log a sighting**. It says when the map and the species were last fetched. Bookmark it, since the first screen waits for the server before it offers the log, and on a weak signal that can take half a minute.
+3. Try it: turn on flight mode, close the browser, and open the bookmark.
+
+Log as usual in the field. The log lists what's **Not sent yet**, and that goes by itself whenever the app is open with a signal. So open it back at camp, and see that the list empties. One that's refused says why: correct it, discard it, or choose **Send now** to try again. If the session has ended, sign in again as the same person.
+
+- **Whoever holds the unlocked phone can read what's unsent,** with its exact water holes. It isn't encrypted, and stays in the browser's storage even while someone else is signed in. Give the phone a screen lock. Disabling a lost phone's account stops it from sending, but erases nothing on it.
+- **Clearing the browser's data loses what's unsent.** A browser may also do that by itself, when the phone is short of space, or in Safari after a week without a visit.
+- **Signing out erases it too,** after asking.
 
 ## What's proved
 **Of every mutation** (src/rules.stet and src/promises.stet):
 - **Every report covers at least its species' minimum number of open water holes,** even after a minimum is raised or a water hole is closed.
 - **No report is narrowed or removed,** and no released sighting changes.
 - **A report is true to its sighting.** It has the same species, day and number of animals, and its location includes the water hole.
-- **A sighting's location is fixed when it's logged,** and afresh only when its species, water hole or day changes. **No report is narrower than that.**
-- **A reopening is dated with that day,** and the date is kept until the next one, or until the water hole is deleted.
+- **A sighting's location is fixed when it arrives,** and afresh only when its species, water hole or day changes. **No report is narrower than that.**
+- **A reopening is dated with that day, and so is a water hole's listing unless the log is empty.** The date is kept until the next reopening, or until the water hole is deleted. A closing is dated too.
+- **The receipt for a phone's sighting is never changed or removed,** and only its own ranger adds it.
 - **A release is at least as wide as the blurring gives,** both from its water hole and from its fixed location.
 - **Closing a water hole blurs every report again, and raising a minimum does that species',** and each goes just as far as that takes it. No other change to the map or to a species touches a report, and any other change touches one at most.
 - **A withdrawn report is never put back along with another change to it,** such as a new story.
 - **Only a warden** releases a sighting, or changes a report, a species or the map.
 
-A server that refused every change would keep those too. That a fair one is accepted is only tested, and so is that a sighting is saved as its ranger typed it. Rows that an earlier version saved are checked at the start for their cover and their truth, but aren't blurred again.
+A server that refused every change would keep those too. That a fair one is accepted is only tested. Rows that an earlier version saved are checked at the start for their cover and their truth, but aren't blurred again.
+
+**Of a sighting that a phone sends** (src/deliveries.stet and site/src/unsent.stet):
+- **When it's first accepted, it adds one sighting to the log, with the details that were sent and under the sender's name.** Sending it again gets the same receipt, and changes nothing.
+- **A receipt lets the phone drop a sighting in silence only if its latest correction is what arrived, or it was discarded.** A discard that came too late leaves a notice. That's proved of the function that decides. The phone's storing, sending and erasing are only tested.
 
 **Of the blurring** (share/blur_proof.stet, share/fixing_proof.stet and share/widening_proof.stet):
 - **No one report can be undone by elimination.** If a species' minimum is more than 1, at least that many open water holes would have given the same report, even if the animal's own is now closed. That's also so each time that the report is widened, whatever maps and minimums came before. It counts the water holes that are open at that time, and is about the locations that the app chooses, and not a wider one that a warden does. It says nothing of two reports of the same animal taken together.
-- **A fixed location hides the animal among the water of its own day.** If the minimum is then more than 1, at least that many water holes would have been given the same location, counting only those that are open and weren't reopened on or after that day. If the park has too few of those, it's the whole park. That it's no wider than the blurring gives for that day's water is only tested.
+- **A fixed location hides the animal among the water of its own day.** If the minimum is then more than 1, at least that many water holes would have been given the same location, counting only those that are open and have no reopening or listing dated on or after that day. If the park has too few of those, it's the whole park. That it's no wider than the blurring gives for that day's water is only tested.
 - **On any one map, it goes no further than it must.** Where every area that has a water hole is large enough, it goes no wider than the area. Elsewhere, an area or a region that's large enough goes unnamed only if the small ones beside it can't hide one another. It's then the only one, and the smallest.
 
 **Of a visitor's search** (src/visitors.stet, src/visitors_proof.stet and src/search_spec.stet), while the server's clock is between 1970 and 9999:
@@ -42,34 +58,41 @@ All of this takes the store's word for what it saves and reads, and is about cal
 A water hole that a report covers stays on the map, and none is listed twice, which the counts of cover rely on. Only its ranger or a warden changes a sighting, and nobody logs one past their limit. No story is released, reworded or put back while it names a place or a better-protected species, and no protected species is given a description that names a place.
 
 ## Only tested
-Everything on the page, what counts as naming a place or a species, and that a warden's release or revision publishes the place and the story that they chose. Scenes also try lost replies, races, stale screens and restarts. src/secrecy.tests compares every reply to a visitor and to another ranger, with and without a secret. src/poacher.tests tries elimination on the real server's reports, while water holes close and reopen and the minimum changes. src/rains.tests does so for a poacher who knows which were dry on the day. test/limits.mjs sends the built server the longest searches, and all the sightings that one ranger can.
+Everything else on the page, including that each account sees and sends only its own unsent sightings, which rests on Stet's keeping accounts' storage apart. So are which days a closed water hole takes, that a correction is saved as it was typed, what counts as naming a place or a species, and that a warden's release or revision publishes the place and the story that they chose. Scenes also try lost replies, races, stale screens and restarts. src/secrecy.tests compares every reply to a visitor and to another ranger, with and without a secret. src/poacher.tests tries elimination on the real server's reports, while water holes close and reopen and the minimum changes. src/rains.tests does so for a poacher who knows which were dry on the day. test/no_signal.mjs takes Chromium through a patrol with the server stopped, and then searches all that it has stored. No real phone, and no other browser, has been tried. test/limits.mjs sends the built server the longest searches, and all the sightings that one ranger can.
 
 ## What it can't protect against
 - Nicknames and misspellings get through the checks on stories and descriptions, and so do a plural such as "oxen" and text that gives a place away without naming it. A common animal's exact report can also hint at where that day's patrol went. The warden can reword, widen or hold back a report.
 - Published text isn't checked again when the map or a species changes. So after you list or rename a place or a species, or change a species' protection, search the reports for its name and read the descriptions. A description is only checked for places, and only if its own species is protected.
-- Widening or withdrawing a report doesn't take it from those who have read it. Someone who knows a species' habits may still rule some water holes out. So may someone who knows of one that was dry but not marked as closed when the sighting was logged, or that was listed only after its day. A minimum that's raised later counts the water holes that are open by then.
+- Widening or withdrawing a report doesn't take it from those who have read it. Someone who knows a species' habits may still rule some water holes out. So may someone who knows of one that was dry but not marked as closed when the sighting arrived, or that was listed after its day but while the log was empty or by an earlier version.
+- A minimum that's raised after a sighting has arrived counts the water holes that are open by then, and not those of its day. So one that arrived with a minimum of 1, at an area's only water, names that area if the rains come and the minimum is then raised to 3. A warden can widen it.
+- The delay runs from the day that the ranger typed, so a wrong date can skip it. The warden is warned if that's more than 7 days before it arrived.
 - Each report hides the animal by itself. Two reports of one animal, from before and after a change to the map, can together leave a single water hole.
 - A browser keeps what's typed in a form until it's saved, and that includes a sighting.
+- A ranger can tell from a new water hole's date whether the log had any sightings when it was listed.
 
 ## After an upgrade
 An upgrade leaves released reports as they are. **To have reports from an earlier version blurred again,** reopen a closed water hole under **Park** and close it again at once, since a closing blurs every report for today's map. If none is closed, close one and reopen it. That can widen reports for good, and the water hole counts as dry for sightings up to that day that are logged later.
 
 That doesn't know which water holes used to be dry, and nor does a waiting sighting that an earlier version saved. So if a rare animal was seen in a drought back then, widen its report by hand. Older stories and descriptions aren't checked again either.
 
+A water hole that an earlier version closed takes no sightings, since its closing has no date. Reopening it and closing it again gives it today's.
+
 Back up first, since an earlier version can't open the data once this one has.
 
 ## How large it can grow
 Each visitor's search reads every report. With stories of 200 characters, that took 0.1 s at 50,000 reports and 0.35 s at 100,000. At 150,000 it needed more than a request's 256 MiB, so the first screen failed. Well before then, raise `memory` for that route (`stet doc SERVER-DEFAULTS`), or index the reports.
 
+The server keeps a small receipt for good for each sighting that a phone sends or discards, and nothing limits how many. A phone has about 5 MB for what's unsent. In Chromium on a PC, that held 1,000 sightings with the longest texts in plain letters, and sending them took 40 s.
+
 ## Ready-made parts
-The page uses Stet's look, data table, pagination, dialogs, toasts, avatars and icons. It leaves out `combobox`, since a grouped `<select>` gives a ranger their phone's own picker, and `tree_view`, since the map has three fixed levels that read better side by side. The map is a diagram that reflows, so it needs no `zoomable`.
+The page uses Stet's look, data table, pagination, dialogs, toasts, avatars and icons. It leaves out `combobox`, since a grouped `<select>` gives a ranger their phone's own picker, and `tree_view`, since the map has three fixed levels that read better side by side. The map is a diagram that reflows, so it needs no `zoomable`. What's not sent yet is a plain list and not a data table, since it has one order and nothing to search. This copy of Stet has no `offline.queue`, so site/src/outbox.stet does that job.
 
 ## Putting it online
 Stet's pages are experimental.
 
 For a hosting service, run `stet release --verify --target x86_64-linux-gnu` and then `stet deploy docker`, which adds a Dockerfile and out/backup. Ship everything in out/, and give it these settings. `stet doc DEPLOY BACKUPS` has the rest.
 - HOST=0.0.0.0 serves other machines, and PORT is 8080 by default. HOSTS lists the names that people call it by, separated by commas, such as notes.example.com or a router's nas.lan or nas.fritz.box. The server refuses any other, apart from an address or a local name such as localhost.
-- STET_BEHIND_PROXY=https says that a proxy in front of it handles TLS. With no proxy, as on a local network, set it to `none`. Passwords and cookies then travel unencrypted.
+- STET_BEHIND_PROXY=https says that a proxy in front of it handles TLS. With no proxy, as on a local network, set it to `none`. Passwords and cookies then travel unencrypted, and phones can't open the app with no signal.
 - DATA is the folder that it saves in, which has to be on a disk that lasts. After the first start, set DATA_THERE=1, so that it won't start empty if that disk is missing. Back it up with `out/backup --from FOLDER --to NEW_FOLDER`, and never with cp. That folder and its backups hold every exact location.
 - ADMIN_EMAIL and ADMIN_PASSWORD add a warden. Use an address that's yours, since its mail can reset the password. If no warden can sign in, a new address adds another.
 - SMTP is the mail relay's HOST:PORT, and SMTP_LOGIN is user:password@HOST if it needs a login. MAIL_FROM is the sender's address, and SITE_URL is where a mail's links lead.
