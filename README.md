@@ -67,7 +67,7 @@ Everything else on the page, including that each account sees and sends only its
 - A minimum that's raised after a sighting has arrived counts the water holes that are open by then, and not those of its day. So one that arrived with a minimum of 1, at an area's only water, names that area if the rains come and the minimum is then raised to 3. A warden can widen it.
 - The delay runs from the day that the ranger typed, so a wrong date can skip it. The warden is warned if that's more than 7 days before it arrived.
 - Each report hides the animal by itself. Two reports of one animal, from before and after a change to the map, can together leave a single water hole.
-- A browser keeps what's typed in a form until it's saved, and that includes a sighting.
+- A browser keeps what's typed in a form until it's saved, and that includes a sighting. That copy goes a moment after the sighting is logged, which took under 0.3 s. If the browser is killed in that moment, the typing may be offered again for a day, though it has been logged.
 - A ranger can tell from a new water hole's date whether the log had any sightings when it was listed.
 
 ## After an upgrade

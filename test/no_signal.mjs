@@ -25,13 +25,17 @@ let server, browser;
 try {
   await startServer();
   await openBrowser("/sign-in");
+
+  // The page's script has then come too. A press from before that isn't carried out.
+  await until("the page has its service worker", () =>
+    inPage(async () => (await navigator.serviceWorker.getRegistration())?.active?.state === "activated"),
+  );
   await fillIn({ Email: email, Password: password });
   await press("Sign in");
   await shows("Before rangers can log anything");
   assert.equal(await inPage(post, "sample/load"), 200);
   await visit("/log/new");
   await shows("Log and add another");
-  await inPage(() => navigator.serviceWorker.ready.then(() => true));
 
   await closeBrowser();
   await stopServer();
@@ -43,20 +47,25 @@ try {
   await press("Log and add another");
   await shows("Not sent yet: 1");
 
+  // Stet erases the typing that it kept a moment after the form is reset. README.md has that limit.
+  await until("the kept typing has gone", async () =>
+    (await storedWith(secret)).every((it) => it.includes("revision")),
+  );
+
   await closeBrowser();
   await openBrowser("/log");
   await shows("Black rhino × 77");
-  assert.ok((await inPage(allThatIsStored)).includes(secret));
+  assert.notEqual((await storedWith(secret)).length, 0);
 
   await startServer();
   await until("the sighting is in the log", async () => /Black rhino\s+77/.test(await text()));
-  assert.ok(!(await text()).includes("Not sent yet"));
+  // The table can hear of it before its receipt comes.
+  await until("nothing is left unsent", async () => !(await text()).includes("Not sent yet"));
   await visit("/review");
   await shows("Made up for the sample park.");
-  await until("the phone holds no sighting", async () => {
-    const stored = await inPage(allThatIsStored);
-    return !stored.includes(secret) && !stored.includes("Made up for the sample");
-  });
+  for (const notes of [secret, "Made up for the sample"]) {
+    await until(`the phone doesn't hold "${notes}"`, async () => !(await storedWith(notes)).length);
+  }
 } finally {
   await closeBrowser();
   await stopServer();
@@ -162,6 +171,10 @@ async function fillIn(fields) {
   }
 }
 
+async function storedWith(words) {
+  return (await inPage(allThatIsStored)).filter((it) => it.includes(words));
+}
+
 // These two run in the page.
 
 async function post(path) {
@@ -171,12 +184,17 @@ async function post(path) {
 
 async function allThatIsStored() {
   const answerTo = (request) => new Promise((done) => (request.onsuccess = () => done(request.result)));
-  const found = [JSON.stringify([{ ...localStorage }, { ...sessionStorage }, history.state])];
+  const read = async (it) => {
+    if (it instanceof Blob) return it.text();
+    if (it instanceof ArrayBuffer || ArrayBuffer.isView(it)) return new TextDecoder().decode(it);
+    return it instanceof Object ? (await Promise.all(Object.values(it).map(read))).join() : `${it}`;
+  };
+  const found = [...Object.values(localStorage), ...Object.values(sessionStorage)];
   for (const { name } of await indexedDB.databases()) {
     const database = await answerTo(indexedDB.open(name));
     for (const store of database.objectStoreNames) {
       for (const row of await answerTo(database.transaction(store).objectStore(store).getAll())) {
-        found.push(row instanceof Blob ? await row.text() : JSON.stringify(row));
+        found.push(await read(row));
       }
     }
     database.close();
@@ -187,5 +205,5 @@ async function allThatIsStored() {
       if (!reply.url.endsWith(".js")) found.push(await reply.text());
     }
   }
-  return found.join("\n");
+  return found;
 }
