@@ -4,7 +4,8 @@
 import assert from "node:assert/strict";
 import { spawn, spawnSync } from "node:child_process";
 import { once } from "node:events";
-import { mkdtempSync, rmSync } from "node:fs";
+import { mkdtempSync } from "node:fs";
+import { rm } from "node:fs/promises";
 import { tmpdir } from "node:os";
 import { join } from "node:path";
 import { setTimeout as sleep } from "node:timers/promises";
@@ -69,7 +70,8 @@ try {
 } finally {
   await closeBrowser();
   await stopServer();
-  rmSync(folder, { recursive: true, maxRetries: 5 });
+  // Unlike `rmSync`, this retries for files that Chromium's helpers write after it has exited.
+  await rm(folder, { recursive: true, maxRetries: 5 });
 }
 
 async function startServer() {
