@@ -1,10 +1,13 @@
 # Notes
 
 ## Open questions
-1. **Should a listing be dated while the log is empty, if a phone may hold unsent sightings?** It
-   isn't, as the ticket says, and the server can't know of them. So if the park's very first patrol
-   is still out when a water hole is listed, that one counts as cover for it. Finish the map before
-   the first patrol, or widen those reports by hand.
+1. **Should a water hole be able to move while a report covers it?** The ticket doesn't list that
+   among its refusals, but a rule below says that one never does, so the move is refused. That's so
+   for a delayed or withdrawn report too, and one report of the whole park stops every move.
+2. **Is it right that a move widens rare animals' unreleased sightings at other water holes?** The
+   ticket doesn't say. A rhino that was fixed as Halali has to keep that cover and still include its
+   water hole, so after a move to the West it's the whole park. If only it were, that would give it
+   away, so its neighbors on both sides go with it. The alternative is to refuse such a move.
 
 ## Rules that must always hold
 Who may see and do what:
@@ -13,8 +16,12 @@ Who may see and do what:
 - **Rangers** also log sightings. They see only their own, and correct or delete them until they're
   released. They're sent the days on which each water hole was listed or last reopened, and last
   closed, and visitors aren't.
-- **Wardens** also see and correct every sighting. Only they keep the map and the species, release
-  sightings, change reports and manage accounts.
+- **Wardens** also see and correct every sighting. Only they keep the map and the species, move a
+  water hole, release sightings, change reports and manage accounts.
+
+What a move does:
+- A move never loses or doubles a water hole or a sighting.
+- A move that's refused or cancelled changes nothing.
 
 What a phone does with a sighting:
 - One that the phone has accepted reaches the log exactly once, as typed and under its own ranger's
@@ -35,7 +42,7 @@ What protects the animals:
 - However late a sighting arrives, it's hidden among the water of its own day. Fixing its location
   counts no water hole that was dry on that day, or that was listed on it or later.
 - A report is never narrower than the location that was fixed for its sighting, whatever is
-  reopened, listed or lowered afterwards.
+  reopened, listed, moved or lowered afterwards.
 - A report's location never narrows, even if the minimum is lowered, or the report is withdrawn and
   put back. A water hole that a report covers is never moved or taken off the map.
 - The app widens a report only when a water hole closes or its minimum rises, and only as far as the
@@ -59,8 +66,16 @@ What protects the animals:
   or reopened on or after that day counts as closed. If too few are left, it's the whole park.
 - A water hole that was listed while the log had no sightings, or by an earlier version, counts as
   always listed.
-- A release blurs that location again for today's map and minimum. Where that's wider than today's
-  map alone would give, the review screen says why.
+- A warden can move a water hole to any other area, and is asked first. It keeps its name, its dates,
+  whether it's closed, and its turn in the order of listing. Its sightings go with it, and one that
+  arrives afterwards goes by the new map, whatever its day. An area that's left empty stays.
+- A move is refused, with the reason, if the water hole or the area has gone, if someone has moved
+  it since its dialog was opened, or if a report covers it. A report of the new area doesn't stop it.
+- A move within a region widens each unreleased sighting that was fixed as either area to that
+  region. A move between regions widens each that was fixed as either region, or an area of either,
+  to the whole park. One that was fixed as its own water hole stays so. The warden is told first.
+- A release blurs the fixed location again for today's map and minimum. Where that's wider than
+  today's map alone would give, the review screen says why.
 - A sighting that was saved before locations were fixed is blurred from its water hole, until such a
   correction. Reopenings from before then count for nothing.
 - A species whose minimum is 1 is reported at the water hole itself, or if that's closed, at the

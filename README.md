@@ -64,6 +64,7 @@ Everything else on the page, including that each account sees and sends only its
 - Nicknames and misspellings get through the checks on stories and descriptions, and so do a plural such as "oxen" and text that gives a place away without naming it. A common animal's exact report can also hint at where that day's patrol went. The warden can reword, widen or hold back a report.
 - Published text isn't checked again when the map or a species changes. So after you list or rename a place or a species, or change a species' protection, search the reports for its name and read the descriptions. A description is only checked for places, and only if its own species is protected.
 - Widening or withdrawing a report doesn't take it from those who have read it. Someone who knows a species' habits may still rule some water holes out. So may someone who knows of one that was dry but not marked as closed when the sighting arrived, or that was listed after its day but while the log was empty or by an earlier version.
+- The server can't know of a phone's unsent sightings. So a water hole that's listed while the park's very first patrol is still out, and the log is empty, counts as cover for that patrol. Finish the map before the first patrol, or widen those reports by hand.
 - A minimum that's raised after a sighting has arrived counts the water holes that are open by then, and not those of its day. So one that arrived with a minimum of 1, at an area's only water, names that area if the rains come and the minimum is then raised to 3. A warden can widen it.
 - The delay runs from the day that the ranger typed, so a wrong date can skip it. The warden is warned if that's more than 7 days before it arrived.
 - Each report hides the animal by itself. Two reports of one animal, from before and after a change to the map, can together leave a single water hole.
