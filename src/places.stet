@@ -2,8 +2,10 @@
 import calls { Edit }
 import unicode
 import server/backend { Staff, Tx, User }
+import server/private_rows { Private }
 import ../share/calendar
 import ../share/fixing { Reopenings }
+import ../share/moving { Move }
 import ../share/park { Park, Place, PlaceName, Site }
 import ./access
 import ./state { State }
@@ -57,6 +59,36 @@ export mutation set_closed(_: Staff, edit db: State, edit tx: Tx, id: Int, is_cl
     widening.widen_reports(edit db, none)
   } else {
     db.reopenings[id] = calendar.today(tx.now)
+  }
+}
+
+// For a water hole that was listed under the wrong area. `from_id` is the area it was shown in.
+export mutation move(staff: Staff, edit db: State, id: Int, from_id: Int, to_id: Int) {
+  at = db.park.sites.find_where(site => site.place.id() == id)
+    else fail calls.not_found("That water hole is no longer on the map.")
+  Site { place, name, .. } = copy db.park.sites[at]
+  if place is not :hole(_, _, _) { fail calls.invalid("Only a water hole can be moved.") }
+  if place.parent().id() != from_id {
+    fail calls.invalid("Someone has just moved {name} to {db.park.name_of(place.parent())}.")
+  }
+
+  area = db.park.place(to_id) else fail calls.not_found("That area is no longer on the map.")
+  :area(region_id, area_id) = area else fail calls.invalid("A water hole can only go in an area.")
+  if area == place.parent() { fail calls.invalid("{name} is already in {db.park.name_of(area)}.") }
+  if db.has_report_over(place) {
+    fail calls.invalid("A released report's location includes {name}, so it can't be moved.")
+  }
+
+  moved = Move { from: place, to: :hole(region_id, area_id, id) }
+  db.park.sites[at].place = moved.to
+  move_sightings(access.warden(staff), edit db, moved)
+}
+
+// No released sighting is at the water hole, since its report would cover it.
+fn move_sightings(warden: access.Ranger, edit db: State, moved: Move) {
+  for logged in access.unreleased(db, warden) {
+    sighting = logged.sighting.after(moved)
+    if sighting != logged.sighting { db.sightings.put(logged.id, Private(logged.ranger_id, sighting)) }
   }
 }
 

@@ -1,5 +1,6 @@
 // The rows that are saved for each sighting.
 import time { Date, TimeOfDay }
+import ../share/moving { Move }
 import ../share/park { Place }
 
 pub type HeadCount = Int where 1 <= it <= 100_000, "Enter how many you saw, from 1 to 100,000."
@@ -27,6 +28,11 @@ pub data Sighting {
 
 // The place that its release is blurred from.
 pub fn Sighting.starting_place(self) -> Place { @fixed_place else @hole }
+
+pub fn Sighting.after(self, move: Move) -> Sighting {
+  fixed_place = @fixed_place.map(fixed => move.new_fixed_place(fixed))
+  Sighting { ..self, hole: move.new_place(@hole), fixed_place }
+}
 
 // What became of a sighting that was logged on a phone. This outlasts the sighting, so it has none
 // of its details.

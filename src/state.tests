@@ -184,6 +184,13 @@ test "a water hole that a report covers stays on the map" {
     == "a water hole that a report covers stays on the map"
 }
 
+test "nor is it moved, even within the report's location" {
+  position = sample_state().park.sites.find_where(site => site.place == hole(123)) else never
+  to = each(Place.hole(1, 11, 123), Place.hole(2, 21, 123))
+  expect broken_by(:warden, db => { db.park.sites[position].place = to })
+    == "a water hole that a report covers stays on the map"
+}
+
 test "every report covers its species' minimum" {
   rule = "every report covers its species' minimum"
   expect broken_by(:warden, db => db.reports.put("bo's", Report { ..report, place: :area(1, 11) }))

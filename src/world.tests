@@ -62,6 +62,16 @@ pub fn World.reopen(self, holes: [Str]) {
   for hole in holes { @warden.send(Server.places.set_closed(@id_of(hole), false)) }
 }
 
+pub fn World.move(self, hole: Str, area: Str) {
+  from_id = @id_of(@area_of(hole))
+  @warden.send(Server.places.move(@id_of(hole), from_id, @id_of(area)))
+}
+
+pub fn World.area_of(self, hole: Str) -> Text {
+  park = @park()
+  park.name_of((park.place(@id_of(hole)) else never).parent())
+}
+
 // Two rhinos, at dawn on the day that a scene starts.
 pub fn World.rhino_at(self, hole: Str) -> Entry {
   Entry {
