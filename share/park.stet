@@ -4,7 +4,8 @@ import json { Json }
 pub type PlaceName = Text
   where not it.is_blank() and it.char_count() <= 60, "Enter a name of up to 60 characters."
 
-// A place carries the ids of the places around it, so a water hole that moves keeps only its own id.
+// A place carries the ids of the places around it, so a water hole that moves keeps only its own
+// id.
 pub type Place =
   | park
   | region(region: Int)

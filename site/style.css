@@ -95,6 +95,9 @@ section:has(> .map) { margin-bottom: 1.5rem }
 .add-place { --gap: 0.25rem; flex-wrap: nowrap; max-width: 22rem }
 .add-place > div { flex: 1; min-width: 0 }
 .map .add-place input:not(:focus, :hover) { border-color: var(--border); border-style: dashed; background: none }
+.move-place { padding-top: 1rem; border-top: 1px solid var(--border) }
+.move-place > .row { align-items: end }
+.move-place label { flex: 1 1 10rem }
 
 /* Charts */
 .bars { display: grid; gap: 0.15rem; margin: 0; padding: 0; list-style: none }

@@ -74,7 +74,10 @@ export mutation move(staff: Staff, edit db: State, id: Int, from_id: Int, to_id:
 
   area = db.park.place(to_id) else fail calls.not_found("That area is no longer on the map.")
   :area(region_id, area_id) = area else fail calls.invalid("A water hole can only go in an area.")
-  if area == place.parent() { fail calls.invalid("{name} is already in {db.park.name_of(area)}.") }
+  if area == place.parent() {
+    fail calls.invalid("{name} is already in {db.park.name_of(area)}.")
+  }
+
   if db.has_report_over(place) {
     fail calls.invalid("A released report's location includes {name}, so it can't be moved.")
   }
@@ -88,7 +91,9 @@ export mutation move(staff: Staff, edit db: State, id: Int, from_id: Int, to_id:
 fn move_sightings(warden: access.Ranger, edit db: State, moved: Move) {
   for logged in access.unreleased(db, warden) {
     sighting = logged.sighting.after(moved)
-    if sighting != logged.sighting { db.sightings.put(logged.id, Private(logged.ranger_id, sighting)) }
+    if sighting != logged.sighting {
+      db.sightings.put(logged.id, Private(logged.ranger_id, sighting))
+    }
   }
 }
 

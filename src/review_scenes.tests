@@ -45,7 +45,7 @@ test "a warden is told why a location is wider than today's map would make it" {
     world.reopen(["Koinachas", "Twee Palms"])
     tab.reload()
     expect tab.texts(css("form small")) == [
-      "Today's map alone would allow Namutoni area. But this location was fixed when it arrived, for the water on that day and the minimum then, and it never narrows.",
+      "Today's map alone would allow Namutoni area. But this location was fixed when it arrived, for the water on that day and the minimum then, and it never narrows. Moving a water hole can widen it.",
       usual,
     ]
 

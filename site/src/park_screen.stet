@@ -10,7 +10,7 @@ import ./site_dialog { SiteDialog }
 
 view ParkScreen() at "/park" in WardenPage {
   live park = await Server.places.map()
-  var open_id: Int? = none
+  var opened: Site? = none
 
   <title>"Park"</title>
   <main class="flow">
@@ -18,19 +18,27 @@ view ParkScreen() at "/park" in WardenPage {
       <hgroup>
         <h1>"The park"</h1>
         if not @park.sites.is_empty() {
-          <p>"Open: {holes(@park.cover(:park))}. Choose a place to rename, close or delete it."</p>
+          <p>
+            "Open: {holes(@park.cover(:park))}. Choose a place to rename, move, close or delete it."
+          </p>
         }
       </hgroup>
     </header>
     if @park.sites.is_empty() { <FirstSteps/> }
     <div class="map">
       for region in @park.sites_in(:park) {
-        <Region park={@park} region={region} on.open={@open_id = value}/>
+        <Region park={@park} region={region} on.open={@opened = @park.site(value)}/>
       }
     </div>
     <AddForm parent={:park} label="New region" placeholder="New region"/>
-    if @open_id is some(id) and @park.site(id) is some(site) {
-      <SiteDialog park={@park} site={site} on.close={@open_id = none}/>
+    // A water hole's dialog outlasts it, so that a warden who is moving it is told that it has
+    // gone.
+    if @opened is some(was) and (was.is_hole() or @park.site(was.place.id()) is not none) {
+      <SiteDialog
+        park={@park}
+        site={@park.site(was.place.id()) else was}
+        on.close={@opened = none}
+      />
     }
   </main>
 }

@@ -79,7 +79,7 @@ pub view WiderOptions(park: Park, narrowest: Place) {
 
 fn why_here(park: Park, hole: Place, narrowest: Place, minimum: Int) -> Text {
   if blur(park, hole, minimum) is some(by_todays_map) and by_todays_map != narrowest {
-    return "Today's map alone would allow {title_of(park, by_todays_map)}. But this location was fixed when it arrived, for the water on that day and the minimum then, and it never narrows."
+    return "Today's map alone would allow {title_of(park, by_todays_map)}. But this location was fixed when it arrived, for the water on that day and the minimum then, and it never narrows. Moving a water hole can widen it."
   }
 
   large_enough = hole.outward().first_where(place => park.cover(place) >= minimum) else :park
