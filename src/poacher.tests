@@ -10,13 +10,21 @@ import ./releases
 import ./search { Search }
 import ./sightings { Entry }
 import ./visitors
-import ./world { World, small_world }
+import ./world { World, fixed_after_move, small_world }
 
 with scenarios
 
 type HoleNumber = Int where 0 <= it < 9
 type SmallMinimum = Int where 1 <= it <= 6
-type Step = close(HoleNumber) | reopen(HoleNumber) | set_minimum(SmallMinimum) | restart
+type AreaNumber = Int where 0 <= it < 4
+
+type Step =
+  | close(HoleNumber)
+  | reopen(HoleNumber)
+  | move(HoleNumber, AreaNumber)
+  | set_minimum(SmallMinimum)
+  | restart
+
 type Steps = List<Step> where it.size <= 6
 
 test "a poacher is left with enough water holes, whatever the warden does" (
@@ -46,6 +54,12 @@ test "and when the park has no water hole to spare" {
   )
 }
 
+test "and when water holes are moved, and those on either side then dry up" {
+  watch(3, [:move(5, each(0, 3)), :close(each(0, 6))], [:close(3), :move(1, 2)])
+  watch(2, [:move(3, 0), :move(4, 0)], [:close(3)])
+  watch(1, [:move(8, 1)], [:set_minimum(3)])
+}
+
 fn watch(logged_with: SmallMinimum, before_release: [Step], after_release: [Step]) {
   play(() => {
     world = small_world()
@@ -57,12 +71,25 @@ fn watch(logged_with: SmallMinimum, before_release: [Step], after_release: [Step
       ids.push(world.log(Entry { ..world.old_rhino_at(site.name), animals: at + 1 }))
     }
 
-    for step in before_release { take_step(world, step, edit minimum) }
+    var fixed = holes.map(site => {
+      blur(first_map, site.place, logged_with) else panic("no minimum is too large")
+    })
+
+    for step in before_release {
+      was = world.park()
+      take_step(world, step, edit minimum, is_released: false)
+      for i, site in world.park().sites {
+        from = was.sites[i].place
+        if from != site.place {
+          fixed = fixed.map(it => fixed_after_move(it, from, site.place))
+        }
+      }
+    }
 
     park = world.park()
     for at, id in ids {
-      fixed = blur(first_map, holes[at].place, logged_with) else panic("no minimum is too large")
-      narrowest = blur(park, fixed, minimum) else panic("no minimum is too large")
+      narrowest = blur(park, fixed[at], minimum) else panic("no minimum is too large")
+      expect world.seen(id).value.narrowest == narrowest
       world.warden.send(Server.releases.release(world.seen(id), narrowest.id(), ""))
     }
 
@@ -76,8 +103,9 @@ fn watch(logged_with: SmallMinimum, before_release: [Step], after_release: [Step
   })
 }
 
-// A step has to be accepted, unless it would leave the park too small.
-fn take_step(world: World, step: Step, edit minimum: SmallMinimum) {
+// A step has to be accepted, unless it would leave the park too small, or moves a water hole to its
+// own area or from under a report.
+fn take_step(world: World, step: Step, edit minimum: SmallMinimum, is_released: Bool = true) {
   holes = world.park().sites.filter(site => site.is_hole())
   open = holes.count(site => not site.is_closed)
   match step {
@@ -86,6 +114,12 @@ fn take_step(world: World, step: Step, edit minimum: SmallMinimum) {
       expect reply.status() == if holes[at].is_closed or open > minimum { 200 } else { 400 }
     }
     :reopen(at) => world.warden.send(Server.places.set_closed(holes[at].place.id(), false))
+    :move(at, area) => {
+      from = holes[at].place.parent()
+      to = world.park().sites.filter(site => site.place is :area(_, _))[area].place
+      reply = world.warden.post_call(Server.places.move(holes[at].place.id(), from.id(), to.id()))
+      expect reply.status() == if is_released or from == to { 400 } else { 200 }
+    }
     :set_minimum(wanted) if wanted > open => expect world.set_rhino_minimum(wanted) fails _
     :set_minimum(wanted) => {
       world.set_rhino_minimum(wanted)

@@ -11,7 +11,7 @@ import ./places
 import ./releases
 import ./sightings { Entry, at }
 import ./visitors { public_places }
-import ./world { World, roomy_world }
+import ./world { World, fixed_after_move, roomy_world }
 
 with scenarios
 
@@ -187,15 +187,16 @@ type Step =
   | fill(HoleNumber)
   | rains
   | list_beside(HoleNumber)
+  | move_beside(HoleNumber, HoleNumber)
   | set_minimum(SmallMinimum)
   | next_day
 
 type Steps = List<Step> where it.size <= 5
 type Drought = List<HoleNumber> where it.size <= 4
 
-// What a poacher has noted: each water hole that was dry or not yet listed, with each day on which
-// it was. One that was listed while the log was empty counts as always listed.
-data Diary { today: Date, minimum: SmallMinimum, is_log_empty: Bool, dry: List<(Place, Date)> = [] }
+// What a poacher has noted: the id of each water hole that was dry or not yet listed, with each day
+// on which it was. One that was listed while the log was empty counts as always listed.
+data Diary { today: Date, minimum: SmallMinimum, is_log_empty: Bool, dry: List<(Int, Date)> = [] }
 
 test "a poacher who knows where there was water that day is left with enough of it" (
   drought: Drought,
@@ -222,6 +223,13 @@ test "that's so when a water hole fills twice, or the park is left with too few"
   watch(six + [:set_minimum(5)], 0, [:rains])
 }
 
+test "that's so when a water hole is moved out of an area that had just enough that day" {
+  drought: List<Step> = [:dry_up(7), :next_day, :rains, :next_day]
+  moving = Step.move_beside(9, each(0, 3))
+  watch(drought, 2, [moving])
+  watch(drought + [moving], 2, [])
+}
+
 // A rhino is logged at each open water hole, and all are released as narrowly as the app allows.
 fn watch(
   before_logging: [Step],
@@ -240,8 +248,20 @@ fn watch(
     holes = map.sites.filter(site => site.is_open_hole())
     ids = holes.map(site => rhino_on(world, site.name, "{seen_on}"))
     dry_that_day = diary.dry.filter(it => it.1 == seen_on).map(it => it.0)
-    dry_since = diary.dry.filter(it => it.1 >= seen_on).map(it => it.0.id())
-    for step in before_release { take_step(world, step, edit diary) }
+    dry_since = diary.dry.filter(it => it.1 >= seen_on).map(it => it.0)
+    then = if minimum == 1 { map } else { with_closed(map, dry_since) }
+    var fixed = holes.map(site => blur(then, site.place, minimum) else Place.park)
+    for step in before_release {
+      was = world.park()
+      take_step(world, step, edit diary)
+      latest = world.park()
+      for site in was.sites {
+        to = latest.place(site.place.id()) else never
+        if to != site.place {
+          fixed = fixed.map(it => fixed_after_move(it, site.place, to))
+        }
+      }
+    }
 
     var reported = List<Place>()
     for id in ids {
@@ -253,17 +273,15 @@ fn watch(
     for place in reported {
       var suspects = 0
       for i, site in holes {
-        suspects += Int(reported[i] == place and not dry_that_day.has(site.place))
+        suspects += Int(reported[i] == place and not dry_that_day.has(site.place.id()))
       }
 
       expect suspects >= minimum or minimum == 1 or place is :park
     }
 
     // Nor is any of them wider than it has to be.
-    (then, now) = (if minimum == 1 { map } else { with_closed(map, dry_since) }, world.park())
-    for i, site in holes {
-      expect reported[i] == blur(now, blur(then, site.place, minimum) else :park, diary.minimum)
-    }
+    now = world.park()
+    for i, place in fixed { expect reported[i] == blur(now, place, diary.minimum) }
   })
 }
 
@@ -278,12 +296,15 @@ fn take_step(world: World, step: Step, edit diary: Diary) {
     :list_beside(i) => {
       name = PlaceName.of("Pan {holes.size}") else never
       world.list(name, park.name_of(holes[i].place.parent()))
-      listed = world.park().place(world.id_of(name)) else never
+      listed = world.id_of(name)
       for days_ago in 0..=7 {
         if not diary.is_log_empty {
           diary.dry.push((listed, diary.today.plus_days(-days_ago) else never))
         }
       }
+    }
+    :move_beside(i, other) => if holes[i].place.parent() != holes[other].place.parent() {
+      world.move(holes[i].name, park.name_of(holes[other].place.parent()))
     }
     :set_minimum(minimum) => if minimum <= park.cover(:park) {
       world.set_rhino_minimum(minimum)
@@ -296,6 +317,6 @@ fn take_step(world: World, step: Step, edit diary: Diary) {
   }
 
   for site in world.park().sites.filter(it => it.is_closed) {
-    diary.dry.push((site.place, diary.today))
+    diary.dry.push((site.place.id(), diary.today))
   }
 }
