@@ -10,36 +10,45 @@ import { join } from "node:path";
 import { setTimeout as sleep } from "node:timers/promises";
 
 const password = "a-long-password";
-const folder = mkdtempSync(join(tmpdir(), "spoor-"));
-const server = spawn(process.env.PROGRAM, {
-  env: {
-    PORT: process.env.PORT,
-    DATA: join(folder, "data"),
-    SMTP: "log",
-    ADMIN_EMAIL: "warden@example.com",
-    ADMIN_PASSWORD: password,
-  },
-  timeout: 120_000,
-});
-const stopped = once(server, "exit");
-let printed = "";
-for (const stream of [server.stdout, server.stderr]) stream.on("data", (it) => (printed += it));
+let printed;
 
-try {
-  await printedMatch(/^ready /m);
-  const warden = await signedIn("warden@example.com");
+await withNewServer(async (warden, ranger) => {
   await send(warden, "sample/load");
-  await send(warden, "people/invite", { name: "Tuli", email: "tuli@example.com", role: "ranger" });
-  const [, code] = await printedMatch(/reset#(\w+)"/);
-  await send("", "reset/set_password", { code, password });
-  const ranger = await signedIn("tuli@example.com");
-
   await searchAtLength(ranger);
   await floodTheLog(warden, ranger);
-} finally {
-  server.kill();
-  await stopped;
-  rmSync(folder, { recursive: true });
+});
+
+// The sample has reports of the whole park, so none of its water holes can move.
+await withNewServer(moveAFullLog);
+
+async function withNewServer(use) {
+  const folder = mkdtempSync(join(tmpdir(), "spoor-"));
+  const server = spawn(process.env.PROGRAM, {
+    env: {
+      PORT: process.env.PORT,
+      DATA: join(folder, "data"),
+      SMTP: "log",
+      ADMIN_EMAIL: "warden@example.com",
+      ADMIN_PASSWORD: password,
+    },
+    timeout: 120_000,
+  });
+  const stopped = once(server, "exit");
+  printed = "";
+  for (const stream of [server.stdout, server.stderr]) stream.on("data", (it) => (printed += it));
+
+  try {
+    await printedMatch(/^ready /m);
+    const warden = await signedIn("warden@example.com");
+    await send(warden, "people/invite", { name: "Tuli", email: "tuli@example.com", role: "ranger" });
+    const [, code] = await printedMatch(/reset#(\w+)"/);
+    await send("", "reset/set_password", { code, password });
+    await use(warden, await signedIn("tuli@example.com"));
+  } finally {
+    server.kill();
+    await stopped;
+    rmSync(folder, { recursive: true });
+  }
 }
 
 // Each text that a search takes is given nearly all that a request can hold, in parts that differ.
@@ -87,6 +96,27 @@ async function floodTheLog(warden, ranger) {
   const { sighting: seen } = await send(warden, "log/detail", { id });
   await send(warden, "releases/release", { seen, place_id: 0, story: "" });
   await send(ranger, "sightings/add", { entry });
+}
+
+// A move saves each of the water hole's sightings again, all in one change.
+async function moveAFullLog(warden, ranger) {
+  const add = (parent_id, name) => send(warden, "places/add", { parent_id, name });
+  const region_id = await add(0, "East");
+  const [from_id, to_id] = [await add(region_id, "Halali"), await add(region_id, "Namutoni")];
+  const hole_id = await add(from_id, "Salvadora");
+  const species = { name: "Elephant", delay_days: 0, minimum: 1 };
+  const species_id = await send(warden, "species/add", { species });
+  const texts = { story: "🦏".repeat(400), notes: "🦏".repeat(2_000) };
+  const entry = { species_id, hole_id, day: "2020-01-01", time: "06:00", ...texts };
+  for (let i = 0; i < 125; i++) {
+    await Promise.all(Array.from({ length: 8 }, () => send(ranger, "sightings/add", { entry })));
+  }
+
+  await send(warden, "places/move", { id: hole_id, from_id, to_id });
+  const { total, rows } = await send(ranger, "log/lines", { query: {} });
+  assert.equal(total, 1_000);
+  const { sighting: seen } = await send(warden, "log/detail", { id: rows[0].id });
+  await send(warden, "releases/release", { seen, place_id: to_id, story: "" });
 }
 
 async function post(cookie, path, args = {}) {
