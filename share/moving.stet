@@ -27,6 +27,22 @@ pub fn Move.sides(self) -> (Place, Place) {
 
 // This isn't told where the animal was seen, so two that were fixed alike still are afterwards.
 pub fn Move.new_fixed_place(self, fixed: Place) -> Place {
+  // It keeps each water hole that it covered, and never narrows.
+  claim every hole: Place {
+    if hole is :hole(_, _, _) and fixed.contains(hole) { result.contains(@new_place(hole)) }
+  }
+
+  claim if fixed == @from { result == @to } else { result.contains(fixed) }
+
+  // It's only widened to the narrowest place that holds both areas.
+  claim result == fixed or fixed == @from or every place: Place {
+    if place.contains(@from.parent())
+        and place.contains(@to.parent())
+        and @from.parent() != @to.parent() {
+      place.contains(result)
+    }
+  }
+
   if fixed is :hole(_, _, _) { return @new_place(fixed) }
 
   (left, joined) = @sides()

@@ -8,6 +8,7 @@ import ../share/fixing { Reopenings }
 import ../share/moving { Move }
 import ../share/park { Park, Place, PlaceName, Site }
 import ./access
+import ./access { Logged, Ranger }
 import ./state { State }
 import ./widening
 
@@ -64,6 +65,15 @@ export mutation set_closed(_: Staff, edit db: State, edit tx: Tx, id: Int, is_cl
 
 // For a water hole that was listed under the wrong area. `from_id` is the area it was shown in.
 export mutation move(staff: Staff, edit db: State, id: Int, from_id: Int, to_id: Int) {
+  claim if fails { identical(db, old db) }
+  claim if succeeds {
+    (old db).park.site(id)?.place is some(:hole(_, was_in, _))
+      and was_in == from_id
+      and (old db).park.place(to_id) is some(:area(region, _))
+      and db.park.site(id)?.place == :hole(region, to_id, id)
+  }
+
+  warden = access.warden(staff)
   at = db.park.sites.find_where(site => site.place.id() == id)
     else fail calls.not_found("That water hole is no longer on the map.")
   Site { place, name, .. } = copy db.park.sites[at]
@@ -84,16 +94,28 @@ export mutation move(staff: Staff, edit db: State, id: Int, from_id: Int, to_id:
 
   moved = Move { from: place, to: :hole(region_id, area_id, id) }
   db.park.sites[at].place = moved.to
-  move_sightings(access.warden(staff), edit db, moved)
+  move_sightings(warden, edit db, moved)
 }
 
 // No released sighting is at the water hole, since its report would cover it.
-fn move_sightings(warden: access.Ranger, edit db: State, moved: Move) {
-  for logged in access.unreleased(db, warden) {
-    sighting = logged.sighting.after(moved)
-    if sighting != logged.sighting {
-      db.sightings.put(logged.id, Private(logged.ranger_id, sighting))
+fn move_sightings(warden: Ranger, edit db: State, moved: Move) {
+  require warden.is_warden
+  claim succeeds and state.takes_sightings_along(old db, db, moved)
+
+  ids = db.sightings.all().keys()
+  for done, id in ids {
+    invariant every key: Text {
+      if ids[..done].has(key) and db.reports.row(key) is none {
+        state.is_taken_along(old db, db, key, moved)
+      } else {
+        identical(db.sightings.row(key), (old db).sightings.row(key))
+      }
     }
+
+    if db.reports.has(id) { continue }
+    Logged { ranger_id, sighting: was, .. } = access.sighting(db, warden, id)
+    sighting = was.after(moved)
+    if sighting != was { db.sightings.put(id, Private(ranger_id, sighting)) }
   }
 }
 

@@ -45,9 +45,9 @@ pub spec fn State.is_blurred(self, id: Text, report: Report) -> Bool {
 }
 
 // A location is fixed when a sighting arrives, and afresh only for a new species, water hole or
-// day.
+// day. What a move does to it is in `moves_faithfully`.
 spec fn fixes_each_location(before: State, after: State) -> Bool {
-  every id: Text {
+  has_moved(before.park, after.park) or every id: Text {
     if after.sighting_of(id) is some(seen) {
       if before.sighting_of(id) is some(was)
           and (was.species_id, was.hole, was.day) == (seen.species_id, seen.hole, seen.day) {
@@ -65,6 +65,61 @@ pub spec fn State.is_freshly_fixed(self, seen: Sighting) -> Bool {
       == fixing.fix_location(@park, @reopenings, seen.hole, seen.day, species.minimum)
 }
 
+spec fn has_moved(before: Park, after: Park) -> Bool {
+  before.sites.size == after.sites.size
+    and any i in 0..before.sites.size { before.sites[i].place != after.sites[i].place }
+}
+
+// A move changes the place of one water hole that no report covers, and takes its sightings along.
+spec fn moves_faithfully(before: State, after: State) -> Bool {
+  before.park.sites.size != after.park.sites.size or every i, was in before.park.sites {
+    if after.park.sites[i].place != was.place {
+      was.place is :hole(_, _, id)
+        and after.park.sites[i].place is :hole(region, area, same_id)
+        and id == same_id
+        and after.park.sites[i] == Site { ..was, place: :hole(region, area, id) }
+        and (every j, other in before.park.sites { j == i or after.park.sites[j] == other })
+        and after.reopenings == before.reopenings
+        and after.closings == before.closings
+        and has_no_report_over(before, was.place)
+        and takes_sightings_along(before, after, Move {
+          from: was.place,
+          to: :hole(region, area, id),
+        })
+    }
+  }
+}
+
+spec fn has_no_report_over(db: State, hole: Place) -> Bool {
+  every id: Text {
+    if db.reports.row(id) is some(report) { not report.place.contains(hole) }
+  }
+}
+
+// No sighting is added or lost, and only an unreleased one's places change.
+pub spec fn takes_sightings_along(before: State, after: State, move: Move) -> Bool {
+  every id: Text {
+    if before.reports.row(id) is none {
+      is_taken_along(before, after, id, move)
+    } else {
+      identical(after.sightings.row(id), before.sightings.row(id))
+    }
+  }
+}
+
+pub spec fn is_taken_along(before: State, after: State, id: Text, move: Move) -> Bool {
+  was = before.sighting_of(id) else return after.sightings.row(id) is none
+  after.sightings.row(id)?.owner == before.sightings.row(id)?.owner
+    and after.sighting_of(id) is some(seen)
+    and seen.hole == (if was.hole == move.from { move.to } else { was.hole })
+    and seen.fixed_place == was.fixed_place.map(fixed => move.new_fixed_place(fixed))
+    and (seen.species_id, seen.day, seen.time, seen.animals, seen.logged_at)
+      == (was.species_id, was.day, was.time, was.animals, was.logged_at)
+    and seen.story == was.story
+    and seen.notes == was.notes
+    and seen.held_because == was.held_because
+}
+
 // A water hole that reopens is given today's date.
 spec fn dates_each_reopening(before: State, after: State, now: Moment) -> Bool {
   every site in after.park.sites {
@@ -77,7 +132,9 @@ spec fn dates_each_reopening(before: State, after: State, now: Moment) -> Bool {
 // So is one that's listed, unless the log is empty.
 spec fn dates_each_listing(before: State, after: State, now: Moment) -> Bool {
   before.sightings.size() == 0 or every site in after.park.sites {
-    if site.is_hole() and not before.park.sites.any(it => it.place == site.place) {
+    if site.is_hole()
+        and not before.park.sites.any(it => it.place == site.place)
+        and not has_moved(before.park, after.park) {
       after.reopenings.get(site.place.id()) == calendar.today(now)
     }
   }
@@ -125,7 +182,7 @@ pub spec fn State.sighting_of(self, id: Text) -> Sighting? {
 // are. No other change to the map or to a species touches a report.
 spec fn follows_the_ground(before: State, after: State) -> Bool {
   has_closed = closed_holes(after.park) > closed_holes(before.park)
-    or any site in after.park.sites {
+    or not has_moved(before.park, after.park) and any site in after.park.sites {
       site.is_closed and not before.park.sites.any(it => it.place == site.place and it.is_closed)
     }
 

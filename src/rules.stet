@@ -87,6 +87,7 @@ pub State is saved_state.Stored {
 
       // Guards for these would have to go through every report, so they're only proved.
       proved require fixes_each_location(before, after)
+      proved require moves_faithfully(before, after)
       proved require dates_each_reopening(before, after, tx.now)
       proved require dates_each_listing(before, after, tx.now)
       proved require dates_each_closing(before, after, tx.now)

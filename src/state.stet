@@ -11,7 +11,8 @@ import ../share/accepting { Closings }
 import ../share/blur { blur }
 import ../share/calendar
 import ../share/fixing { Reopenings }
-import ../share/park { Park, Place }
+import ../share/moving { Move }
+import ../share/park { Park, Place, Site }
 import ../share/wildlife { Species }
 import ./records { Receipt, Report, Sighting }
 import ./roles { Role }
