@@ -10,6 +10,7 @@
 part blur_proof
 part widening_proof
 
+import ./moving { Move }
 import ./park { Park, Place, Site }
 import ./wildlife { Minimum }
 

@@ -5,12 +5,32 @@ part of blur
 // The map and the species' minimum when a report was released, or when it was widened.
 pub data Occasion { park: Park, minimum: Minimum }
 
-// Where a sighting at `hole` is published, once it has been blurred on each of these occasions.
-spec fn published(history: [Occasion], hole: Place) -> Place {
+// What may happen to a sighting's location. A move only touches it before its release.
+pub type Event = blurring(Occasion) | moving(Move)
+
+// Where a sighting is published after these events, if its water hole is now at `hole`.
+spec fn published(history: [Event], hole: Place) -> Place {
   claim result.contains(hole)
 
   latest = history.last() else return hole
-  widened(latest, published(history[..history.size - 1], hole))
+  earlier = history[..history.size - 1]
+  match latest {
+    :blurring(occasion) => widened(occasion, published(earlier, hole))
+    :moving(move) => {
+      fixed = published(earlier, old_place(move, hole))
+      if fixed is :hole(_, _, _) { hole } else { move.new_fixed_place(fixed) }
+    }
+  }
+}
+
+spec fn old_place(move: Move, hole: Place) -> Place {
+  if hole == move.to { move.from } else { hole }
+}
+
+// If a water hole has been moved, the animal had to hide from when its sighting arrived.
+spec fn was_hidden_before_moves(history: [Event]) -> Bool {
+  (every event in history { event is :blurring(_) })
+    or history[0] is :blurring(first) and first.minimum > 1
 }
 
 spec fn widened(occasion: Occasion, place: Place) -> Place {
@@ -19,12 +39,15 @@ spec fn widened(occasion: Occasion, place: Place) -> Place {
 
 // A poacher who knows the whole history tries each open water hole. Enough of them would have ended
 // up as the same report.
-pub proof fn elimination_leaves_enough_after_widening(history: [Occasion], seen_at: Site) {
-  require history.size > 0
+pub proof fn elimination_leaves_enough_after_widening(
+  earlier: [Event],
+  latest: Occasion,
+  seen_at: Site,
+) {
+  spec history = earlier + [Event.blurring(latest)]
+  spec (park, minimum) = (latest.park, latest.minimum)
 
-  spec park = history[history.size - 1].park
-  spec minimum = history[history.size - 1].minimum
-
+  require was_hidden_before_moves(earlier)
   require park.sites.has(seen_at) and seen_at.is_hole() and park.cover(:park) >= minimum
   require minimum > 1 or not seen_at.is_closed
 
@@ -32,8 +55,11 @@ pub proof fn elimination_leaves_enough_after_widening(history: [Occasion], seen_
   claim park.sites.count(site => site.is_open_hole() and published(history, site.place) == reported)
     >= minimum
 
-  spec earlier = history[..history.size - 1]
   if minimum == 1 { return }
+  prove every hole: Place {
+    published(history, hole) == widened(latest, published(earlier, hole))
+  }
+
   if blur(park, seen_at.place, minimum) == reported {
     // The water holes that would be released as this place today would all have been widened to it.
     elimination_leaves_enough(park, seen_at, minimum)
@@ -43,12 +69,12 @@ pub proof fn elimination_leaves_enough_after_widening(history: [Occasion], seen_
       }
     } by {
       stay_together(earlier, site.place, seen_at.place)
-      blurs_alike(history[history.size - 1], site.place, published(earlier, site.place))
+      blurs_alike(latest, site.place, published(earlier, site.place))
     }
   } else {
     // It's wider than it would be today, so the part that it came from is now large enough.
     spec part = part_of(reported, seen_at.place)
-    blurs_alike(history[history.size - 1], seen_at.place, published(earlier, seen_at.place))
+    blurs_alike(latest, seen_at.place, published(earlier, seen_at.place))
     prove park.cover(part) >= minimum
     prove every site in park.sites {
       if site.is_open_hole() and part.contains(site.place) {
@@ -61,19 +87,44 @@ pub proof fn elimination_leaves_enough_after_widening(history: [Occasion], seen_
 }
 
 // Water holes are left to a region or to the park a whole part at a time.
-proof fn stay_together(history: [Occasion], hole: Place, other: Place) {
+proof fn stay_together(history: [Event], hole: Place, other: Place) {
   require hole is :hole(_, _, _) and other is :hole(_, _, _)
+  require was_hidden_before_moves(history)
 
   spec reported = published(history, hole)
   claim if reported is :region(_) | :park and part_of(reported, hole).contains(other) {
     published(history, other) == reported
   }
 
-  if history.last() is some(latest) {
-    spec earlier = history[..history.size - 1]
-    stay_together(earlier, hole, other)
-    stay_together(earlier, other, hole)
-    widen_together(latest, published(earlier, hole), published(earlier, other))
+  if history.is_empty() { return }
+
+  spec earlier = history[..history.size - 1]
+  match history[history.size - 1] {
+    :blurring(latest) => {
+      stay_together(earlier, hole, other)
+      stay_together(earlier, other, hole)
+      widen_together(latest, published(earlier, hole), published(earlier, other))
+    }
+    :moving(move) => {
+      spec (was, other_was) = (old_place(move, hole), old_place(move, other))
+      stay_together(earlier, was, other_was)
+      stay_together(earlier, other_was, was)
+      stays_blurred(earlier, was)
+      stays_blurred(earlier, other_was)
+    }
+  }
+}
+
+proof fn stays_blurred(history: [Event], hole: Place) {
+  require history.first() is some(:blurring(first)) and first.minimum > 1
+  require hole is :hole(_, _, _)
+  claim published(history, hole) is not :hole(_, _, _)
+
+  if history.size > 1 {
+    stays_blurred(history[..history.size - 1], hole)
+    if history.last() is some(:moving(move)) {
+      stays_blurred(history[..history.size - 1], old_place(move, hole))
+    }
   }
 }
 
