@@ -66,11 +66,12 @@ What protects the animals:
   or reopened on or after that day counts as closed. If too few are left, it's the whole park.
 - A water hole that was listed while the log had no sightings, or by an earlier version, counts as
   always listed.
-- A warden can move a water hole to any other area, and is asked first. It keeps its name, its dates,
-  whether it's closed, and its turn in the order of listing. Its sightings go with it, and one that
-  arrives afterwards goes by the new map, whatever its day. An area that's left empty stays.
+- A warden can move a water hole to any other area, and is asked first. It keeps its name, its
+  dates, whether it's closed, and its turn in the order of listing. Its sightings go with it, and
+  one that arrives afterwards goes by the new map, whatever its day. An emptied area stays.
 - A move is refused, with the reason, if the water hole or the area has gone, if someone has moved
-  it since its dialog was opened, or if a report covers it. A report of the new area doesn't stop it.
+  it since its dialog was opened, or if a report covers it. A report of the new area is no bar.
+- A water hole's dialog stays open if someone else deletes it, and a change there then says so.
 - A move within a region widens each unreleased sighting that was fixed as either area to that
   region. A move between regions widens each that was fixed as either region, or an area of either,
   to the whole park. One that was fixed as its own water hole stays so. The warden is told first.

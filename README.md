@@ -9,6 +9,11 @@ Open http://127.0.0.1:8081, choose **Staff sign-in**, and you're the warden. Und
 
 [NOTES.md](NOTES.md) has the rules, and the open questions about them. In the code, start with share/blur.stet, which widens a location, share/fixing.stet, which fixes one for the day of the sighting, and src/rules.stet, which every change has to pass. src/access.stet says who reads a sighting, and src/visitors.stet what a visitor is sent. The page is in site/. A sighting goes from site/src/outbox.stet, on the phone, to src/deliveries.stet.
 
+## Moving a water hole
+Under **Park**, choose the water hole, and an area under **Move to**. Its sightings go with it. Do that before you release anything there: **a water hole can't move once a report's location includes it,** even a report that's withdrawn. One report of the whole park stops every move, so none of the sample park's can move.
+
+A move widens the unreleased sightings that have to be blurred, on both sides of it (share/moving.stet). Those in the two areas become their region, or if it's between regions, those in both regions become the whole park. To keep the detail of one whose location doesn't include the water hole, release it first.
+
 ## Getting a phone ready for a patrol
 1. At camp, with a signal, open the app at its https address and sign in. Don't use a private window. Over plain http, a browser won't open the app with no signal.
 2. Open **Log**, and then **Log a sighting**. It says when the map and the species were last fetched. Bookmark it, since the first screen waits for the server before it offers the log, and on a weak signal that can take half a minute.
@@ -25,7 +30,8 @@ Log as usual in the field. The log lists what's **Not sent yet**, and that goes 
 - **Every report covers at least its species' minimum number of open water holes,** even after a minimum is raised or a water hole is closed.
 - **No report is narrowed or removed,** and no released sighting changes.
 - **A report is true to its sighting.** It has the same species, day and number of animals, and its location includes the water hole.
-- **A sighting's location is fixed when it arrives,** and afresh only when its species, water hole or day changes. **No report is narrower than that.**
+- **A sighting's location is fixed when it arrives,** and afresh only when its species, water hole or day changes. A move keeps every water hole in it, and never narrows it. **No report is narrower than that.**
+- **A move changes the place of one water hole, which no report covers, and nothing else on the map.** Its dates stay. **No sighting is lost or added,** and each keeps its water hole, details, ranger and hold.
 - **A reopening is dated with that day, and so is a water hole's listing unless the log is empty.** The date is kept until the next reopening, or until the water hole is deleted. A closing is dated too.
 - **The receipt for a phone's sighting is never changed or removed,** and only its own ranger adds it.
 - **A release is at least as wide as the blurring gives,** both from its water hole and from its fixed location.
@@ -35,12 +41,14 @@ Log as usual in the field. The log lists what's **Not sent yet**, and that goes 
 
 A server that refused every change would keep those too. That a fair one is accepted is only tested. Rows that an earlier version saved are checked at the start for their cover and their truth, but aren't blurred again.
 
+**Of a warden's move** (src/places.stet): **one that's refused changes nothing, and one that's accepted takes the water hole from the area that was named to the one that was chosen.** That the page names the area that it showed, and sends nothing if it's cancelled, is only tested.
+
 **Of a sighting that a phone sends** (src/deliveries.stet and site/src/unsent.stet):
 - **When it's first accepted, it adds one sighting to the log, with the details that were sent and under the sender's name.** Sending it again gets the same receipt, and changes nothing.
 - **A receipt lets the phone drop a sighting in silence only if its latest correction is what arrived, or it was discarded.** A discard that came too late leaves a notice. That's proved of the function that decides. The phone's storing, sending and erasing are only tested.
 
 **Of the blurring** (share/blur_proof.stet, share/fixing_proof.stet and share/widening_proof.stet):
-- **No one report can be undone by elimination.** If a species' minimum is more than 1, at least that many open water holes would have given the same report, even if the animal's own is now closed. That's also so each time that the report is widened, whatever maps and minimums came before. It counts the water holes that are open at that time, and is about the locations that the app chooses, and not a wider one that a warden does. It says nothing of two reports of the same animal taken together.
+- **No one report can be undone by elimination.** If a species' minimum is more than 1, at least that many open water holes would have given the same report, even if the animal's own is now closed. That's also so each time that the report is widened, whatever maps and minimums came before, and after any moves before its release if it arrived with a minimum above 1. It counts the water holes that are open at that time, as if one that was listed later or moved in after the release had always been there, and is about the locations that the app chooses, and not a wider one that a warden does. It says nothing of two reports of the same animal taken together.
 - **A fixed location hides the animal among the water of its own day.** If the minimum is then more than 1, at least that many water holes would have been given the same location, counting only those that are open and have no reopening or listing dated on or after that day. If the park has too few of those, it's the whole park. That it's no wider than the blurring gives for that day's water is only tested.
 - **On any one map, it goes no further than it must.** Where every area that has a water hole is large enough, it goes no wider than the area. Elsewhere, an area or a region that's large enough goes unnamed only if the small ones beside it can't hide one another. It's then the only one, and the smallest.
 
@@ -58,14 +66,15 @@ All of this takes the store's word for what it saves and reads, and is about cal
 A water hole that a report covers stays on the map, and none is listed twice, which the counts of cover rely on. Only its ranger or a warden changes a sighting, and nobody logs one past their limit. No story is released, reworded or put back while it names a place or a better-protected species, and no protected species is given a description that names a place.
 
 ## Only tested
-Everything else on the page, including that each account sees and sends only its own unsent sightings, which rests on Stet's keeping accounts' storage apart. So are which days a closed water hole takes, that a correction is saved as it was typed, what counts as naming a place or a species, and that a warden's release or revision publishes the place and the story that they chose. Scenes also try lost replies, races, stale screens and restarts. src/secrecy.tests compares every reply to a visitor and to another ranger, with and without a secret. src/poacher.tests tries elimination on the real server's reports, while water holes close and reopen and the minimum changes. src/rains.tests does so for a poacher who knows which were dry on the day. test/no_signal.mjs takes Chromium through a patrol with the server stopped, and then searches all that it has stored. No real phone, and no other browser, has been tried. test/limits.mjs sends the built server the longest searches, and all the sightings that one ranger can.
+Everything else on the page, including that each account sees and sends only its own unsent sightings, which rests on Stet's keeping accounts' storage apart. So are which days a closed water hole takes, that a correction is saved as it was typed, what counts as naming a place or a species, and that a warden's release or revision publishes the place and the story that they chose. Scenes also try lost replies, races, stale screens and restarts. src/secrecy.tests compares every reply to a visitor and to another ranger, with and without a secret. src/poacher.tests tries elimination on the real server's reports, while water holes close, reopen and move, and the minimum changes. src/rains.tests does so for a poacher who knows which were dry on the day. test/no_signal.mjs takes Chromium through a patrol with the server stopped, and then searches all that it has stored. No real phone, and no other browser, has been tried. test/limits.mjs sends the built server the longest searches, and all the sightings that one ranger can, and moves a water hole that has that many.
 
 ## What it can't protect against
 - Nicknames and misspellings get through the checks on stories and descriptions, and so do a plural such as "oxen" and text that gives a place away without naming it. A common animal's exact report can also hint at where that day's patrol went. The warden can reword, widen or hold back a report.
 - Published text isn't checked again when the map or a species changes. So after you list or rename a place or a species, or change a species' protection, search the reports for its name and read the descriptions. A description is only checked for places, and only if its own species is protected.
 - Widening or withdrawing a report doesn't take it from those who have read it. Someone who knows a species' habits may still rule some water holes out. So may someone who knows of one that was dry but not marked as closed when the sighting arrived, or that was listed after its day but while the log was empty or by an earlier version.
 - The server can't know of a phone's unsent sightings. So a water hole that's listed while the park's very first patrol is still out, and the log is empty, counts as cover for that patrol. Finish the map before the first patrol, or widen those reports by hand.
-- A minimum that's raised after a sighting has arrived counts the water holes that are open by then, and not those of its day. So one that arrived with a minimum of 1, at an area's only water, names that area if the rains come and the minimum is then raised to 3. A warden can widen it.
+- A minimum that's raised after a sighting has arrived counts the water holes that are open by then, and not those of its day. So one that arrived with a minimum of 1, at an area's only water, names that area if the rains come and the minimum is then raised to 3. A warden can widen it. If such a sighting was at a closed water hole and a move has widened it, its report can also show that its water hole was a closed one.
+- A report's cover counts a water hole that was listed in its location, or moved there, after its release. Someone who remembers the old map can rule that one out.
 - The delay runs from the day that the ranger typed, so a wrong date can skip it. The warden is warned if that's more than 7 days before it arrived.
 - Each report hides the animal by itself. Two reports of one animal, from before and after a change to the map, can together leave a single water hole.
 - A browser keeps what's typed in a form until it's saved, and that includes a sighting. That copy goes a moment after the sighting is logged, which took under 0.3 s. If the browser is killed in that moment, the typing may be offered again for a day, though it has been logged.
@@ -82,6 +91,8 @@ Back up first, since an earlier version can't open the data once this one has.
 
 ## How large it can grow
 Each visitor's search reads every report. With stories of 200 characters, that took 0.1 s at 50,000 reports and 0.35 s at 100,000. At 150,000 it needed more than a request's 256 MiB, so the first screen failed. Well before then, raise `memory` for that route (`stet doc SERVER-DEFAULTS`), or index the reports.
+
+A move saves every sighting that it touches in one change, which can write 64 MiB. With the longest texts, 6,000 unreleased sightings took 0.15 s, and 7,000 were refused. If that happens, raise `max_change_bytes` in `store_options`.
 
 The server keeps a small receipt for good for each sighting that a phone sends or discards, and nothing limits how many. A phone has about 5 MB for what's unsent. In Chromium on a PC, that held 1,000 sightings with the longest texts in plain letters, and sending them took 40 s.
 
