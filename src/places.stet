@@ -113,9 +113,13 @@ fn move_sightings(warden: Ranger, edit db: State, moved: Move) {
     }
 
     if db.reports.has(id) { continue }
+    prove identical(db.sightings.row(id), (old db).sightings.row(id))
     Logged { ranger_id, sighting: was, .. } = access.sighting(db, warden, id)
+    prove (old db).sighting_of(id) is some(it) and identical(it, was)
     sighting = was.after(moved)
     if sighting != was { db.sightings.put(id, Private(ranger_id, sighting)) }
+    prove db.sighting_of(id) == was.after(moved)
+    prove state.is_taken_along(old db, db, id, moved)
   }
 }
 
