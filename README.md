@@ -26,41 +26,47 @@ Log as usual in the field. The log lists what's **Not sent yet**, and that goes 
 - **Signing out erases it too,** after asking.
 
 ## What's proved
-**Of every mutation** (src/rules.stet and src/promises.stet):
+A *sighting* is what a ranger logs, and its *report* is what a warden releases to visitors. *Blurring* widens a location until it covers its species' minimum number of open water holes. A sighting is first blurred when it arrives, for the water of its own day, and that's its *fixed location*.
+
+**Of every change that the server saves** (src/rules.stet and src/promises.stet):
 - **Every report covers at least its species' minimum number of open water holes,** even after a minimum is raised or a water hole is closed.
 - **No report is narrowed or removed,** and no released sighting changes.
 - **A report is true to its sighting.** It has the same species, day and number of animals, and its location includes the water hole.
-- **A sighting's location is fixed when it arrives,** and afresh only when its species, water hole or day changes. A move keeps every water hole in it, and never narrows it. **No report is narrower than that.**
-- **A move changes the place of one water hole, which no report covers, and nothing else on the map.** Its dates stay. **No sighting is lost or added,** and each keeps its water hole, details, ranger and hold.
-- **A reopening is dated with that day, and so is a water hole's listing unless the log is empty.** The date is kept until the next reopening, or until the water hole is deleted. A closing is dated too.
-- **The receipt for a phone's sighting is never changed or removed,** and only its own ranger adds it.
+- **No report is narrower than its sighting's fixed location.** That's fixed afresh only when the species, water hole or day is corrected. A move may widen it, and keeps every water hole in it.
 - **A release is at least as wide as the blurring gives,** both from its water hole and from its fixed location.
-- **Closing a water hole blurs every report again, and raising a minimum does that species',** and each goes just as far as that takes it. No other change to the map or to a species touches a report, and any other change touches one at most.
+- **Closing a water hole blurs every report again, and raising a minimum blurs that species' reports,** each just as far as the blurring takes it. No other change to the map or to a species touches a report, and any other change touches one at most.
+- **A move changes the place of one water hole, which no report covers, and nothing else on the map.** Its dates stay. **No sighting is lost or added,** and each keeps its water hole, details, ranger and hold.
+- **Closing or reopening a water hole records that day, and so does listing one unless the log is empty.** The day of a listing or reopening is kept until the next reopening, or until the water hole is deleted.
+- **The server's receipt for a phone's sighting is never changed or removed,** and only its own ranger adds it.
 - **A withdrawn report is never put back along with another change to it,** such as a new story.
 - **Only a warden** releases a sighting, or changes a report, a species or the map.
 
-A server that refused every change would keep those too. That a fair one is accepted is only tested. Rows that an earlier version saved are checked at the start for their cover and their truth, but aren't blurred again.
+A server that refused every change would keep those too. That a fair one is accepted is only tested. Reports that an earlier version saved are checked at the start for their cover and their truth, but aren't blurred again.
 
 **Of a warden's move** (src/places.stet): **one that's refused changes nothing, and one that's accepted takes the water hole from the area that was named to the one that was chosen.** That the page names the area that it showed, and sends nothing if it's cancelled, is only tested.
 
 **Of a sighting that a phone sends** (src/deliveries.stet and site/src/unsent.stet):
 - **When it's first accepted, it adds one sighting to the log, with the details that were sent and under the sender's name.** Sending it again gets the same receipt, and changes nothing.
-- **A receipt lets the phone drop a sighting in silence only if its latest correction is what arrived, or it was discarded.** A discard that came too late leaves a notice. That's proved of the function that decides. The phone's storing, sending and erasing are only tested.
+- **Once the server has answered, the phone drops a sighting without a word only if its latest correction is what arrived, or it was discarded.** A discard that came too late leaves a notice. Just that decision is proved. The phone's storing, sending and erasing are only tested, and nothing is proved of a form that's half typed.
 
 **Of the blurring** (share/blur_proof.stet, share/fixing_proof.stet and share/widening_proof.stet):
-- **No one report can be undone by elimination.** If a species' minimum is more than 1, at least that many open water holes would have given the same report, even if the animal's own is now closed. That's also so each time that the report is widened, whatever maps and minimums came before, and after any moves before its release if it arrived with a minimum above 1. It counts the water holes that are open at that time, as if one that was listed later or moved in after the release had always been there, and is about the locations that the app chooses, and not a wider one that a warden does. It says nothing of two reports of the same animal taken together.
-- **A fixed location hides the animal among the water of its own day.** If the minimum is then more than 1, at least that many water holes would have been given the same location, counting only those that are open and have no reopening or listing dated on or after that day. If the park has too few of those, it's the whole park. That it's no wider than the blurring gives for that day's water is only tested.
-- **On any one map, it goes no further than it must.** Where every area that has a water hole is large enough, it goes no wider than the area. Elsewhere, an area or a region that's large enough goes unnamed only if the small ones beside it can't hide one another. It's then the only one, and the smallest.
+- **No one report can be undone by elimination.** If a species' minimum is more than 1, at least that many open water holes would have given the same report, even if the animal's own is now closed. That's so at its release and each time that it's blurred again, whatever maps and minimums came before. If a water hole was moved while the sighting waited, it's proved only if the minimum was above 1 when the sighting arrived.
+- **When a location is fixed, it hides the animal among the water of its own day.** If the minimum is then more than 1, at least that many water holes would have been given the same location. That counts only those that are open, and have no listing or reopening recorded on or after that day. If the park has too few of those, it's the whole park. That it's no wider than it needs to be is only tested.
+- **On any one map, an open water hole is blurred no further than it must be.** If every area that has a water hole is large enough, that's its area at most. Otherwise, a large enough area or region goes unnamed only if the small ones beside it can't hide one another. It's then the only one, and the smallest.
+
+**The first two don't add up to a report that hides among the water of its own day.** The first counts the water holes that are open at each blurring, even those that were dry, unlisted or elsewhere on the day. The second is about the moment of fixing, and so misses a minimum that's raised, or a water hole that's deleted, before the release. After either, a warden should check a waiting rare animal's location, and widen it by hand.
+
+None of the three covers a wider location that a warden chooses, or two reports of the same animal taken together. That the review screen offers just the blurred location, and nothing wider, is only tested.
 
 **Of a visitor's search** (src/visitors.stet, src/visitors_proof.stet and src/search_spec.stet), while the server's clock is between 1970 and 9999:
 - **A search is made over just the reports that aren't withdrawn and whose delay has passed by Namibia's date,** each of them once.
-- **Its counts are right:** the totals, and those by species, by place and by week. Its page is the right part of what it found, newest first. Whether a report has the words that were typed is only tested, and so are the length of each period, finding a place by its id, and the order within a day.
-- **Its answer is the same whatever is in the rangers' log, and whatever reports are delayed or withdrawn.** That says nothing of how long it takes. That no other query gives a sighting away, such as the map or the list of species, is only tested.
-- **A delay counts as passed only once all of it has,** however late in the day the animal was seen, and no more than a day after that.
+- **The server's counts are right:** the totals, and those by species, by published location and by week. Each page has the right reports, newest day first. Matching the words that were typed is only tested. So are the length of each period, looking up the chosen place, the order within a day, and the map's adding up of counts for an area or a region.
+- **Its answer is the same whatever is in the rangers' log, and whatever reports are delayed or withdrawn.** That says nothing of how long it takes. That nothing else gives a sighting away, such as the map or the list of species, is only tested.
+- **A delay counts as passed only once all of it has,** however late in the logged day the animal was seen, and no more than a day after that.
 
-**The one function that opens a saved sighting** does so just for its ranger or a warden. The compiler checks that nothing else but the store's rules and invariants can look inside. Where its contents go from there is only tested.
+**A saved sighting is opened only for its ranger or a warden.** One function does that, and the compiler checks that nothing else can look inside but the rules for saving. Where its contents go from there is only tested.
 
-All of this takes the store's word for what it saves and reads, and is about calls that return.
+All of this takes the store's word for what it saves and reads, and says nothing of a call that crashes or runs out of memory.
 
 ## Checked on every change, and tested
 A water hole that a report covers stays on the map, and none is listed twice, which the counts of cover rely on. Only its ranger or a warden changes a sighting, and nobody logs one past their limit. No story is released, reworded or put back while it names a place or a better-protected species, and no protected species is given a description that names a place.
