@@ -161,6 +161,59 @@ test "a sighting from a day with too little water is released as the whole park"
   })
 }
 
+test "a waiting rhino isn't hidden among a water hole that has been deleted" {
+  play(() => {
+    world = roomy_world()
+    world.close(["Goas"])
+    wait(48h)
+    ids = ["Salvadora", "Chudop", "Klippan"].map(it => rhino_on(world, it, "2027-03-02"))
+    expect ids.map(id => world.offered(id)) == ["Halali", "Namutoni", "Dolomite"]
+
+    world.delete("Nuamses")
+    wait(48h)
+    world.reopen(["Goas"])
+    expect ids.map(id => world.offered(id)) == ["East", "East", "Dolomite"]
+    kill()
+    start([])
+    expect ids.map(id => world.offered(id)) == ["East", "East", "Dolomite"]
+    expect world.release(ids[0], "Halali") fails e
+      and e.message == "To hide this animal, choose East or a place around it."
+
+    world.delete("Rietfontein")
+    world.list("Okawao", "Halali")
+    expect ids.map(id => world.offered(id)) == ["East", "East", "Dolomite"]
+  })
+}
+
+test "a minimum that's raised after the rains counts the water of the sighting's own day" {
+  play(() => {
+    world = roomy_world()
+    world.set_rhino_minimum(1)
+    world.close(["Rateldraf", "Duineveld"])
+    wait(48h)
+    ids = ["Klippan", "Goas"].map(it => rhino_on(world, it, "2027-03-02"))
+    wait(48h)
+    world.reopen(["Rateldraf", "Duineveld"])
+    world.set_rhino_minimum(3)
+    expect ids.map(id => world.offered(id)) == ["The whole park", "The whole park"]
+    world.set_rhino_minimum(1)
+    expect ids.map(id => world.offered(id)) == ["Klippan", "Goas"]
+  })
+}
+
+test "a waiting rhino is offered no narrower than one that's logged now for its day" {
+  play(() => {
+    world = roomy_world()
+    ids = [world.log(world.rhino_at("Chudop")), world.log(world.elephant_at("Koinachas"))]
+    wait(24h)
+    world.close(["Koinachas"])
+    wait(24h)
+    world.reopen(["Koinachas"])
+    expect world.offered(world.log(world.rhino_at("Chudop"))) == "East"
+    expect ids.map(id => world.offered(id)) == ["East", "Koinachas"]
+  })
+}
+
 test "a sighting that races the rains is fixed for the drought, whichever comes first" {
   play(() => {
     simulate(only: [], () => {

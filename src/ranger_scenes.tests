@@ -77,6 +77,17 @@ test "a ranger is shown whether a correction keeps the location that was fixed" 
   })
 }
 
+test "a ranger who corrects a sighting is shown the location that it's now offered as" {
+  play(() => {
+    world = roomy_world()
+    id = world.log(world.rhino_at("Chudop"))
+    world.close(["Koinachas"])
+    world.reopen(["Koinachas"])
+    tab = world.ranger.open_tab("/log/{id}/correct")
+    expect tab.texts(css(".preview .location")) == ["East region, among 7 water holes"]
+  })
+}
+
 test "a closed water hole is offered up to the day it closed, and to a sighting that's there" {
   play(() => {
     world = small_world()

@@ -54,6 +54,23 @@ test "a warden is told why a location is wider than today's map would make it" {
   })
 }
 
+test "and why it's wider than it was when it arrived, if a water hole has dried up and filled" {
+  play(() => {
+    world = roomy_world()
+    _ = world.log(world.rhino_at("Chudop"))
+    wait(24h)
+    world.close(["Koinachas"])
+    wait(24h)
+    world.reopen(["Koinachas"])
+    tab = world.warden.open_tab("/review")
+    expect tab.texts(css("option"))
+      == ["East region (7 water holes)", "The whole park (10 water holes)"]
+    expect tab.texts(css("form small")) == [
+      "Today's map alone would allow Namutoni area. But it has to hide among the water of its own day, so a water hole that was listed or reopened on that day or later doesn't count.",
+    ]
+  })
+}
+
 test "a warden is warned of an old date and of a story that names a place, and then releases" {
   play(() => {
     world = small_world()

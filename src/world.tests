@@ -62,6 +62,8 @@ pub fn World.reopen(self, holes: [Str]) {
   for hole in holes { @warden.send(Server.places.set_closed(@id_of(hole), false)) }
 }
 
+pub fn World.delete(self, place: Str) { @warden.send(Server.places.delete(@id_of(place))) }
+
 pub fn World.move(self, hole: Str, area: Str) {
   from_id = @id_of(@area_of(hole))
   @warden.send(Server.places.move(@id_of(hole), from_id, @id_of(area)))
