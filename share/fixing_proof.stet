@@ -2,7 +2,7 @@
 part of fixing
 
 // Whether this water hole has been open from the start of that day until now.
-spec fn had_water(site: Site, reopenings: Reopenings, day: Date) -> Bool {
+pub spec fn had_water(site: Site, reopenings: Reopenings, day: Date) -> Bool {
   site.is_open_hole() and if reopenings.get(site.place.id()) is some(last) { last < day }
 }
 

@@ -44,6 +44,23 @@ pub spec fn State.is_blurred(self, id: Text, report: Report) -> Bool {
     }
 }
 
+// Whatever happened while it waited, a rare animal's new report covers enough water holes that are
+// still on the map and had water on its day, or else it's the whole park.
+spec fn hides_each_release_in_its_day(before: State, after: State) -> Bool {
+  every id: Text {
+    if after.reports.row(id) is some(report) and before.reports.row(id) is none {
+      after.has_enough_water(report)
+    }
+  }
+}
+
+pub spec fn State.has_enough_water(self, report: Report) -> Bool {
+  species = @species.row(report.species_id) else return false
+  species.minimum == 1 or report.place is :park or @park.sites.count(site => {
+    fixing.had_water(site, @reopenings, report.day) and report.place.contains(site.place)
+  }) >= species.minimum
+}
+
 // A location is fixed when a sighting arrives, and afresh only for a new species, water hole or
 // day. What a move does to it is in `moves_faithfully`.
 spec fn fixes_each_location(before: State, after: State) -> Bool {

@@ -1,10 +1,11 @@
 // What a warden is offered when the map or the minimum changes between a sighting and its release.
+import calls { Seen }
 import tasks
 import time { Date }
 import server/scenarios { kill, start, wait }
 import ../share/blur { blur }
 import ../share/calendar { day }
-import ../share/park { Place, PlaceName, with_closed }
+import ../share/park { Park, Place, PlaceName, with_closed }
 import ../share/wildlife { Species }
 import ./main { play }
 import ./places
@@ -241,6 +242,7 @@ type Step =
   | rains
   | list_beside(HoleNumber)
   | move_beside(HoleNumber, HoleNumber)
+  | delete(HoleNumber)
   | set_minimum(SmallMinimum)
   | next_day
 
@@ -249,7 +251,7 @@ type Drought = List<HoleNumber> where it.size <= 4
 
 // What a poacher has noted: the id of each water hole that was dry or not yet listed, with each day
 // on which it was. One that was listed while the log was empty counts as always listed.
-data Diary { today: Date, minimum: SmallMinimum, is_log_empty: Bool, dry: List<(Int, Date)> = [] }
+data Diary { today: Date, minimum: SmallMinimum, dry: List<(Int, Date)> = [] }
 
 test "a poacher who knows where there was water that day is left with enough of it" (
   drought: Drought,
@@ -283,6 +285,11 @@ test "that's so when a water hole is moved out of an area that had just enough t
   watch(drought + [moving], 2, [])
 }
 
+test "that's so when the rains follow a deletion, or come before a higher minimum" {
+  watch([:dry_up(6)], 0, [:delete(each(7, 8)), :next_day, :rains])
+  watch([:set_minimum(1), :dry_up(1), :dry_up(2)], 0, [:next_day, :rains, :set_minimum(3)])
+}
+
 // A rhino is logged at each open water hole, and all are released as narrowly as the app allows.
 fn watch(
   before_logging: [Step],
@@ -293,65 +300,92 @@ fn watch(
   play(() => {
     world = roomy_world()
     if not is_log_empty { _ = world.log(world.elephant_at("Goas")) }
-    var diary = Diary { today: day("2027-03-01"), minimum: 3, is_log_empty }
+    var diary = Diary { today: day("2027-03-01"), minimum: 3 }
     for step in before_logging { take_step(world, step, edit diary) }
 
-    (seen_on, minimum) = (diary.today.plus_days(-days_ago) else never, diary.minimum)
+    seen_on = diary.today.plus_days(-days_ago) else never
     map = world.park()
-    holes = map.sites.filter(site => site.is_open_hole())
-    ids = holes.map(site => rhino_on(world, site.name, "{seen_on}"))
-    dry_that_day = diary.dry.filter(it => it.1 == seen_on).map(it => it.0)
-    dry_since = diary.dry.filter(it => it.1 >= seen_on).map(it => it.0)
-    then = if minimum == 1 { map } else { with_closed(map, dry_since) }
-    var fixed = holes.map(site => blur(then, site.place, minimum) else Place.park)
+    var rhinos = map.sites.filter(site => site.is_open_hole()).map(site => Rhino {
+      id: rhino_on(world, site.name, "{seen_on}"),
+      hole_id: site.place.id(),
+      fixed: diary.fixed_on_arrival(map, site.place, seen_on),
+    })
+
+    (logged, at_first) = (rhinos.size, copy diary)
     for step in before_release {
       was = world.park()
       take_step(world, step, edit diary)
       latest = world.park()
+      rhinos.retain(it => latest.site(it.hole_id) is not none)
       for site in was.sites {
-        to = latest.place(site.place.id()) else never
+        to = latest.place(site.place.id()) else continue
         if to != site.place {
-          fixed = fixed.map(it => fixed_after_move(it, site.place, to))
+          for edit rhino in rhinos { rhino.fixed = fixed_after_move(rhino.fixed, site.place, to) }
         }
       }
     }
 
     var reported = List<Place>()
-    for id in ids {
-      seen = world.seen(id)
+    for rhino in rhinos {
+      seen = world.seen(rhino.id)
       world.warden.send(Server.releases.release(seen, seen.value.narrowest.id(), ""))
       reported.push(seen.value.narrowest)
     }
 
-    for place in reported {
-      var suspects = 0
-      for i, site in holes {
-        suspects += Int(reported[i] == place and not dry_that_day.has(site.place.id()))
-      }
+    // That's so by what the poacher knew when they were logged, and by what they know now.
+    for (known, deleted) in [(at_first, logged - rhinos.size), (copy diary, 0)] {
+      for place in reported {
+        var suspects = deleted
+        for i, rhino in rhinos {
+          suspects += Int(reported[i] == place and not known.dry.has((rhino.hole_id, seen_on)))
+        }
 
-      expect suspects >= minimum or minimum == 1 or place is :park
+        expect suspects >= known.minimum or known.minimum == 1 or place is :park
+      }
     }
 
-    // Nor is any of them wider than it has to be.
+    // Each is the wider of what its fixed location gives and what a new arrival would, and no more.
     now = world.park()
-    for i, place in fixed { expect reported[i] == blur(now, place, diary.minimum) }
+    for i, rhino in rhinos {
+      afresh = diary.fixed_on_arrival(now, now.place(rhino.hole_id) else never, seen_on)
+      offers = [rhino.fixed, afresh].map(it => blur(now, it, diary.minimum) else never)
+      expect reported[i] == offers.min_by(it => it.outward().size)
+    }
   })
 }
 
-// A step that would leave the park too small is passed over.
+data Rhino { id: Text, hole_id: Int, fixed: Place }
+
+fn Diary.fixed_on_arrival(self, map: Park, hole: Place, seen_on: Date) -> Place {
+  dry_since = @dry.filter(it => it.1 >= seen_on).map(it => it.0)
+  then = if @minimum == 1 { map } else { with_closed(map, dry_since) }
+  blur(then, hole, @minimum) else :park
+}
+
+// A step that would leave the park too small, or is for a water hole that has gone, is passed over.
 fn take_step(world: World, step: Step, edit diary: Diary) {
   park = world.park()
   holes = park.sites.filter(site => site.is_hole())
   match step {
+    :dry_up(i) | :fill(i) | :list_beside(i) | :delete(i) if i >= holes.size => {}
+    :move_beside(i, other) if max(i, other) >= holes.size => {}
     :dry_up(i) => if park.cover(:park) > diary.minimum { world.close([holes[i].name]) }
     :fill(i) => world.reopen([holes[i].name])
     :rains => for site in holes.filter(it => it.is_closed) { world.reopen([site.name]) }
+    // Only one where nothing was seen can be deleted, so its sightings go first.
+    :delete(i) => if park.cover(:park) > diary.minimum {
+      for it in world.queue().filter(it => it.entry.hole_id == holes[i].place.id()) {
+        world.warden.send(Server.sightings.delete(it.id, Seen.of(it.entry)))
+      }
+
+      world.delete(holes[i].name)
+    }
     :list_beside(i) => {
-      name = PlaceName.of("Pan {holes.size}") else never
+      name = PlaceName.of("Pan {park.sites.map(it => it.place.id()).max() else 0}") else never
       world.list(name, park.name_of(holes[i].place.parent()))
       listed = world.id_of(name)
-      for days_ago in 0..=7 {
-        if not diary.is_log_empty {
+      if not world.queue().is_empty() {
+        for days_ago in 0..=7 {
           diary.dry.push((listed, diary.today.plus_days(-days_ago) else never))
         }
       }

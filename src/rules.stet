@@ -93,6 +93,7 @@ pub State is saved_state.Stored {
       proved require dates_each_closing(before, after, tx.now)
       proved require remembers_reopenings(before, after, tx.now)
       proved require blurs_each_release(before, after)
+      proved require hides_each_release_in_its_day(before, after)
       proved require follows_the_ground(before, after)
       proved require changes_one_at_a_time(before, after)
       proved require puts_back_on_purpose(before, after)

@@ -48,7 +48,7 @@ spec fn only_adds_reports(before: State, after: State) -> Bool {
       after.reports.row(id) == report
         and (before.sighting_of(id) is none or after.sighting_of(id) == before.sighting_of(id))
     } else if after.reports.row(id) is some(report) {
-      after.is_true(id, report) and after.is_blurred(id, report)
+      after.is_true(id, report) and after.is_blurred(id, report) and after.has_enough_water(report)
     } else {
       true
     }
