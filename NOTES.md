@@ -1,13 +1,7 @@
 # Notes
 
 ## Open questions
-1. **Should a water hole be able to move while a report covers it?** The ticket doesn't list that
-   among its refusals, but a rule below says that one never does, so the move is refused. That's so
-   for a delayed or withdrawn report too, and one report of the whole park stops every move.
-2. **Is it right that a move widens rare animals' unreleased sightings at other water holes?** The
-   ticket doesn't say. A rhino that was fixed as Halali has to keep that cover and still include its
-   water hole, so after a move to the West it's the whole park. If only it were, that would give it
-   away, so its neighbors on both sides go with it. The alternative is to refuse such a move.
+None.
 
 ## Rules that must always hold
 Who may see and do what:
@@ -41,6 +35,8 @@ What protects the animals:
   has to hide the animal by itself, and no more.
 - However late a sighting arrives, it's hidden among the water of its own day. Fixing its location
   counts no water hole that was dry on that day, or that was listed on it or later.
+- A rare animal is released hidden among the water of its own day, whatever was deleted, reopened,
+  listed, moved or raised while it waited.
 - A report is never narrower than the location that was fixed for its sighting, whatever is
   reopened, listed, moved or lowered afterwards.
 - A report's location never narrows, even if the minimum is lowered, or the report is withdrawn and
@@ -70,15 +66,17 @@ What protects the animals:
   dates, whether it's closed, and its turn in the order of listing. Its sightings go with it, and
   one that arrives afterwards goes by the new map, whatever its day. An emptied area stays.
 - A move is refused, with the reason, if the water hole or the area has gone, if someone has moved
-  it since its dialog was opened, or if a report covers it. A report of the new area is no bar.
+  it since its dialog was opened, or if a report covers it, even a delayed or withdrawn one.
+  A report of the new area is no bar.
 - A water hole's dialog stays open if someone else deletes it, and a change there then says so.
 - A move within a region widens each unreleased sighting that was fixed as either area to that
   region. A move between regions widens each that was fixed as either region, or an area of either,
   to the whole park. One that was fixed as its own water hole stays so. The warden is told first.
-- A release blurs the fixed location again for today's map and minimum. Where that's wider than
+- A warden is offered the wider of two locations: the fixed one, blurred again for today's map and
+  minimum, and what the same sighting would be offered if it arrived now. Where that's wider than
   today's map alone would give, the review screen says why.
-- A sighting that was saved before locations were fixed is blurred from its water hole, until such a
-  correction. Reopenings from before then count for nothing.
+- A sighting that was saved before locations were fixed is offered as if it arrived now. Reopenings
+  from before then count for nothing.
 - A species whose minimum is 1 is reported at the water hole itself, or if that's closed, at the
   nearest place around it that has an open one.
 - No minimum can be more than the number of open water holes in the park.

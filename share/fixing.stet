@@ -1,5 +1,6 @@
-// The location that's fixed for a sighting when it arrives. A report gives the day, so the animal
-// has to hide among the water of that day, however much there is by the time of its release.
+// The location that's fixed for a sighting when it arrives, and the one that a warden is offered. A
+// report gives the day, so the animal has to hide among the water of that day, however much there
+// is by the time of its release.
 part fixing_proof
 
 import time { Date }
@@ -13,18 +14,35 @@ pub type Reopenings = Map<Int, Date>
 pub fn fix_location(
   park: Park,
   reopenings: Reopenings,
-  hole: Place,
+  place: Place,
   day: Date,
   minimum: Minimum,
 ) -> Place {
-  claim result.contains(hole)
-  claim result is :park
-    or minimum == 1
-    or park.sites.count(site => had_water(site, reopenings, day) and result.contains(site.place))
-      >= minimum
+  claim result.contains(place)
+  claim has_enough_water(park, reopenings, result, day, minimum)
 
-  if minimum == 1 { return blur(park, hole, minimum) else :park }
-  blur(without_rains_since(park, reopenings, day), hole, minimum) else :park
+  if minimum == 1 { return blur(park, place, minimum) else :park }
+  blur(without_rains_since(park, reopenings, day), place, minimum) else :park
+}
+
+// Returns the narrowest place that may be released for a sighting that starts from `start`, or none
+// if the park is too small. That day's water is counted again, since some of it may have been
+// deleted or have dried up, and the minimum may have risen.
+pub fn offer(
+  park: Park,
+  reopenings: Reopenings,
+  start: Place,
+  day: Date,
+  minimum: Minimum,
+) -> Place? {
+  claim (result is none) == (park.cover(:park) < minimum)
+  claim if result is some(offered) {
+    every wider: Place {
+      if wider.contains(offered) { has_enough_water(park, reopenings, wider, day, minimum) }
+    }
+  }
+
+  blur(park, fix_location(park, reopenings, start, day, minimum), minimum)
 }
 
 // The map, with each water hole closed again if it was reopened on this day or later.

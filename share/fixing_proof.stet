@@ -2,8 +2,22 @@
 part of fixing
 
 // Whether this water hole has been open from the start of that day until now.
-pub spec fn had_water(site: Site, reopenings: Reopenings, day: Date) -> Bool {
+spec fn had_water(site: Site, reopenings: Reopenings, day: Date) -> Bool {
   site.is_open_hole() and if reopenings.get(site.place.id()) is some(last) { last < day }
+}
+
+// Whether a rare animal's location covers enough of those, unless it's the whole park.
+pub spec fn has_enough_water(
+  park: Park,
+  reopenings: Reopenings,
+  place: Place,
+  day: Date,
+  minimum: Minimum,
+) -> Bool {
+  place is :park
+    or minimum == 1
+    or park.sites.count(site => had_water(site, reopenings, day) and place.contains(site.place))
+      >= minimum
 }
 
 // A poacher who knows where there was water that day tries each such water hole. Enough of them

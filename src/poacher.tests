@@ -3,7 +3,7 @@
 // number of animals in each says where it's really from.
 import server/scenarios { anonymous, kill, start }
 import ../share/blur { blur }
-import ../share/park { Park, Place }
+import ../share/park { Park, Place, with_closed }
 import ./main { play }
 import ./places
 import ./releases
@@ -46,6 +46,10 @@ test "and when an area is left with no open water hole, or a common animal becom
   watch(1, [:close(8)], [:close(0), :set_minimum(2)])
 }
 
+test "and when a water hole dries up and fills again before the release" {
+  watch(each(1, 3), [:close(0), :reopen(0), :set_minimum(3)], [:close(5)])
+}
+
 test "and when the park has no water hole to spare" {
   watch(
     3,
@@ -75,10 +79,12 @@ fn watch(logged_with: SmallMinimum, before_release: [Step], after_release: [Step
       blur(first_map, site.place, logged_with) else panic("no minimum is too large")
     })
 
+    var dried_up = List<Int>()
     for step in before_release {
       was = world.park()
       take_step(world, step, edit minimum, is_released: false)
       for i, site in world.park().sites {
+        if site.is_closed { dried_up.push(site.place.id()) }
         from = was.sites[i].place
         if from != site.place {
           fixed = fixed.map(it => fixed_after_move(it, from, site.place))
@@ -88,7 +94,15 @@ fn watch(logged_with: SmallMinimum, before_release: [Step], after_release: [Step
 
     park = world.park()
     for at, id in ids {
-      narrowest = blur(park, fixed[at], minimum) else panic("no minimum is too large")
+      hole = park.place(holes[at].place.id()) else never
+      afresh = if minimum == 1 {
+        hole
+      } else {
+        blur(with_closed(park, dried_up), hole, minimum) else :park
+      }
+
+      offers = [fixed[at], afresh].map(it => blur(park, it, minimum) else never)
+      narrowest = offers.min_by(it => it.outward().size) else never
       expect world.seen(id).value.narrowest == narrowest
       world.warden.send(Server.releases.release(world.seen(id), narrowest.id(), ""))
     }

@@ -55,10 +55,8 @@ spec fn hides_each_release_in_its_day(before: State, after: State) -> Bool {
 }
 
 pub spec fn State.has_enough_water(self, report: Report) -> Bool {
-  species = @species.row(report.species_id) else return false
-  species.minimum == 1 or report.place is :park or @park.sites.count(site => {
-    fixing.had_water(site, @reopenings, report.day) and report.place.contains(site.place)
-  }) >= species.minimum
+  @species.row(report.species_id) is some(species)
+    and fixing.has_enough_water(@park, @reopenings, report.place, report.day, species.minimum)
 }
 
 // A location is fixed when a sighting arrives, and afresh only for a new species, water hole or

@@ -3,7 +3,6 @@ import calls { Seen }
 import time { Date }
 import server/backend { Staff }
 import server/private_rows { Private }
-import ../share/blur { blur }
 import ../share/calendar
 import ../share/park { Place }
 import ../share/wildlife { DelayDays, Minimum }
@@ -15,7 +14,6 @@ import ./records { Reason, Report, Sighting, Story }
 import ./sightings { Entry }
 import ./state { State }
 import ./stories
-import ./widening
 
 // All that the decision depends on. It's refused if any of this has changed since it was shown.
 pub data Pending {
@@ -40,8 +38,7 @@ pub fn Pending.of(db: State, logged: Logged) -> Pending {
     delay_days: species.delay_days,
     minimum: species.minimum,
     starting_place: logged.sighting.starting_place(),
-    narrowest: blur(db.park, logged.sighting.starting_place(), species.minimum)
-      else panic("no minimum is more than the park's open water holes"),
+    narrowest: db.offer_for(logged.sighting),
     held_because: logged.sighting.held_because,
   }
 }
@@ -65,8 +62,7 @@ export mutation release(
 ) {
   Logged { id, sighting, .. } = undecided(staff, db, seen)
   place = db.park.place(place_id) else fail places.gone()
-  minimum = db.species_with_id(sighting.species_id).minimum
-  narrowest = blur(db.park, sighting.starting_place(), minimum) else fail widening.park_too_small()
+  narrowest = db.offer_for(sighting)
   if not place.contains(narrowest) {
     message = "To hide this animal, choose {db.park.name_of(narrowest)} or a place around it."
     fail calls.invalid(message, field: "place_id")

@@ -198,11 +198,13 @@ test "a location that narrows as the warden reads isn't published by their next 
   play(() => {
     world = roomy_world()
     _ = world.log(world.old_rhino_at("Chudop"))
-    world.close(["Koinachas"])
+    world.list("Andoni", "East")
+    world.list("Tsumcor", "Andoni")
     tab = invited("Selma", :warden).0.open_tab("/review")
     expect tab.value(css("select")) == "{world.id_of("East")}"
-    world.reopen(["Koinachas"])
+    world.delete("Tsumcor")
     wait(3s)
+    expect tab.value(css("select")) == "{world.id_of("Namutoni")}"
     tab.click("Release Black rhino at Chudop")
     expect public_places().is_empty() and tab.has_text(css("body"), "changed since")
   })

@@ -5,7 +5,6 @@ import random
 import time { Date, TimeOfDay }
 import server/backend { Staff, Tx }
 import server/private_rows { Private }
-import ../share/blur { blur }
 import ../share/calendar
 import ../share/park { Place, PlaceName, Site }
 import ./records { Report, Sighting }
@@ -118,9 +117,9 @@ fn add_sighting(edit db: State, edit tx: Tx, invented: Sighting, is_released: Bo
   db.sightings.insert(id, Private(tx.user_id, sighting))
   if not is_released { return }
 
-  minimum = db.species_with_id(sighting.species_id).minimum
-  place =
-    blur(db.park, sighting.starting_place(), minimum) else panic("the sample park is large enough")
-  prove blur(db.park, sighting.hole, minimum) is some(narrowest) and place.contains(narrowest)
-  db.reports.insert(id, Report.of(sighting, place, sighting.story))
+  report = Report.of(sighting, db.offer_for(sighting), sighting.story)
+  prove db.is_true(id, report)
+  prove db.is_blurred(id, report)
+  prove db.has_enough_water(report)
+  db.reports.insert(id, report)
 }

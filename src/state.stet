@@ -67,6 +67,13 @@ pub fn State.with_fixed_place(self, sighting: Sighting) -> Sighting {
   Sighting { ..sighting, fixed_place: place }
 }
 
+// The narrowest location that a warden can release.
+pub fn State.offer_for(self, sighting: Sighting) -> Place {
+  minimum = @species_with_id(sighting.species_id).minimum
+  fixing.offer(@park, @reopenings, sighting.starting_place(), sighting.day, minimum)
+    else panic("no minimum is more than the park's open water holes")
+}
+
 // The wardens' screens read every unreleased sighting, so no one ranger may pile up too many. This
 // is over a month's worth, at 30 a day.
 pub const max_unreleased = 1_000

@@ -63,6 +63,6 @@ spec fn is_settled(db: State, row: Report?, only_species: Int?) -> Bool {
   }
 }
 
-pub fn park_too_small() -> calls.CallError {
+fn park_too_small() -> calls.CallError {
   calls.invalid("The park has too few open water holes to hide this animal.")
 }

@@ -7,7 +7,6 @@ import time { Date, TimeOfDay }
 import uuid { Uuid }
 import widgets/toasts
 import ../../share/accepting
-import ../../share/blur { blur }
 import ../../share/calendar
 import ../../share/fixing
 import ../../share/park { Place, Site }
@@ -245,9 +244,8 @@ view Preview(entry: Entry?, saved: Pending?, kit: Kit) {
     <h2>"What visitors will see"</h2>
     if entry is some(it) and kit.park.place(it.hole_id) is some(hole) {
       species = species_in(kit.listed, it.species_id)
-      start = kept_place(saved, it)
-        else fixing.fix_location(kit.park, kit.reopenings, hole, it.day, species.minimum)
-      place = blur(kit.park, start, species.minimum) else return
+      start = kept_place(saved, it) else hole
+      place = fixing.offer(kit.park, kit.reopenings, start, it.day, species.minimum) else return
       <div class="report">
         <Emblem spoor={species.spoor}/>
         <ReportText

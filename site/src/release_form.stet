@@ -27,7 +27,7 @@ pub view ReleaseForm(sighting: Pending, species: Species, park: Park) {
         <select name="place_id" value={sighting.narrowest.id()}>
           <WiderOptions park={park} narrowest={sighting.narrowest}/>
         </select>
-        <small>{why_here(park, @hole, sighting.narrowest, species.minimum)}</small>
+        <small>{why_here(park, @hole, sighting)}</small>
       </label>
     </div>
     <div>
@@ -77,9 +77,16 @@ pub view WiderOptions(park: Park, narrowest: Place) {
   }
 }
 
-fn why_here(park: Park, hole: Place, narrowest: Place, minimum: Int) -> Text {
+fn why_here(park: Park, hole: Place, sighting: Pending) -> Text {
+  Pending { starting_place, narrowest, minimum, .. } = sighting
   if blur(park, hole, minimum) is some(by_todays_map) and by_todays_map != narrowest {
-    return "Today's map alone would allow {title_of(park, by_todays_map)}. But this location was fixed when it arrived, for the water on that day and the minimum then, and it never narrows. Moving a water hole can widen it."
+    reason = if blur(park, starting_place, minimum) == narrowest {
+      "this location was fixed when it arrived, for the water on that day and the minimum then, and it never narrows. Moving a water hole can widen it."
+    } else {
+      "it has to hide among the water of its own day, so a water hole that was listed or reopened on that day or later doesn't count."
+    }
+
+    return "Today's map alone would allow {title_of(park, by_todays_map)}. But {reason}"
   }
 
   large_enough = hole.outward().first_where(place => park.cover(place) >= minimum) else :park
