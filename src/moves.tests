@@ -229,3 +229,21 @@ test "moving water into a dry area doesn't narrow a sighting that's waiting ther
     expect world.offered(id) == "East"
   })
 }
+
+test "a move doesn't single out a closed water hole, whose rhino arrived with a minimum of 1" {
+  play(() => {
+    world = roomy_world()
+    world.set_rhino_minimum(1)
+    world.close(["Salvadora"])
+    ids = ["Salvadora", "Chudop", "Goas"].map(it => world.log(world.old_rhino_at(it)))
+      + [world.log(Entry { ..world.elephant_at("Salvadora"), day: day("2027-02-01") })]
+    expect ids.map(id => world.offered(id)) == ["Halali", "Chudop", "Goas", "Halali"]
+
+    world.move("Salvadora", "Namutoni")
+    world.set_rhino_minimum(3)
+    expect ids.map(id => world.offered(id)) == ["Namutoni", "Namutoni", "Halali", "Namutoni"]
+    wait(24h)
+    world.reopen(["Salvadora"])
+    expect ids.map(id => world.offered(id)) == ["Namutoni", "Namutoni", "Halali", "Salvadora"]
+  })
+}
