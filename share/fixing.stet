@@ -4,7 +4,8 @@
 part fixing_proof
 
 import time { Date }
-import ./blur { blur }
+import ./blur { Event, Occasion, blur }
+import ./moving { Move }
 import ./park { Park, Place, Site }
 import ./wildlife { Minimum }
 

@@ -53,3 +53,90 @@ pub proof fn elimination_leaves_enough_water(
     had_water(site, reopenings, day) and blur(then, site.place, minimum) == fixed
   }) >= minimum
 }
+
+// The map and the species' minimum when a sighting arrived, and the day that it was for.
+pub data Arrival { park: Park, reopenings: Reopenings, day: Date, minimum: Minimum }
+
+// Where a sighting is fixed after these moves, if its water hole is now at `hole`.
+spec fn fixed_after(arrival: Arrival, moves: [Move], hole: Place) -> Place {
+  move = moves.last()
+    else return fix_location(arrival.park, arrival.reopenings, hole, arrival.day, arrival.minimum)
+  fixed = fixed_after(arrival, moves[..moves.size - 1], blur.old_place(move, hole))
+  if fixed is :hole(_, _, _) { hole } else { move.new_fixed_place(fixed) }
+}
+
+// The poacher tries again when it's released, knowing every move. The map and the minimum may by
+// then be anything, and so may they have been when it arrived.
+pub proof fn an_offer_leaves_enough_water(
+  arrival: Arrival,
+  moves: [Move],
+  park: Park,
+  reopenings: Reopenings,
+  seen_at: Site,
+  minimum: Minimum,
+) {
+  require park.sites.has(seen_at) and seen_at.is_hole() and minimum > 1
+  require park.cover(:park) >= minimum
+
+  spec day = arrival.day
+  spec offered = offer(park, reopenings, fixed_after(arrival, moves, seen_at.place), day, minimum)
+  claim if park.sites.count(site => had_water(site, reopenings, day)) < minimum {
+    offered is some(:park)
+  } else {
+    park.sites.count(site => {
+      had_water(site, reopenings, day)
+        and offer(park, reopenings, fixed_after(arrival, moves, site.place), day, minimum)
+          == offered
+    }) >= minimum
+  }
+
+  spec then = without_rains_since(park, reopenings, day)
+  prove then.cover(:park) == park.sites.count(site => had_water(site, reopenings, day))
+  if then.cover(:park) < minimum { return }
+
+  spec earlier = history_of(arrival, moves)
+  spec latest = Occasion { park: then, minimum }
+  spec history = earlier + [Event.blurring(latest)]
+  prove every hole: Place {
+    if hole is :hole(_, _, _) {
+      blur.published(history, hole)
+        == fix_location(park, reopenings, fixed_after(arrival, moves, hole), day, minimum)
+    }
+  } by {
+    follows_its_history(arrival, moves, hole)
+  }
+
+  prove then.sites.has(as_it_was(seen_at, reopenings, day))
+  blur.elimination_leaves_enough_after_widening(earlier, latest, as_it_was(seen_at, reopenings, day))
+  spec refixed = blur.published(history, seen_at.place)
+  prove park.sites.count(site => {
+    had_water(site, reopenings, day) and blur.published(history, site.place) == refixed
+  }) >= minimum
+}
+
+// An arrival and its moves, as widening_proof.stet has them. With a minimum of 1 they blur nothing.
+spec fn history_of(arrival: Arrival, moves: [Move]) -> [Event] {
+  claim if arrival.minimum == 1 {
+    result.is_empty()
+  } else {
+    result.first() is some(:blurring(first)) and first.minimum > 1
+  }
+
+  if arrival.minimum == 1 { return [] }
+  if moves.last() is some(move) {
+    return history_of(arrival, moves[..moves.size - 1]) + [Event.moving(move)]
+  }
+
+  then = without_rains_since(arrival.park, arrival.reopenings, arrival.day)
+  [Event.blurring(Occasion { park: then, minimum: arrival.minimum })]
+}
+
+proof fn follows_its_history(arrival: Arrival, moves: [Move], hole: Place) {
+  claim if hole is :hole(_, _, _) {
+    fixed_after(arrival, moves, hole) == blur.published(history_of(arrival, moves), hole)
+  }
+
+  if moves.last() is some(move) {
+    follows_its_history(arrival, moves[..moves.size - 1], blur.old_place(move, hole))
+  }
+}

@@ -9,7 +9,7 @@ pub data Occasion { park: Park, minimum: Minimum }
 pub type Event = blurring(Occasion) | moving(Move)
 
 // Where a sighting is published after these events, if its water hole is now at `hole`.
-spec fn published(history: [Event], hole: Place) -> Place {
+pub spec fn published(history: [Event], hole: Place) -> Place {
   claim result.contains(hole)
 
   latest = history.last() else return hole
@@ -23,12 +23,12 @@ spec fn published(history: [Event], hole: Place) -> Place {
   }
 }
 
-spec fn old_place(move: Move, hole: Place) -> Place {
+pub spec fn old_place(move: Move, hole: Place) -> Place {
   if hole == move.to { move.from } else { hole }
 }
 
 // If a water hole has been moved, the animal had to hide from when its sighting arrived.
-spec fn was_hidden_before_moves(history: [Event]) -> Bool {
+pub spec fn was_hidden_before_moves(history: [Event]) -> Bool {
   (every event in history { event is :blurring(_) })
     or history[0] is :blurring(first) and first.minimum > 1
 }

@@ -26,14 +26,16 @@ type Step =
   | restart
 
 type Steps = List<Step> where it.size <= 6
+type Drought = List<HoleNumber> where it.size <= 3
 
 test "a poacher is left with enough water holes, whatever the warden does" (
+  drought: Drought,
   logged_with: SmallMinimum,
   before_release: Steps,
   after_release: Steps,
 ) {
   set_time_limit(5m)
-  watch(logged_with, before_release, after_release)
+  watch(logged_with, before_release, after_release, drought: drought)
 }
 
 test "that's so when the lone water hole closes, before the release or after it" {
@@ -64,22 +66,34 @@ test "and when water holes are moved, and those on either side then dry up" {
   watch(1, [:move(8, 1)], [:set_minimum(3)])
 }
 
-fn watch(logged_with: SmallMinimum, before_release: [Step], after_release: [Step]) {
+test "and when one that was closed before a common animal was logged is moved, or its neighbor" {
+  watch(1, [:move(each(0, 1), each(1, 2)), :set_minimum(2)], [], drought: [0])
+}
+
+// The water holes in `drought` are closed before anything is logged.
+fn watch(
+  logged_with: SmallMinimum,
+  before_release: [Step],
+  after_release: [Step],
+  drought: [HoleNumber] = [],
+) {
   play(() => {
     world = small_world()
     world.set_rhino_minimum(logged_with)
+    holes = world.park().sites.filter(site => site.is_hole())
+    world.close(drought.map(at => holes[at].name[..]))
     first_map = world.park()
-    holes = first_map.sites.filter(site => site.is_hole())
     var ids = List<Text>(), minimum: SmallMinimum = logged_with
     for at, site in holes {
       ids.push(world.log(Entry { ..world.old_rhino_at(site.name), animals: at + 1 }))
     }
 
     var fixed = holes.map(site => {
+      if logged_with == 1 { return site.place }
       blur(first_map, site.place, logged_with) else panic("no minimum is too large")
     })
 
-    var dried_up = List<Int>()
+    var dried_up = drought.map(at => holes[at].place.id())
     for step in before_release {
       was = world.park()
       take_step(world, step, edit minimum, is_released: false)

@@ -358,8 +358,7 @@ data Rhino { id: Text, hole_id: Int, fixed: Place }
 
 fn Diary.fixed_on_arrival(self, map: Park, hole: Place, seen_on: Date) -> Place {
   dry_since = @dry.filter(it => it.1 >= seen_on).map(it => it.0)
-  then = if @minimum == 1 { map } else { with_closed(map, dry_since) }
-  blur(then, hole, @minimum) else :park
+  if @minimum == 1 { hole } else { blur(with_closed(map, dry_since), hole, @minimum) else :park }
 }
 
 // A step that would leave the park too small, or is for a water hole that has gone, is passed over.
