@@ -77,8 +77,8 @@ What protects the animals:
   today's map alone would give, the review screen says why.
 - A sighting that was saved before locations were fixed is offered as if it arrived now. Reopenings
   from before then count for nothing.
-- A species whose minimum is 1 is reported at the water hole itself, or if that's closed, at the
-  nearest place around it that has an open one.
+- A sighting that arrives with a minimum of 1 is fixed as its own water hole, even a closed one.
+  While that's closed, it's offered as the nearest place around it that has an open one.
 - No minimum can be more than the number of open water holes in the park.
 - A delay runs from the sighting, and a report appears at the first midnight after it has passed, so
   that the moment doesn't give away the time of day. With no delay, it appears on release.

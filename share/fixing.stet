@@ -22,7 +22,8 @@ pub fn fix_location(
   claim result.contains(place)
   claim has_enough_water(park, reopenings, result, day, minimum)
 
-  if minimum == 1 { return blur(park, place, minimum) else :park }
+  // Even a closed water hole stays itself, so that it's treated like its open neighbors later.
+  if minimum == 1 { return place }
   blur(without_rains_since(park, reopenings, day), place, minimum) else :park
 }
 
@@ -37,9 +38,15 @@ pub fn offer(
   minimum: Minimum,
 ) -> Place? {
   claim (result is none) == (park.cover(:park) < minimum)
-  claim if result is some(offered) {
-    every wider: Place {
-      if wider.contains(offered) { has_enough_water(park, reopenings, wider, day, minimum) }
+  claim every wider: Place {
+    if result is some(offered) and wider.contains(offered) {
+      park.cover(wider) >= minimum and has_enough_water(park, reopenings, wider, day, minimum)
+    }
+  }
+
+  claim every inner: Place {
+    if result is some(offered) and start.contains(inner) {
+      blur(park, inner, minimum) is some(by_todays_map) and offered.contains(by_todays_map)
     }
   }
 

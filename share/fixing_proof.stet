@@ -54,6 +54,24 @@ pub proof fn elimination_leaves_enough_water(
   }) >= minimum
 }
 
+// A waiting sighting is offered as the wider of what today's map makes of its fixed location, and
+// what it would be offered if it arrived now.
+pub proof fn offers_the_wider(
+  park: Park,
+  reopenings: Reopenings,
+  hole: Place,
+  fixed: Place,
+  day: Date,
+  minimum: Minimum,
+) {
+  require hole is :hole(_, _, _) and fixed.contains(hole) and park.cover(:park) >= minimum
+
+  spec waiting = blur(park, fixed, minimum) else :park
+  spec arriving = blur(park, fix_location(park, reopenings, hole, day, minimum), minimum) else :park
+  claim offer(park, reopenings, fixed, day, minimum)
+    == if waiting.contains(arriving) { waiting } else { arriving }
+}
+
 // The map and the species' minimum when a sighting arrived, and the day that it was for.
 pub data Arrival { park: Park, reopenings: Reopenings, day: Date, minimum: Minimum }
 
@@ -107,7 +125,11 @@ pub proof fn an_offer_leaves_enough_water(
   }
 
   prove then.sites.has(as_it_was(seen_at, reopenings, day))
-  blur.elimination_leaves_enough_after_widening(earlier, latest, as_it_was(seen_at, reopenings, day))
+  blur.elimination_leaves_enough_after_widening(
+    earlier,
+    latest,
+    as_it_was(seen_at, reopenings, day),
+  )
   spec refixed = blur.published(history, seen_at.place)
   prove park.sites.count(site => {
     had_water(site, reopenings, day) and blur.published(history, site.place) == refixed
