@@ -1,10 +1,11 @@
 // Which day and time "Log a sighting" has, when it's left open.
 import test_tabs { BrowserTab, css }
+import time { Date }
 import server/scenarios { wait }
 import ../share/calendar { day }
 import ./main { play }
 import ./sightings { at }
-import ./world { roomy_world }
+import ./world { World, roomy_world }
 
 with scenarios, test_tabs
 
@@ -55,4 +56,97 @@ test "what Log and add another keeps lasts for an hour, and an earlier day is po
     expect days_ago(tab).is_empty()
     expect world.queue().map(it => it.entry.day) == [day("2027-02-20")]
   })
+}
+
+type Pause = minute | half_hour | hour | night | week
+
+table minutes_in(pause: Pause) -> Int {
+  :minute    => 1
+  :half_hour => 30
+  :hour      => 60
+  :night     => 13 * 60
+  :week      => 7 * 24 * 60
+}
+
+type Step =
+  | pause(Pause)
+  | pause_hidden(Pause)
+  | choose_species
+  | unchoose_species
+  | type_notes
+  | set_day
+  | add_another
+
+type Steps = List<Step> where it.size <= 8
+
+test "a form has the present day and time until its first entry, and then keeps them" (
+  steps: Steps,
+) {
+  set_time_limit(5m)
+  follow(steps)
+}
+
+test "that's so over midnight, when an entry is taken back, and after Log and add another" {
+  follow([:pause(:minute), :choose_species, :unchoose_species, :pause(:night), :pause(:week)])
+  follow([:add_another, :pause(:half_hour), :add_another, :pause(:half_hour), :pause(:half_hour)])
+  follow([:set_day, :add_another, :pause(:half_hour), :type_notes, :pause_hidden(:night)])
+}
+
+// Times are in minutes since 1 March began in Namibia.
+data Expected { now: Int, shown: Int, hole: Text = "", is_begun: Bool = false, kept_until: Int = 0 }
+
+fn follow(steps: [Step]) {
+  play(() => {
+    world = roomy_world()
+    tab = world.ranger.open_tab("/log/new")
+    var form = Expected { now: 11 * 60, shown: 11 * 60 }
+    for step in steps {
+      take_step(world, tab, step, edit form)
+      if not form.is_begun and form.now >= form.kept_until {
+        form = Expected { now: form.now, shown: form.now }
+      }
+
+      minutes = form.shown.floor_mod(24 * 60)
+      expect day_and_time(tab)
+        == "{day_of(form.shown)} {(minutes / 60).zero_pad(2)}:{(minutes % 60).zero_pad(2)}"
+      expect tab.value("Water hole") == form.hole
+      expect days_ago(tab) == match time.days_between(day_of(form.shown), day_of(form.now)) {
+        0 => []
+        1 => ["This day was 1 day ago."]
+        days => ["This day was {days} days ago."]
+      }
+    }
+  })
+}
+
+fn day_of(minutes: Int) -> Date {
+  day("2027-03-01").plus_days(minutes.floor_div(24 * 60)) else never
+}
+
+fn take_step(world: World, tab: BrowserTab, step: Step, edit form: Expected) {
+  match step {
+    :pause(pause) | :pause_hidden(pause) => {
+      if step is :pause_hidden(_) { tab.hide() }
+      wait(1m * minutes_in(pause), jumps: 3)
+      tab.show()
+      form.now += minutes_in(pause)
+      return
+    }
+    :choose_species => tab.type("Species", "Black rhino")
+    :unchoose_species => for name in ["Elephant", "Choose…"] { tab.type("Species", name) }
+    :type_notes => tab.type("Field notes", "A bull.")
+    :set_day => {
+      form.shown -= 24 * 60
+      tab.type("Day", "{day_of(form.shown)}")
+    }
+    :add_another => {
+      tab.type("Species", "Elephant")
+      tab.type("Water hole", "Goas")
+      tab.click("Log and add another")
+      form.hole = "{world.id_of("Goas")}"
+      form.kept_until = form.now + 60
+    }
+  }
+
+  form.is_begun = step is not :add_another
 }
