@@ -1,7 +1,9 @@
 # Notes
 
 ## Open questions
-None.
+1. **Should what "Log and add another" keeps outlast a reload?** It's to last for an hour, but it
+   says where and when a logged animal was, and a rule below has the phone erase that once it has
+   arrived. So it isn't stored until the ranger enters something more.
 
 ## Rules that must always hold
 Who may see and do what:
@@ -111,7 +113,10 @@ What protects the animals:
 - Every new sighting is stored on the phone first, even with a signal. If it can't be, the form says
   so and stays filled. The form refuses at once a bad count, overlong text, a time that's in the
   future by the phone's clock, and a water hole that the phone's map has as closed by that day.
-- "Log and add another" keeps the water hole, day and time, and resets the rest.
+- An untouched "Log a sighting" shows the present day and time. From the ranger's first entry, they
+  never change by themselves. While its day is before today, it says by how many days.
+- "Log and add another" keeps the water hole, day and time, and resets the rest. If nothing more is
+  entered, the form is new again after an hour, a reload or "Cancel".
 - Unsent sightings go in the order logged. The server judges each by its own map, species and limit.
   One that it refuses stays on the phone with the reason, holds up no other, and is tried again only
   by "Send now" or a correction.

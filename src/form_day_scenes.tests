@@ -1,7 +1,7 @@
 // Which day and time "Log a sighting" has, when it's left open.
 import test_tabs { BrowserTab, css }
 import time { Date }
-import server/scenarios { wait }
+import server/scenarios { move_clock, wait }
 import ../share/calendar { day }
 import ./main { play }
 import ./sightings { at }
@@ -14,13 +14,19 @@ fn day_and_time(tab: BrowserTab) -> Text { "{tab.value("Day")} {tab.value("Time 
 // What the form says of an earlier day, beside its buttons.
 pub fn days_ago(tab: BrowserTab) -> List<Text> { tab.texts(css("form footer .days-ago")) }
 
+// Only the last minute is played, since an open page makes a long wait slow.
+fn leave_open_for(time: Duration) {
+  move_clock(time - 1m)
+  wait(1m)
+}
+
 test "a form that's left open for six days logs the present day, as of its first entry" {
   play(() => {
     world = roomy_world()
     tab = world.ranger.open_tab("/log/new")
     tab.set_network(:offline)
     tab.hide()
-    wait(24h * 5 + 22h + 30m, jumps: 10)
+    leave_open_for(24h * 5 + 22h + 30m)
     tab.show()
     expect day_and_time(tab) == "2027-03-07 09:30" and days_ago(tab).is_empty()
 
@@ -47,30 +53,39 @@ test "what Log and add another keeps lasts for an hour, and an earlier day is po
     tab.type("Time in Namibia", "06:15")
     expect days_ago(tab) == ["This day was 9 days ago."]
     tab.click("Log and add another")
-    wait(59m, jumps: 10)
+    leave_open_for(59m)
     expect tab.value("Water hole") == "{world.id_of("Goas")}"
     expect day_and_time(tab) == "2027-02-20 06:15" and days_ago(tab) == ["This day was 9 days ago."]
 
-    wait(19h + 1m, jumps: 10)
+    leave_open_for(19h + 1m)
     expect tab.value("Water hole") == "" and day_and_time(tab) == "2027-03-02 07:00"
     expect days_ago(tab).is_empty()
     expect world.queue().map(it => it.entry.day) == [day("2027-02-20")]
   })
 }
 
-type Pause = minute | half_hour | hour | night | week
+test "a phone that wakes without a sign still dates its first entry by the present" {
+  play(() => {
+    tab = roomy_world().ranger.open_tab("/log/new")
+    move_clock(48h)
+    tab.type(each("Species", "Field notes"), "Elephant")
+    expect day_and_time(tab) == "2027-03-03 11:00"
+  })
+}
+
+type Pause = minute | half_hour | hour | night | days
 
 table minutes_in(pause: Pause) -> Int {
   :minute    => 1
   :half_hour => 30
   :hour      => 60
   :night     => 13 * 60
-  :week      => 7 * 24 * 60
+  :days      => 3 * 24 * 60
 }
 
 type Step =
   | pause(Pause)
-  | pause_hidden(Pause)
+  | sleep(Pause)
   | choose_species
   | unchoose_species
   | type_notes
@@ -87,9 +102,13 @@ test "a form has the present day and time until its first entry, and then keeps 
 }
 
 test "that's so over midnight, when an entry is taken back, and after Log and add another" {
-  follow([:pause(:minute), :choose_species, :unchoose_species, :pause(:night), :pause(:week)])
-  follow([:add_another, :pause(:half_hour), :add_another, :pause(:half_hour), :pause(:half_hour)])
-  follow([:set_day, :add_another, :pause(:half_hour), :type_notes, :pause_hidden(:night)])
+  cases: List<List<Step>> = [
+    [:pause(:minute), :choose_species, :unchoose_species, :pause(:night), :pause(:days)],
+    [:add_another, :pause(:half_hour), :add_another, :pause(:half_hour), :pause(:half_hour)],
+    [:set_day, :add_another, :pause(:half_hour), :type_notes, :sleep(:night)],
+  ]
+
+  follow(each(cases))
 }
 
 // Times are in minutes since 1 March began in Namibia.
@@ -125,9 +144,16 @@ fn day_of(minutes: Int) -> Date {
 
 fn take_step(world: World, tab: BrowserTab, step: Step, edit form: Expected) {
   match step {
-    :pause(pause) | :pause_hidden(pause) => {
-      if step is :pause_hidden(_) { tab.hide() }
-      wait(1m * minutes_in(pause), jumps: 3)
+    // It's in sight, and nothing but a timer tells it that time has passed.
+    :pause(pause) => {
+      leave_open_for(1m * minutes_in(pause))
+      form.now += minutes_in(pause)
+      return
+    }
+    // It's put away, and its timers stand still.
+    :sleep(pause) => {
+      tab.hide()
+      move_clock(1m * minutes_in(pause))
       tab.show()
       form.now += minutes_in(pause)
       return

@@ -14,6 +14,7 @@ import ../../src/field { Kit }
 import ../../src/log
 import ../../src/releases { Pending }
 import ../../src/sightings { Entry }
+import ./clock { ticking_clock }
 import ./field_kit
 import ./layout { Field, FieldPage, RangerPage }
 import ./outbox
@@ -33,23 +34,47 @@ fn spot_at(now: Moment) -> Spot {
   Spot { hole_id: none, day: calendar.today(now), time: on_the_minute }
 }
 
+// What "Log and add another" has kept. It isn't stored, since it says where a logged animal was.
+data Kept { spot: Spot, until: Moment }
+
+var kept: Kept? = none
+
 type Next = finish | add_another
 
 view NewEntry(kit: Kit, fetched_at: Moment) {
-  var spot = spot_at(Clock.now())
+  live clock = ticking_clock()
+  var begun: Spot? = none
+  live spot = @begun else (@kept?.spot else spot_at(@clock.now))
   var draft = Draft<Entry>.blank().preset((edit entry) => {
     if @spot.hole_id is some(id) { entry.hole_id.set(id) }
     entry.day.set(@spot.day)
     entry.time.set(@spot.time)
   })
 
+  live days_ago = @draft.day.value().map(day => time.days_between(day, @clock.today)) else 0
+
+  task let_go_of_what_is_kept {
+    restart on @kept, @clock.now
+
+    until = @kept?.until else return
+    if Clock.now() < until { await sleep(until - Clock.now()) }
+    @kept = none
+  }
+
+  fn leave() {
+    @kept = none
+    router.push("/log")
+  }
+
   fn log_it(entry: Entry, next: Next) {
     outbox.add(checked(kit, entry))
     toasts.show("Logged. The warden gets it as soon as there's a signal.", kind: :success)
+    @begun = none
     match next {
-      :finish => router.push("/log")
+      :finish => leave()
       :add_another => {
-        @spot = Spot { hole_id: entry.hole_id, day: entry.day, time: entry.time }
+        same = Spot { hole_id: entry.hole_id, day: entry.day, time: entry.time }
+        @kept = Kept { spot: same, until: Clock.now() + 1h }
         Window.focus("species")
       }
     }
@@ -69,6 +94,7 @@ view NewEntry(kit: Kit, fetched_at: Moment) {
           class="card"
           edits={edit @draft}
           key={0}
+          on.input={@begun = @spot}
           on.submit={
             log_it(form)
             form.reset()
@@ -76,7 +102,12 @@ view NewEntry(kit: Kit, fetched_at: Moment) {
         >
           <EntryFields entry={edit @draft} kit={kit}/>
           <footer>
-            <button type="button" on.click={router.push("/log")}>"Cancel"</button>
+            if @days_ago > 0 {
+              <p class="alert warning days-ago" role="status">
+                "This day was {@days_ago.with_noun("day", "days")} ago."
+              </p>
+            }
+            <button type="button" on.click={leave()}>"Cancel"</button>
             <button class="primary" name="next" value="finish">"Log it"</button>
             <button name="next" value="add_another">"Log and add another"</button>
           </footer>

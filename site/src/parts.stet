@@ -7,6 +7,7 @@ import ../../share/park { Park, Place }
 import ../../share/wildlife { DelayDays, Species }
 import ../../src/log { Status }
 import ../../src/species { Listed }
+import ./clock { ticking_clock }
 
 // The list of species may arrive a moment after a sighting that names a new one.
 pub fn species_in(listed: [Listed], id: Int) -> Species {
@@ -70,11 +71,11 @@ pub view Protection(species: Species) {
 
 // Says when a sighting that isn't released yet could appear.
 pub view PublicDay(seen_on: Date, delay: DelayDays) {
-  var today = calendar.today(Clock.now())
+  live clock = ticking_clock()
 
   <p class="with-icon">
     <Icon name={icons.hourglass}/>
-    if calendar.first_public_day(seen_on, delay) is some(first) and first > @today {
+    if calendar.first_public_day(seen_on, delay) is some(first) and first > @clock.today {
       "Once released, it's public from {locale.date(first)}."
     } else {
       "It's public as soon as it's released."
