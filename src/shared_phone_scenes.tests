@@ -12,11 +12,11 @@ import ./species
 
 with scenarios, test_tabs
 
-fn end_session(world: World) {
+pub fn end_session(world: World) {
   expect world.ranger.post("/_calls/sign_out", "").status() == 204
 }
 
-fn sign_in_as(tab: BrowserTab, name: Str) {
+pub fn sign_in_as(tab: BrowserTab, name: Str) {
   if not tab.is_visible("Password") { tab.visit("/sign-in") }
   sign_in_by_form(tab, name, "a-password")
   wait(15s)
