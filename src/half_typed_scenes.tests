@@ -145,3 +145,111 @@ test "if a session ends in another way, the form waits for its own ranger" {
     expect fields(tab) == left
   })
 }
+
+// Fair entries, and some that the form would refuse.
+const entries: List<(Text, Text)> = [
+  ("Species", "Black rhino"),
+  ("Species", "Choose…"),
+  ("How many", "007"),
+  ("How many", "100001"),
+  ("How many", ""),
+  ("Water hole", "Salvadora"),
+  ("Water hole", "Choose…"),
+  ("Day", "2027-02-20"),
+  ("Day", "2031-01-01"),
+  ("Day", ""),
+  ("Time in Namibia", "06:15"),
+  ("Time in Namibia", ""),
+  ("Story for visitors", "  Two\nlines. "),
+  ("Field notes", "🦏 \"17\" <b>"),
+  ("Field notes", ""),
+]
+
+type EntryNumber = Int where 0 <= it < 15
+type Absence = reload | log_and_link | log_and_back | closed_overnight | closed_for_days
+type Ending = cancel | log_it | add_another
+type Step = enter(EntryNumber) | leave(Absence) | end(Ending) | lose_signal | find_signal
+type Steps = List<Step> where it.size <= 7
+
+test "whatever is entered comes back after any absence, until it's logged or cancelled" (
+  first: EntryNumber,
+  steps: Steps,
+) {
+  set_time_limit(5m)
+  follow([Step.enter(first)] + steps + [Step.leave(:closed_overnight)])
+}
+
+test "that's so for each entry" {
+  set_time_limit(2m)
+  numbers = List.filled_by(entries.size, i => EntryNumber.of(i) else never)
+  follow(numbers.flat_map(number => [Step.enter(number), :leave(:reload)]))
+}
+
+test "and for each absence, before and after each ending" {
+  set_time_limit(2m)
+  (ending, absence) = (Step.end(each(Ending.all)), Step.leave(each(Absence.all)))
+  follow([:enter(13), absence, ending, absence, :enter(0), absence])
+}
+
+fn follow(steps: [Step]) {
+  play(() => {
+    var tab = open_form(roomy_world())
+    var left: List<Text>? = none
+    for step in steps {
+      match step {
+        :enter(number) => {
+          before = fields(tab)
+          tab.type(entries[number].0, entries[number].1)
+          if fields(tab) != before or left is not none { left = fields(tab) }
+        }
+        :leave(absence) => tab = back_from(tab, absence)
+        :end(ending) => {
+          end(tab, ending)
+          left = none
+        }
+        :lose_signal => tab.set_network(:offline, optional: true)
+        :find_signal => tab.set_network(:ok)
+      }
+
+      if left is some(texts) {
+        expect fields(tab) == texts
+      } else {
+        for label in ["Species", "Story for visitors", "Field notes"] {
+          expect tab.value(label) == ""
+        }
+      }
+
+      expect notices(tab).is_empty()
+    }
+  })
+}
+
+fn back_from(tab: BrowserTab, absence: Absence) -> BrowserTab {
+  match absence {
+    :reload => tab.reload()
+    :log_and_link => go_to_the_log_and_back(tab)
+    :log_and_back => {
+      tab.click("Log")
+      tab.back()
+    }
+    :closed_overnight => return reopened_after(tab, 20h)
+    :closed_for_days => return reopened_after(tab, 72h)
+  }
+
+  tab
+}
+
+// Ends on the form again.
+fn end(tab: BrowserTab, ending: Ending) {
+  wait(1s)
+  if ending is :cancel {
+    tab.click("Cancel")
+  } else {
+    enter_rhinos(tab)
+    tab.type("Day", "2027-03-01")
+    tab.type("Time in Namibia", "06:15")
+    tab.click(if ending is :log_it { "Log it" } else { "Log and add another" })
+  }
+
+  if ending is not :add_another { tab.back() }
+}
