@@ -26,8 +26,9 @@ What a phone does with a sighting:
   deleted sighting. Two that were logged separately are two, even if they're alike.
 - The app shows a ranger's unsent sightings to no other account and to no visitor, and no other
   account sends them.
-- For working with no signal, the phone stores no sightings but the unsent ones, and erases each
-  once it has arrived.
+- For working with no signal, the phone stores no sightings but the unsent ones and a half-typed
+  one, and erases each once it has arrived.
+- A half-typed sighting comes back exactly as it was left, and only to its own ranger.
 
 What protects the animals:
 - A report's location always covers at least its species' minimum number of open water holes, even
@@ -108,8 +109,9 @@ What protects the animals:
   queue, but a correction is refused if the hold has changed since it was shown.
 - Wherever a warden can release a sighting that's dated more than 7 days before it arrived, they're
   warned, with the number of days.
-- A half-typed sighting stays on the phone, with its water hole, until it's logged or its ranger
-  signs out.
+- A half-typed sighting comes back with every field, the day and time too, however long it's been,
+  with a signal or without. It goes only when it's logged or cancelled, or its ranger signs out,
+  which doesn't ask about it. If the phone can't store it, the form says so.
 - Every new sighting is stored on the phone first, even with a signal. If it can't be, the form says
   so and stays filled. The form refuses at once a bad count, overlong text, a time that's in the
   future by the phone's clock, and a water hole that the phone's map has as closed by that day.

@@ -146,6 +146,110 @@ test "if a session ends in another way, the form waits for its own ranger" {
   })
 }
 
+test "a tab that's left open shows it to no account that takes its ranger's place" {
+  play(() => {
+    tab = open_form(roomy_world())
+    enter_rhinos(tab)
+    other = invited("Tuli").0.open_tab("/log/new", browser: "phone")
+    wait(1m)
+    expect fields(other) == new_form(time: "11:01") and not tab.screen().contains("Ear notch")
+  })
+}
+
+test "a sign-out that's called off leaves it" {
+  play(() => {
+    tab = open_form(roomy_world())
+    tab.set_network(:offline)
+    enter_rhinos(tab)
+    tab.click("Log and add another")
+    enter_rhinos(tab)
+    left = fields(tab)
+    tab.click("Sign out")
+    tab.click(css("dialog button", text: "Cancel"))
+    expect fields(reopened_after(tab, 2h)) == left
+  })
+}
+
+test "of two tabs, the one that was typed in last is kept, whatever the other does" {
+  play(() => {
+    world = roomy_world()
+    (first, last) = (open_form(world), open_tab("/log/new", browser: "phone"))
+    button = each("Cancel", "Log it", "Log and add another")
+    if button != "Cancel" { enter_rhinos(first) }
+    last.type("Species", "Elephant")
+    wait(2m)
+    first.click(button)
+    expect world.queue().map(it => it.entry.animals) == if button == "Cancel" { [] } else { [2] }
+    first.close()
+
+    left = ["{world.elephant_id}"] + new_form()[1..]
+    expect fields(last) == left and fields(reopened_after(last, 1h)) == left
+  })
+}
+
+test "one that another tab logs goes from this one too, with no word of its being lost" {
+  play(() => {
+    tab = open_form(roomy_world())
+    enter_rhinos(tab)
+    is_away = each(false, true)
+    if is_away { tab.click("Log") }
+    open_tab("/log/new", browser: "phone").click("Log it")
+    if is_away { tab.back() }
+    expect fields(tab) == new_form() and notices(tab).is_empty()
+  })
+}
+
+test "one that a crash took is shown when the browser puts it back" {
+  play(() => {
+    var tab = open_form(roomy_world())
+    enter_rhinos(tab)
+    (left, key) = (fields(tab), "half-typed sighting")
+    stored = tab.stored(:unsent, key)
+    tab.store(:unsent, key, none, is_heard: false)
+    tab = reopened_after(tab, 1h)
+    expect fields(tab) == new_form(time: "12:00")
+    tab.store(:unsent, key, stored)
+    expect fields(tab) == left
+  })
+}
+
+test "a phone that can't store it says so, and has it for as long as the page is open" {
+  play(() => {
+    tab = open_form(roomy_world())
+    warning = "The phone's storage is full or turned off, so closing this page would lose what you've typed."
+    tab.type("Species", "Elephant")
+    tab.set_storage_full(true)
+    enter_rhinos(tab)
+    left = fields(tab)
+    go_to_the_log_and_back(tab)
+    expect fields(tab) == left and tab.is_visible(warning)
+    tab.click("Cancel")
+    expect fields(reopened_after(tab, 0s)) == new_form()
+  })
+}
+
+test "one whose water hole has closed or gone meanwhile still comes back" {
+  play(() => {
+    world = roomy_world()
+    var tab = open_form(world)
+    enter_rhinos(tab)
+    var left = fields(tab)
+    if each(false, true) {
+      world.close(["Salvadora"])
+    } else {
+      world.delete("Salvadora")
+      left[2] = ""
+    }
+
+    tab = reopened_after(tab, 48h)
+    expect fields(tab) == left
+    tab.type("Water hole", "Goas")
+    tab.click("Log it")
+    expect world.queue().map(it => it.entry)
+      == [Entry { ..world.rhino_at("Goas"), time: at(11, 0) }]
+  })
+}
+
 // Fair entries, and some that the form would refuse.
 const entries: List<(Text, Text)> = [
   ("Species", "Black rhino"),

@@ -44,11 +44,16 @@ try {
   await press("Log a sighting");
   await fillIn({ Species: "Black rhino", "Water hole": "Chudop", "How many": "77" });
   await fillIn({ "Field notes": secret });
-  await sleep(1_500); // so that the page has kept the typing
+  const left = await inPage(fieldValues);
+
+  await closeBrowser();
+  await openBrowser("/log/new");
+  await shows("Log and add another");
+  assert.deepEqual(await inPage(fieldValues), left);
   await press("Log and add another");
   await shows("Not sent yet: 1");
 
-  // Stet erases the typing that it kept a moment after the form is reset. README.md has that limit.
+  // The copy that guards against a crash is brought up to date a moment later.
   await until("the kept typing has gone", async () =>
     (await storedWith(secret)).every((it) => it.includes("revision")),
   );
@@ -67,6 +72,13 @@ try {
   for (const notes of [secret, "Made up for the sample"]) {
     await until(`the phone doesn't hold "${notes}"`, async () => !(await storedWith(notes)).length);
   }
+
+  await visit("/log/new");
+  await fillIn({ "Field notes": secret });
+  assert.notEqual((await storedWith(secret)).length, 0);
+  await press("Sign out");
+  await shows("Staff sign-in");
+  await until("the half-typed sighting has gone", async () => !(await storedWith(secret)).length);
 } finally {
   await closeBrowser();
   await stopServer();
@@ -177,7 +189,11 @@ async function storedWith(words) {
   return (await inPage(allThatIsStored)).filter((it) => it.includes(words));
 }
 
-// These two run in the page.
+// These three run in the page.
+
+function fieldValues() {
+  return [...document.querySelectorAll("form label")].map((it) => it.control.value);
+}
 
 async function post(path) {
   const headers = { "content-type": "application/json" };

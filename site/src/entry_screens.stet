@@ -16,6 +16,8 @@ import ../../src/releases { Pending }
 import ../../src/sightings { Entry }
 import ./clock { ticking_clock }
 import ./field_kit
+import ./half_typed
+import ./half_typed { FollowStorage }
 import ./layout { Field, FieldPage, RangerPage }
 import ./outbox
 import ./parts { FetchedAt, HoldReason, PublicDay, ReportText, species_in }
@@ -43,9 +45,9 @@ type Next = finish | add_another
 
 view NewEntry(kit: Kit, fetched_at: Moment) {
   live clock = ticking_clock()
-  var begun: Spot? = none
-  live spot = @begun else (@kept?.spot else spot_at(@clock.now))
+  live spot = @kept?.spot else spot_at(@clock.now)
   var draft = Draft<Entry>.blank().preset((edit entry) => {
+    if half_typed.begun is some(typed) { return typed.fill(edit entry) }
     if @spot.hole_id is some(id) { entry.hole_id.set(id) }
     entry.day.set(@spot.day)
     entry.time.set(@spot.time)
@@ -62,6 +64,7 @@ view NewEntry(kit: Kit, fetched_at: Moment) {
   }
 
   fn leave() {
+    half_typed.finish()
     @kept = none
     router.push("/log")
   }
@@ -69,7 +72,7 @@ view NewEntry(kit: Kit, fetched_at: Moment) {
   fn log_it(entry: Entry, next: Next) {
     outbox.add(checked(kit, entry))
     toasts.show("Logged. The warden gets it as soon as there's a signal.", kind: :success)
-    @begun = none
+    half_typed.finish()
     match next {
       :finish => leave()
       :add_another => {
@@ -81,6 +84,7 @@ view NewEntry(kit: Kit, fetched_at: Moment) {
   }
 
   <title>"Log a sighting"</title>
+  <FollowStorage/>
   <main class="flow">
     <hgroup><h1>"Log a sighting"</h1><FetchedAt at={fetched_at}/></hgroup>
     if outbox.unsent_count > 0 {
@@ -90,11 +94,13 @@ view NewEntry(kit: Kit, fetched_at: Moment) {
       <p class="empty">"The warden has to list the park's water holes and animals first."</p>
     } else {
       <div class="with-aside">
+        // half_typed.stet keeps the typing, in place of Stet.
         <form
           class="card"
           edits={edit @draft}
-          key={0}
-          on.input={@begun = @spot}
+          key={half_typed.replacements}
+          data-never-store=""
+          on.input={half_typed.keep(@draft)}
           on.submit={
             log_it(form)
             form.reset()
@@ -102,6 +108,11 @@ view NewEntry(kit: Kit, fetched_at: Moment) {
         >
           <EntryFields entry={edit @draft} kit={kit}/>
           <footer>
+            if half_typed.has_failed {
+              <p class="alert warning" role="status">
+                "The phone's storage is full or turned off, so closing this page would lose what you've typed."
+              </p>
+            }
             if @days_ago > 0 {
               <p class="alert warning days-ago" role="status">
                 "This day was {@days_ago.with_noun("day", "days")} ago."

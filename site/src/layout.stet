@@ -10,6 +10,7 @@ import ../../src/field
 import ../../src/log
 import ./field_kit
 import ./field_kit { KeepKit }
+import ./half_typed
 import ./outbox
 import ./outbox { KeepSending }
 import ./sign_in { SignInAgain, SignInForm }
@@ -156,7 +157,12 @@ view AccountLinks(me: Me?) {
       // This waits for unfinished saves itself, and holds even if the tab is closed meanwhile.
       <button
         class="ghost"
-        on.click={if await outbox.agrees_to_sign_out() { Server.sign_out("/") }}
+        on.click={
+          if await outbox.agrees_to_sign_out() {
+            half_typed.erase()
+            Server.sign_out("/")
+          }
+        }
       >
         "Sign out"
       </button>
