@@ -3,7 +3,7 @@ import test_tabs { BrowserTab, css, open_tab }
 import server/scenarios { move_clock, wait }
 import ./form_day_scenes { days_ago }
 import ./main { play }
-import ./outbox_scenes { on_the_phone }
+import ./outbox_scenes { notices, on_the_phone }
 import ./people { invited }
 import ./shared_phone_scenes { end_session, sign_in_as }
 import ./sightings { Entry, at }
@@ -50,9 +50,6 @@ fn go_to_the_log_and_back(tab: BrowserTab) {
     tab.click(link)
   }
 }
-
-// Stet's own messages about typing, which would quote it or say that it was lost.
-fn notices(tab: BrowserTab) -> List<Text> { tab.texts(css("#notices > *")) }
 
 test "a half-typed sighting comes back as it was left, with a signal or without" {
   set_time_limit(2m)

@@ -27,6 +27,9 @@ pub fn log_on(tab: BrowserTab, species: Str, animals: Int, hole: Str, seen_on: S
 
 pub fn unsent(tab: BrowserTab) -> List<Text> { tab.texts(css(".unsent li b")) }
 
+// Stet's own messages, as when it says that typing or a change was lost.
+pub fn notices(tab: BrowserTab) -> List<Text> { tab.texts(css("#notices > *")) }
+
 // All that the app has stored for whoever is signed in. A test can't see the typing that's kept.
 pub fn on_the_phone(tab: BrowserTab) -> Text {
   var texts = ""
