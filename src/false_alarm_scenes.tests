@@ -68,3 +68,84 @@ test "a warden whose Release was lost is still told, even if a sighting was on i
     expect public_places().is_empty() and world.queue().size == 1 + Int(is_logging)
   })
 }
+
+type Signal = good | off | loses_requests | loses_replies | slow
+
+type Step =
+  | signal(Signal)
+  | log
+  | send_now
+  | correct
+  | discard
+  | wait_a_little
+  | wait_a_minute
+  | reload
+  | close
+
+type Steps = List<Step> where it.size <= 6
+
+test "whatever befalls what's unsent, nothing says that it wasn't saved" (
+  first: Signal,
+  steps: Steps,
+) {
+  set_time_limit(5m)
+  follow([Step.signal(first), :log] + steps)
+}
+
+test "that's so if Send now, a correction or a discard gets no answer" {
+  set_time_limit(2m)
+  signal = Step.signal(each(:loses_requests, :loses_replies))
+  follow([signal, :log, each(:send_now, :correct, :discard), each(:close, :wait_a_minute)])
+}
+
+fn follow(steps: [Step]) {
+  play(() => {
+    world = roomy_world()
+    var tab = world.ranger.open_tab("/log", browser: "phone"), logged = 0, discarded = 0
+    for step in steps + [Step.signal(:good), :close, :wait_a_minute] {
+      oldest = unsent(tab).first()
+      match (step, oldest) {
+        (:signal(signal), _) => tab.set_network(network_for(signal), optional: true)
+        (:log, _) => {
+          logged += 1
+          log_on(tab, "Elephant", logged, "Goas")
+        }
+        (:send_now, some(_)) => if tab.attribute("Send now", "aria-busy") is none {
+          tab.click("Send now")
+        }
+        (:correct, some(title)) => {
+          tab.click("Correct {title}")
+          tab.type("Field notes", "A bull.")
+          tab.click("Save")
+        }
+        (:discard, some(title)) => {
+          discarded += 1
+          for button in ["Discard {title}", "Discard it"] { tab.click(button) }
+        }
+        (:send_now | :correct | :discard, none) => {}
+        (:wait_a_little, _) => wait(4s)
+        (:wait_a_minute, _) => wait(1m)
+        (:reload, _) => tab.reload()
+        (:close, _) => tab = close_for(tab, 1s)
+      }
+
+      wait(1s)
+      expect notices(tab).filter(it => it.contains("saved")).is_empty()
+      expect tab.browser_messages().is_empty()
+    }
+
+    counts = counts_in_log(world)
+    expect unsent(tab).is_empty() and Set.of(counts).size == counts.size
+    expect logged - discarded <= counts.size <= logged
+  })
+}
+
+fn network_for(signal: Signal) -> test_server.NetworkMode {
+  match signal {
+    :good => :ok
+    :off => :offline
+    :loses_requests => :lost_request(test_server.every_time)
+    :loses_replies => :lost_reply(test_server.every_time)
+    :slow => :late_request(40s)
+  }
+}

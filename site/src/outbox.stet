@@ -136,6 +136,9 @@ pub fn send_now() {
 
 // Stops at the first that gets no answer, so that none overtakes it.
 fn send_each(take items: List<Item>) {
+  // Stet tells the person of a mutation that's left unanswered. These are never lost.
+  claim never uses Server.mutations
+
   // A phone often thinks it's online when it isn't. Unlike a save, a query that's lost holds up
   // nothing, and leaves no doubt about what arrived.
   _ = await Server.account.me()
