@@ -122,6 +122,8 @@ What protects the animals:
 - Unsent sightings go in the order logged. The server judges each by its own map, species and limit.
   One that it refuses stays on the phone with the reason, holds up no other, and is tried again only
   by "Send now" or a correction.
+- Nothing says or suggests that a sighting wasn't saved if it has arrived or is still on the phone.
+  Any other change that's lost as a page closes gets a warning on the next.
 - If an unsent sighting is corrected or discarded when it had in fact arrived, the log keeps it as
   it arrived. The phone says that the change wasn't made, until the ranger dismisses that.
 - "Sign out" with unsent sightings asks first, says how many, and erases them. A session that ends

@@ -1,5 +1,6 @@
 // How a phone hands over what was logged on it. It gives each sighting a random key, and may send
 // that any number of times. Only the first to be accepted counts, and the rest get its receipt.
+import calls
 import uuid { Uuid }
 import server/backend { Tx, User }
 import ./access
@@ -9,6 +10,16 @@ import ./sightings
 import ./sightings { Entry }
 import ./state { State }
 
+// A phone asks this first, and names the answer in what it then sends.
+export query whose_phone(user: User) -> Text { access.ranger(user).id }
+
+// Another tab may have signed someone else in since the phone asked. A page from an earlier release
+// names nobody, since Stet checks that for it.
+fn sender(user: User, ranger_id: Text?) -> Ranger {
+  if ranger_id is some(id) and id != user.id { fail calls.refusal(:signed_out) }
+  access.ranger(user)
+}
+
 // `revision` counts the corrections that were made on the phone.
 export mutation deliver(
   user: User,
@@ -17,10 +28,11 @@ export mutation deliver(
   key: Uuid,
   revision: Int,
   entry: Entry,
+  ranger_id: Text? = none,
 ) -> Receipt {
   run in background
 
-  receive(access.ranger(user), edit db, edit tx, "{key}", revision, entry)
+  receive(sender(user, ranger_id), edit db, edit tx, "{key}", revision, entry)
 }
 
 fn receive(
@@ -65,10 +77,10 @@ spec fn is_as_typed(saved: Sighting, entry: Entry) -> Bool {
 
 // Makes sure that a try which is still on its way won't be accepted. If one already has been, the
 // sighting stays in the log.
-export mutation discard(user: User, edit db: State, key: Uuid) -> Receipt {
+export mutation discard(user: User, edit db: State, key: Uuid, ranger_id: Text? = none) -> Receipt {
   run in background
 
-  ranger = access.ranger(user)
+  ranger = sender(user, ranger_id)
   if db.receipts.get((ranger.id, "{key}")) is some(earlier) { return earlier }
 
   db.receipts.insert((ranger.id, "{key}"), :discarded)

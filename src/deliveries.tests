@@ -54,6 +54,21 @@ test "alike sightings are two if they have different keys or different rangers" 
   })
 }
 
+test "what a phone sends for one ranger isn't taken from another's session" {
+  play(() => {
+    world = roomy_world()
+    (entry, other) = (world.rhino_at("Chudop"), invited("Tuli").0)
+    id = world.ranger.send(Server.deliveries.whose_phone())
+    delivery = Server.deliveries.deliver(numbered(1), 0, entry, ranger_id: id)
+    for call in [copy delivery, Server.deliveries.discard(numbered(1), ranger_id: id)] {
+      expect other.send(call) fails e and e.kind is :signed_out
+    }
+
+    expect world.ranger.send(delivery) is :arrived(_, 0)
+    expect world.queue().map(it => it.ranger) == ["Ndapewa"]
+  })
+}
+
 test "a refused sighting can be sent again, and a discarded one can't" {
   play(() => {
     world = roomy_world()

@@ -102,6 +102,20 @@ test "a tab that's left open doesn't send under the account that has taken its p
   })
 }
 
+test "nor does one that's partway through sending" {
+  play(() => {
+    world = roomy_world()
+    (other, tab) = (invited("Tuli").0, in_the_field(world, "/log"))
+    for animals in 1..=2 { log_on(tab, "Elephant", animals, "Goas") }
+    tab.set_network(:late_reply(10s))
+    wait(3s)
+    expect counts_in_log(world) == [1]
+    _ = other.open_tab("/healthz", browser: "phone")
+    wait(1m)
+    expect world.queue().map(it => it.ranger) == ["Ndapewa"] and shows_nothing_unsent(tab)
+  })
+}
+
 test "setting someone else's password on a ranger's phone doesn't erase what's unsent" {
   play(() => {
     world = roomy_world()

@@ -9,10 +9,10 @@ import storage
 import tab
 import uuid { Uuid }
 import widgets/dialog
-import ../../src/account
 import ../../src/deliveries
 import ../../src/records { Receipt }
-import ./unsent { Item, Typed, Unsent, is_refusal }
+import ../../src/sightings { Entry }
+import ./unsent { Item, Typed, Unsent, refusal_in }
 
 const prefix = "sighting/"
 
@@ -129,31 +129,44 @@ pub view KeepSending() {
 
 pub fn send_now() {
   await send_each(copy @all) catch error {
-    if error.kind is not (:unreachable | :uncertain) { fail error }
+    if error.kind is not :unreachable { fail error }
     fail calls.unreachable("The server can't be reached. They'll go when there's a signal.")
   }
 }
 
-// Stops at the first that gets no answer, so that none overtakes it.
-fn send_each(take items: List<Item>) {
-  // Stet tells the person of a mutation that's left unanswered. These are never lost.
-  claim never uses Server.mutations
+// The mutations of src/deliveries.stet, as plain requests. If they were called through `Server`,
+// Stet would say that one that got no answer wasn't saved, though it's still here to send again.
+port Deliveries at "/_calls/deliveries" {
+  deliver(
+    header idempotency_key: Str,
+    ranger_id: Str,
+    key: Uuid,
+    revision: Int,
+    entry: Entry,
+  ) within 30s -> Receipt at "POST /deliver"
 
-  // A phone often thinks it's online when it isn't. Unlike a save, a query that's lost holds up
-  // nothing, and leaves no doubt about what arrived.
-  _ = await Server.account.me()
-  for item in items { await send(item.key) }
+  discard(header idempotency_key: Str, ranger_id: Str, key: Uuid) within 30s -> Receipt
+    at "POST /discard"
 }
 
-fn send(key: Uuid) {
+// Stops at the first that gets no answer, so that none overtakes it.
+fn send_each(take items: List<Item>) {
+  claim never uses Server.mutations
+
+  // Unlike a plain request, a query notices if the session has ended or is now someone else's.
+  ranger_id = await Server.deliveries.whose_phone()
+  for item in items { await send(ranger_id, item.key) }
+}
+
+fn send(ranger_id: Str, key: Uuid) {
   sent = stored(key) else return @all.retain(it => it.key != key)  // Another tab has sent it.
   if sent.stage is :too_late(_, _) { return show(sent) }
 
-  receipt = await calls.with_timeout(30s, () => await ask_for_receipt(sent)) catch error {
-    sighting = sent.unsent() else fail error
-    if not is_refusal(error) { fail error }
+  receipt = await ask_for_receipt(ranger_id, sent) catch error {
+    (some(sighting), some(refusal)) =
+      (sent.unsent(), refusal_in(error)) else fail calls.refusal(:unreachable)
     if stored(key) == sent {
-      note(Item { ..sent, stage: :unsent(Unsent { ..sighting, refusal: error.message }) })
+      note(Item { ..sent, stage: :unsent(Unsent { ..sighting, refusal }) })
     }
 
     return
@@ -164,9 +177,12 @@ fn send(key: Uuid) {
     some(stage) => note(Item { ..sent, stage })
     none => erase(key)
   }
+
+  Server.refresh()
 }
 
-fn ask_for_receipt(item: Item) -> Receipt {
-  sighting = item.unsent() else return await Server.deliveries.discard(item.key)
-  await Server.deliveries.deliver(item.key, sighting.revision, sighting.typed.entry)
+fn ask_for_receipt(ranger_id: Str, item: Item) -> Receipt {
+  attempt = "{uuid.v4(Random.bytes(16))}"  // Each try is judged afresh, unless there's a receipt.
+  sighting = item.unsent() else return await Deliveries.discard(attempt, ranger_id, item.key)
+  await Deliveries.deliver(attempt, ranger_id, item.key, sighting.revision, sighting.typed.entry)
 }

@@ -1,5 +1,5 @@
 // What a phone holds of a sighting, until the server has answered for it.
-import calls { CallError }
+import calls { CallError, RefusalBody }
 import json { Json }
 import uuid { Uuid }
 import ../../src/records { Receipt }
@@ -65,10 +65,19 @@ pub fn Stage.after(self, receipt: Receipt) -> Stage? {
   }
 }
 
-// Whether the server has judged this sighting. Any other failure would befall the next one too.
-pub fn is_refusal(error: CallError) -> Bool {
-  match error.fault {
-    some(fault) => fault is :bug
-    none => error.kind is :invalid | :forbidden | :not_found
+// What the server replies if a call panics.
+data Crash { error: Text }
+
+Crash is Json
+
+// The reason, if the server has judged this sighting. Any other failure, such as a gateway's, would
+// befall the next one too.
+pub fn refusal_in(error: CallError) -> Text? {
+  reply = try error.reply
+  if error.status == 500 and json.try_decode<Crash>(reply) is not none {
+    return Text(calls.refusal(:failed).message)
   }
+
+  body = try json.try_decode<RefusalBody>(reply)
+  if body.kind is "invalid" | "forbidden" | "not_found" { body.message } else { none }
 }
