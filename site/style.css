@@ -15,7 +15,7 @@ main h2 { font-family: var(--font-heading); font-size: 1.3rem }
 .with-aside > section { margin: 0; scroll-margin-top: 5rem }
 @media (width < 60rem) { .with-aside { grid-template-columns: minmax(0, 1fr) } }
 .pair { display: grid; grid-template-columns: repeat(auto-fit, minmax(9rem, 1fr)); align-items: start; gap: 1rem }
-form footer > .alert { flex-basis: 100%; margin: 0 }
+form footer > .alert { flex-basis: 100%; max-width: none; margin: 0 }
 .with-icon { display: inline-flex; vertical-align: middle; align-items: center; gap: 0.4rem }
 .with-icon > svg { flex: none }
 .with-aside > .preview { padding: 1.25rem; border: 0; border-radius: calc(var(--radius) * 2); background: var(--sand) }
