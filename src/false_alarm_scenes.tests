@@ -43,6 +43,7 @@ test "so does one that met an ended session, once its ranger signs in" {
     tab.set_network(:ok)
     wait(45s)
     if each(false, true) { tab = close_for(tab, 1m) }
+
     // An open log says this when a session ends, even if nothing is being sent.
     expect notices(tab).all(it => it == "Please sign in. Dismiss")
     sign_in_as(tab, "Ndapewa")
