@@ -111,7 +111,8 @@ What protects the animals:
   warned, with the number of days.
 - A half-typed sighting comes back with every field, the day and time too, however long it's been,
   with a signal or without. It goes only when it's logged or cancelled, or its ranger signs out,
-  which doesn't ask about it. If the phone can't store it, the form says so.
+  which doesn't ask about it. If the phone can't store it, the form says so. Of two tabs, the one
+  that was typed in last is kept.
 - Every new sighting is stored on the phone first, even with a signal. If it can't be, the form says
   so and stays filled. The form refuses at once a bad count, overlong text, a time that's in the
   future by the phone's clock, and a water hole that the phone's map has as closed by that day.
