@@ -64,6 +64,27 @@ test "what Log and add another keeps lasts for an hour, and an earlier day is po
   })
 }
 
+test "what it keeps outlasts a look at the log, but not a reload" {
+  play(() => {
+    world = roomy_world()
+    tab = world.ranger.open_tab("/log/new")
+    tab.type("Species", "Elephant")
+    tab.type("Water hole", "Goas")
+    tab.type("Time in Namibia", "06:15")
+    for button in ["Log and add another", "Log", "Log a sighting"] {
+      wait(1s)
+      tab.click(button)
+    }
+
+    expect tab.value("Water hole") == "{world.id_of("Goas")}"
+    expect day_and_time(tab) == "2027-03-01 06:15"
+
+    leave_open_for(10m)
+    tab.reload()
+    expect tab.value("Water hole") == "" and day_and_time(tab) == "2027-03-01 11:10"
+  })
+}
+
 test "a phone that wakes without a sign still dates its first entry by the present" {
   play(() => {
     tab = roomy_world().ranger.open_tab("/log/new")

@@ -1,12 +1,15 @@
 // What becomes of a sighting that's been begun and not logged.
 import test_tabs { BrowserTab, css, open_tab }
 import server/scenarios { move_clock, wait }
+import ../share/calendar { day }
+import ./field_scenes { in_the_field }
 import ./form_day_scenes { days_ago }
 import ./main { play }
-import ./outbox_scenes { notices, on_the_phone }
+import ./outbox_scenes { counts_in_log, log_on, notices, on_the_phone, unsent }
 import ./people { invited }
 import ./shared_phone_scenes { end_session, sign_in_as }
 import ./sightings { Entry, at }
+import ./species
 import ./world { World, roomy_world }
 
 with scenarios, test_tabs
@@ -244,6 +247,73 @@ test "one whose water hole has closed or gone meanwhile still comes back" {
     tab.click("Log it")
     expect world.queue().map(it => it.entry)
       == [Entry { ..world.rhino_at("Goas"), time: at(11, 0) }]
+  })
+}
+
+test "one whose species has been deleted comes back without it, and isn't logged" {
+  play(() => {
+    world = roomy_world()
+    var tab = open_form(world)
+    enter_rhinos(tab)
+    left = fields(tab)
+    tab.close()
+    world.warden.send(Server.species.delete(world.rhino_id))
+    wait(1h)
+    tab = open_tab("/log/new", browser: "phone")
+    expect fields(tab) == [""] + left[1..]
+
+    tab.click("Log it")
+    expect tab.address() == "/log/new"
+    tab.click("Log")
+    wait(5s)
+    expect counts_in_log(world).is_empty() and unsent(tab).is_empty()
+  })
+}
+
+test "one that's dated tomorrow is refused today, and is logged so when it comes back then" {
+  play(() => {
+    world = roomy_world()
+    var tab = open_form(world)
+    tab.type("Species", "Elephant")
+    tab.type("Water hole", "Goas")
+    tab.type("Day", "2027-03-02")
+    expect days_ago(tab).is_empty()
+    tab.click("Log it")
+    expect tab.is_visible("That's still in the future, by Namibian time.")
+
+    tab = reopened_after(tab, 25h)
+    expect tab.value("Day") == "2027-03-02" and tab.value("Time in Namibia") == "11:00"
+    expect days_ago(tab).is_empty()
+    tab.click("Log it")
+    expect world.queue().map(it => it.entry)
+      == [Entry { ..world.elephant_at("Goas"), day: day("2027-03-02"), time: at(11, 0) }]
+  })
+}
+
+test "correcting another sighting, unsent or arrived, neither shows it nor changes it" {
+  play(() => {
+    world = roomy_world()
+    tab = in_the_field(world, "/log")
+    log_on(tab, "Elephant", 4, "Goas")
+    wait(1s)
+    tab.click("Log a sighting")
+    enter_rhinos(tab)
+    left = fields(tab)
+    expect left[2..5] == ["{world.id_of("Salvadora")}", "2027-03-01", "11:00"]
+
+    tab.click("Log")
+    tab.click("Correct Elephant × 4")
+    expect tab.value("How many") == "4" and tab.value("Field notes") == ""
+    tab.type("How many", "5")
+    tab.click("Save")
+    tab.set_network(:ok)
+    wait(5s)
+    for link in ["Elephant", "Correct"] { tab.click(link) }
+    tab.type("How many", "6")
+    tab.click("Cancel")
+
+    go_to_the_log_and_back(tab)
+    expect fields(tab) == left and counts_in_log(world) == [5]
   })
 }
 

@@ -3,8 +3,9 @@ import ../share/calendar { day }
 import ./field
 import ./main { play }
 import ./people { invited }
+import ./releases
 import ./visitors { public_places }
-import ./world { small_world }
+import ./world { roomy_world, small_world }
 
 with scenarios
 
@@ -99,6 +100,20 @@ test "a water hole that a report hides among can't be deleted" {
     expect world.warden.send(Server.places.delete(world.id_of("Tsumcor"))) fails e
       and e.message == "Released reports hide among Tsumcor. Close it instead."
     world.warden.send(Server.places.delete(world.id_of("Klippan")))
+  })
+}
+
+test "nor can one that was listed after the report, though an empty area can" {
+  play(() => {
+    world = roomy_world()
+    world.warden.send(
+      Server.releases.release(world.seen(world.log(world.rhino_at("Chudop"))), 0, "")
+    )
+    world.list("Andoni", "East")
+    world.list("Okawao", "Halali")
+    world.delete("Andoni")
+    expect world.delete("Okawao") fails e
+      and e.message == "Released reports hide among Okawao. Close it instead."
   })
 }
 

@@ -1,11 +1,13 @@
 // What a visitor's screens show.
 import test_tabs { BrowserTab, css, open_tab }
+import extra/data_table { Query }
 import server/scenarios
 import ../share/calendar { day }
+import ../share/wildlife { Species }
 import ./log { log_one_of_each }
 import ./main { play }
 import ./sightings { Entry }
-import ./world { World, small_world }
+import ./world { World, roomy_world, small_world }
 
 with scenarios, test_tabs
 
@@ -66,6 +68,40 @@ test "every water hole in a blurred place finds its reports alike" {
     tab.click("Clear")
     tab.type("Search", hole)
     expect tab.is_visible("No public reports match.")
+  })
+}
+
+// How many reports a visitor finds, by each of these entries in turn.
+fn found_by(field: Str, entries: [Str]) -> List<Int> {
+  tab = open_tab("/")
+  entries.map(entry => {
+    tab.type(field, entry)
+    tab.count(css(".report"))
+  })
+}
+
+test "typing finds a report by its place's and its species' new names, and not the old ones" {
+  play(() => {
+    world = roomy_world()
+    ids = ["Salvadora", "Goas"].map(it => world.log(world.old_rhino_at(it)))
+    world.release(ids[0], "Halali")
+    world.rename("Halali", "Helio")
+    world.change_rhino(it => Species { ..it, name: "Hook-lipped rhino" })
+    expect found_by("Search", ["Helio", "hook-lipped", "Halali", "Black", "Salvadora"])
+      == [1, 1, 0, 0, 0]
+    expect found_by("Place", ["· Salvadora"]) == [1] and world.offered(ids[1]) == "Helio"
+  })
+}
+
+test "once a report is widened, its water hole finds it in the Place list and not when typed" {
+  play(() => {
+    world = roomy_world()
+    world.release(world.log(Entry { ..world.elephant_at("Goas"), day: day("2027-02-01") }), "Goas")
+    world.change_species(world.elephant_id, it => Species { ..it, minimum: 3 })
+    expect found_by("Search", ["Goas", "Halali"]) == [0, 1]
+    expect found_by("Place", ["· Goas", "· Nuamses", "· Chudop"]) == [1, 1, 0]
+    lines = world.warden.send(Server.log.lines(Query {})).rows
+    expect lines.map(it => (it.hole, it.published_as)) == [("Goas", "Halali")]
   })
 }
 

@@ -54,6 +54,10 @@ pub fn World.list(self, name: PlaceName, inside: Str) {
   _ = add_place(@warden, @id_of(inside), name)
 }
 
+pub fn World.rename(self, place: PlaceName, name: PlaceName) {
+  _ = @warden.send(Server.places.rename(@id_of(place), Edit.of(place, name)))
+}
+
 pub fn World.close(self, holes: [Str]) {
   for hole in holes { @warden.send(Server.places.set_closed(@id_of(hole), true)) }
 }
@@ -110,9 +114,13 @@ pub fn World.set_rhino_minimum(self, minimum: Minimum) {
 }
 
 pub fn World.change_rhino(self, change: fn(Species) -> Species) {
+  @change_species(@rhino_id, change)
+}
+
+pub fn World.change_species(self, id: Int, change: fn(Species) -> Species) {
   listed = @warden.send(Server.species.list())
-  saved = copy (listed.first_where(it => it.id == @rhino_id) else never).species
-  _ = @warden.send(Server.species.change(@rhino_id, Edit.of(saved, change(saved))))
+  saved = copy (listed.first_where(it => it.id == id) else never).species
+  _ = @warden.send(Server.species.change(id, Edit.of(saved, change(saved))))
 }
 
 pub fn World.queue(self) -> List<Pending> { @warden.send(Server.releases.queue()) }
