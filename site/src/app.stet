@@ -5,9 +5,10 @@ import site
 import ./layout { Refusal, Shell }
 import ./account_screen
 import ./animals_screen
-import ./entry_screens
+import ./correction_screens
 import ./home_screen
 import ./log_screen
+import ./new_entry_screen
 import ./park_screen
 import ./people_screen
 import ./reset_screens
