@@ -12,6 +12,9 @@ import ./wildlife { Minimum }
 // The day on which each water hole was last reopened, by its id. A listing counts as a reopening.
 pub type Reopenings = Map<Int, Date>
 
+// What a sighting's location was fixed for. A correction that changes this has it fixed afresh.
+pub data FixedFor { species_id: Int, hole: Place, day: Date }
+
 pub fn fix_location(
   park: Park,
   reopenings: Reopenings,

@@ -1,5 +1,6 @@
 // The rows that are saved for each sighting.
 import time { Date, TimeOfDay }
+import ../share/fixing { FixedFor }
 import ../share/moving { Move }
 import ../share/park { Place }
 
@@ -25,6 +26,10 @@ pub data Sighting {
   // No report of it is narrower than this. It's none if an earlier version saved the sighting.
   fixed_place: Place? = none,
 } where fixed_place is none or fixed_place?.contains(hole) == true
+
+pub fn Sighting.fixed_for(self) -> FixedFor {
+  FixedFor { species_id: @species_id, hole: @hole, day: @day }
+}
 
 // The place that its release is blurred from.
 pub fn Sighting.starting_place(self) -> Place { @fixed_place else @hole }

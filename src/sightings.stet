@@ -61,7 +61,7 @@ export mutation correct(
   }
 
   typed = Sighting { ..checked(db, corrected, tx.now), logged_at: was.logged_at }
-  sighting = if (typed.species_id, typed.hole, typed.day) == (was.species_id, was.hole, was.day) {
+  sighting = if typed.fixed_for() == was.fixed_for() {
     Sighting { ..typed, fixed_place: was.fixed_place }
   } else {
     db.with_fixed_place(typed)

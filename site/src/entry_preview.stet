@@ -1,18 +1,19 @@
 // The report that a sighting would become, drawn beside its form.
 import ../../share/fixing
-import ../../share/park { Place }
+import ../../share/fixing { FixedFor }
+import ../../share/park { Park, Place }
 import ../../src/field { Kit }
 import ../../src/releases { Pending }
 import ../../src/sightings { Entry }
 import ./parts { PublicDay, ReportText, species_in }
 import ./spoor { Emblem }
 
+// `saved` is the sighting in the log that `entry` corrects, if there is one.
 pub view Preview(entry: Entry?, saved: Pending?, kit: Kit) {
   <section class="stack preview">
     <h2>"What visitors will see"</h2>
-    if entry is some(it) and kit.park.place(it.hole_id) is some(hole) {
+    if entry is some(it) and starting_place(kit.park, it, saved) is some(start) {
       species = species_in(kit.listed, it.species_id)
-      start = kept_place(saved, it) else hole
       place = fixing.offer(kit.park, kit.reopenings, start, it.day, species.minimum) else return
       <div class="report">
         <Emblem spoor={species.spoor}/>
@@ -33,9 +34,13 @@ pub view Preview(entry: Entry?, saved: Pending?, kit: Kit) {
   </section>
 }
 
-// Returns none unless this is a correction that leaves the sighting's location as it was fixed.
-fn kept_place(saved: Pending?, entry: Entry) -> Place? {
-  Pending { entry: was, starting_place, .. } = try saved
-  is_kept = (entry.species_id, entry.hole_id, entry.day) == (was.species_id, was.hole_id, was.day)
-  if is_kept { starting_place } else { none }
+// The place that the server will blur it from, or none if its water hole isn't on the map.
+fn starting_place(park: Park, entry: Entry, saved: Pending?) -> Place? {
+  typed = try fixed_for(park, entry)
+  if saved is some(was) and fixed_for(park, was.entry) == typed { return was.starting_place }
+  typed.hole
+}
+
+fn fixed_for(park: Park, entry: Entry) -> FixedFor? {
+  FixedFor { species_id: entry.species_id, hole: try park.place(entry.hole_id), day: entry.day }
 }
