@@ -3,8 +3,9 @@ import test_server
 import test_tabs { BrowserTab, css }
 import server/scenarios { wait }
 import ./main { play }
-import ./outbox_scenes { close_for, counts_in_log, log_on, notices, unsent }
-import ./shared_phone_scenes { end_session, sign_in_as }
+import ./phone {
+  correct, counts_in_log, discard, end_session, log_on, notices, reopened_after, sign_in_as, unsent,
+}
 import ./visitors { public_places }
 import ./world { roomy_world }
 
@@ -26,7 +27,7 @@ test "a sighting whose request was lost as the browser closed arrives, with no w
     log_on(tab, "Black rhino", 2, "Chudop")
     wait(each(4s, 50s))
     tab.set_network(:ok)
-    tab = close_for(tab, 1s)
+    tab = reopened_after(tab, 1s, "/log")
     expect_no_notice(tab)
     expect counts_in_log(world) == [2] and unsent(tab).is_empty()
   })
@@ -42,7 +43,7 @@ test "so does one that met an ended session, once its ranger signs in" {
     end_session(world)
     tab.set_network(:ok)
     wait(45s)
-    if each(false, true) { tab = close_for(tab, 1m) }
+    if each(false, true) { tab = reopened_after(tab, 1m, "/log") }
 
     // An open log says this when a session ends, even if nothing is being sent.
     expect notices(tab).all(it => it == "Please sign in. Dismiss")
@@ -64,7 +65,7 @@ test "a warden whose Release was lost is still told, even if a sighting was on i
     tab.click("Release Black rhino at Chudop")
     wait(4s)
     tab.set_network(:ok)
-    tab = close_for(tab, 1s)
+    tab = reopened_after(tab, 1s, "/log")
     wait(15s)
     expect notices(tab) == ["Your last change wasn't saved before you left. Dismiss"]
     expect public_places().is_empty() and world.queue().size == 1 + Int(is_logging)
@@ -91,16 +92,21 @@ test "whatever befalls what's unsent, nothing says that it wasn't saved" (
   steps: Steps,
 ) {
   set_time_limit(5m)
-  follow([Step.signal(first), :log] + steps)
+  expect_no_false_alarm([Step.signal(first), :log] + steps)
 }
 
 test "that's so if Send now, a correction or a discard gets no answer" {
   set_time_limit(2m)
   signal = Step.signal(each(:loses_requests, :loses_replies))
-  follow([signal, :log, each(:send_now, :correct, :discard), each(:close, :wait_a_minute)])
+  expect_no_false_alarm([
+    signal,
+    :log,
+    each(:send_now, :correct, :discard),
+    each(:close, :wait_a_minute),
+  ])
 }
 
-fn follow(steps: [Step]) {
+fn expect_no_false_alarm(steps: [Step]) {
   play(() => {
     world = roomy_world()
     var tab = world.ranger.open_tab("/log", browser: "phone"), logged = 0, discarded = 0
@@ -115,20 +121,16 @@ fn follow(steps: [Step]) {
         (:send_now, some(_)) => if tab.attribute("Send now", "aria-busy") is none {
           tab.click("Send now")
         }
-        (:correct, some(title)) => {
-          tab.click("Correct {title}")
-          tab.type("Field notes", "A bull.")
-          tab.click("Save")
-        }
+        (:correct, some(title)) => correct(tab, title, "Field notes", "A bull.", pause: 0s)
         (:discard, some(title)) => {
           discarded += 1
-          for button in ["Discard {title}", "Discard it"] { tab.click(button) }
+          discard(tab, title, pause: 0s)
         }
         (:send_now | :correct | :discard, none) => {}
         (:wait_a_little, _) => wait(4s)
         (:wait_a_minute, _) => wait(1m)
         (:reload, _) => tab.reload()
-        (:close, _) => tab = close_for(tab, 1s)
+        (:close, _) => tab = reopened_after(tab, 1s, "/log")
       }
 
       wait(1s)

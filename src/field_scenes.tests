@@ -1,20 +1,13 @@
 // What a ranger can do with no signal.
-import test_tabs { BrowserTab, css, open_tab }
+import test_tabs { css, open_tab }
 import server/scenarios { wait }
 import ./account { sign_in_by_form }
 import ./main { play }
 import ./people { invited }
-import ./world { World, roomy_world }
+import ./phone { in_the_field }
+import ./world { roomy_world }
 
 with scenarios, test_tabs
-
-// The ranger signs in at camp, closes the browser, and opens it again where there's no signal.
-pub fn in_the_field(world: World, address: Str) -> BrowserTab {
-  at_camp = world.ranger.open_tab("/", browser: "phone")
-  at_camp.set_network(:offline)
-  at_camp.close()
-  open_tab(address, browser: "phone")
-}
 
 test "with no signal, the app opens with the map and species that it last fetched" {
   play(() => {

@@ -1,18 +1,16 @@
 // Which day and time "Log a sighting" has, when it's left open.
-import test_tabs { BrowserTab, css }
+import test_tabs { BrowserTab }
 import time { Date }
 import server/scenarios { move_clock, wait }
 import ../share/calendar { day }
 import ./main { play }
+import ./phone { days_ago }
 import ./sightings { at }
 import ./world { World, roomy_world }
 
 with scenarios, test_tabs
 
 fn day_and_time(tab: BrowserTab) -> Text { "{tab.value("Day")} {tab.value("Time in Namibia")}" }
-
-// What the form says of an earlier day, beside its buttons.
-pub fn days_ago(tab: BrowserTab) -> List<Text> { tab.texts(css("form footer .days-ago")) }
 
 // Only the last minute is played, since an open page makes a long wait slow.
 fn leave_open_for(time: Duration) {
@@ -119,7 +117,7 @@ test "a form has the present day and time until its first entry, and then keeps 
   steps: Steps,
 ) {
   set_time_limit(5m)
-  follow(steps)
+  expect_modelled_day_and_time(steps)
 }
 
 test "that's so over midnight, when an entry is taken back, and after Log and add another" {
@@ -129,13 +127,13 @@ test "that's so over midnight, when an entry is taken back, and after Log and ad
     [:set_day, :add_another, :pause(:half_hour), :type_notes, :sleep(:night)],
   ]
 
-  follow(each(cases))
+  expect_modelled_day_and_time(each(cases))
 }
 
 // Times are in minutes since 1 March began in Namibia.
 data Expected { now: Int, shown: Int, hole: Text = "", is_begun: Bool = false, kept_until: Int = 0 }
 
-fn follow(steps: [Step]) {
+fn expect_modelled_day_and_time(steps: [Step]) {
   play(() => {
     world = roomy_world()
     tab = world.ranger.open_tab("/log/new")

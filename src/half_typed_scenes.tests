@@ -2,12 +2,12 @@
 import test_tabs { BrowserTab, css, open_tab }
 import server/scenarios { move_clock, wait }
 import ../share/calendar { day }
-import ./field_scenes { in_the_field }
-import ./form_day_scenes { days_ago }
 import ./main { play }
-import ./outbox_scenes { counts_in_log, log_on, notices, on_the_phone, unsent }
 import ./people { invited }
-import ./shared_phone_scenes { end_session, sign_in_as }
+import ./phone {
+  counts_in_log, days_ago, end_session, enter_rhinos, in_the_field, log_on, notices, on_the_phone,
+  reopened_after, sign_in_as, unsent,
+}
 import ./sightings { Entry, at }
 import ./species
 import ./world { World, roomy_world }
@@ -32,21 +32,6 @@ fn new_form(day: Str = "2027-03-01", time: Str = "11:00") -> List<Text> {
 
 fn open_form(world: World) -> BrowserTab { world.ranger.open_tab("/log/new", browser: "phone") }
 
-// Leaves the day and the time alone.
-fn enter_rhinos(tab: BrowserTab) {
-  tab.type("Species", "Black rhino")
-  tab.type("How many", "2")
-  tab.type("Water hole", "Salvadora")
-  tab.type("Story for visitors", "A cow and her calf.")
-  tab.type("Field notes", "Ear notch 17.")
-}
-
-fn reopened_after(tab: BrowserTab, time: Duration) -> BrowserTab {
-  tab.close()
-  move_clock(time)
-  open_tab("/log/new", browser: "phone")
-}
-
 fn go_to_the_log_and_back(tab: BrowserTab) {
   for link in ["Log", "Log a sighting"] {
     wait(1s)
@@ -60,7 +45,7 @@ test "a half-typed sighting comes back as it was left, with a signal or without"
     var tab = open_form(roomy_world())
     if each(false, true) { tab.set_network(:offline) }
     match each("first", "second", "only chosen") {
-      "first" => enter_rhinos(tab)
+      "first" => enter_rhinos(tab, "Salvadora")
       "second" => {
         tab.type("Species", "Elephant")
         tab.type("Water hole", "Goas")
@@ -82,7 +67,7 @@ test "a half-typed sighting comes back as it was left, with a signal or without"
     go_to_the_log_and_back(tab)
     expect fields(tab) == left
     for time in [20h, 25h, 240h] {
-      tab = reopened_after(tab, time)
+      tab = reopened_after(tab, time, "/log/new")
       expect fields(tab) == left
     }
   })
@@ -92,8 +77,8 @@ test "one that comes back the next morning says so, and is logged for its own da
   play(() => {
     world = roomy_world()
     var tab = open_form(world)
-    enter_rhinos(tab)
-    tab = reopened_after(tab, 20h)
+    enter_rhinos(tab, "Salvadora")
+    tab = reopened_after(tab, 20h, "/log/new")
     expect days_ago(tab) == ["This day was 1 day ago."]
     tab.click("Log it")
     expect world.queue().map(it => it.entry)
@@ -104,7 +89,7 @@ test "one that comes back the next morning says so, and is logged for its own da
 test "the next form is a new one after Log it, Cancel or Sign out" {
   play(() => {
     tab = open_form(roomy_world())
-    enter_rhinos(tab)
+    enter_rhinos(tab, "Salvadora")
     if each(false, true) { go_to_the_log_and_back(tab) }
     button = each("Log it", "Cancel", "Sign out")
     wait(1s)
@@ -118,7 +103,7 @@ test "the next form is a new one after Log it, Cancel or Sign out" {
 
     go_to_the_log_and_back(tab)
     expect fields(tab) == new_form() and notices(tab).is_empty()
-    expect fields(reopened_after(tab, 1h)) == new_form(time: "12:00")
+    expect fields(reopened_after(tab, 1h, "/log/new")) == new_form(time: "12:00")
   })
 }
 
@@ -128,10 +113,10 @@ test "if a session ends in another way, the form waits for its own ranger" {
     world = roomy_world()
     _ = invited("Tuli")
     var tab = open_form(world)
-    enter_rhinos(tab)
+    enter_rhinos(tab, "Salvadora")
     left = fields(tab)
     end_session(world)
-    if each(false, true) { tab = reopened_after(tab, 0s) } else { wait(15s) }
+    if each(false, true) { tab = reopened_after(tab, 0s, "/log/new") } else { wait(15s) }
     expect tab.is_visible("Password") and not tab.screen().contains("Ear notch")
 
     sign_in_as(tab, "Tuli")
@@ -149,7 +134,7 @@ test "if a session ends in another way, the form waits for its own ranger" {
 test "a tab that's left open shows it to no account that takes its ranger's place" {
   play(() => {
     tab = open_form(roomy_world())
-    enter_rhinos(tab)
+    enter_rhinos(tab, "Salvadora")
     other = invited("Tuli").0.open_tab("/log/new", browser: "phone")
     wait(1m)
     expect fields(other) == new_form(time: "11:01") and not tab.screen().contains("Ear notch")
@@ -160,13 +145,13 @@ test "a sign-out that's called off leaves it" {
   play(() => {
     tab = open_form(roomy_world())
     tab.set_network(:offline)
-    enter_rhinos(tab)
+    enter_rhinos(tab, "Salvadora")
     tab.click("Log and add another")
-    enter_rhinos(tab)
+    enter_rhinos(tab, "Salvadora")
     left = fields(tab)
     tab.click("Sign out")
     tab.click(css("dialog button", text: "Cancel"))
-    expect fields(reopened_after(tab, 2h)) == left
+    expect fields(reopened_after(tab, 2h, "/log/new")) == left
   })
 }
 
@@ -175,7 +160,7 @@ test "of two tabs, the one that was typed in last is kept, whatever the other do
     world = roomy_world()
     (first, last) = (open_form(world), open_tab("/log/new", browser: "phone"))
     button = each("Cancel", "Log it", "Log and add another")
-    if button != "Cancel" { enter_rhinos(first) }
+    if button != "Cancel" { enter_rhinos(first, "Salvadora") }
     last.type("Species", "Elephant")
     wait(2m)
     first.click(button)
@@ -183,14 +168,14 @@ test "of two tabs, the one that was typed in last is kept, whatever the other do
     first.close()
 
     left = ["{world.elephant_id}"] + new_form()[1..]
-    expect fields(last) == left and fields(reopened_after(last, 1h)) == left
+    expect fields(last) == left and fields(reopened_after(last, 1h, "/log/new")) == left
   })
 }
 
 test "one that another tab logs goes from this one too, with no word of its being lost" {
   play(() => {
     tab = open_form(roomy_world())
-    enter_rhinos(tab)
+    enter_rhinos(tab, "Salvadora")
     is_away = each(false, true)
     if is_away { tab.click("Log") }
     open_tab("/log/new", browser: "phone").click("Log it")
@@ -202,11 +187,11 @@ test "one that another tab logs goes from this one too, with no word of its bein
 test "one that a crash took is shown when the browser puts it back" {
   play(() => {
     var tab = open_form(roomy_world())
-    enter_rhinos(tab)
+    enter_rhinos(tab, "Salvadora")
     (left, key) = (fields(tab), "half-typed sighting")
     stored = tab.stored(:unsent, key)
     tab.store(:unsent, key, none, is_heard: false)
-    tab = reopened_after(tab, 1h)
+    tab = reopened_after(tab, 1h, "/log/new")
     expect fields(tab) == new_form(time: "12:00")
     tab.store(:unsent, key, stored)
     expect fields(tab) == left
@@ -219,12 +204,12 @@ test "a phone that can't store it says so, and has it for as long as the page is
     warning = "The phone's storage is full or turned off, so closing this page would lose what you've typed."
     tab.type("Species", "Elephant")
     tab.set_storage_full(true)
-    enter_rhinos(tab)
+    enter_rhinos(tab, "Salvadora")
     left = fields(tab)
     go_to_the_log_and_back(tab)
     expect fields(tab) == left and tab.is_visible(warning)
     tab.click("Cancel")
-    expect fields(reopened_after(tab, 0s)) == new_form()
+    expect fields(reopened_after(tab, 0s, "/log/new")) == new_form()
   })
 }
 
@@ -232,7 +217,7 @@ test "one whose water hole has closed or gone meanwhile still comes back" {
   play(() => {
     world = roomy_world()
     var tab = open_form(world)
-    enter_rhinos(tab)
+    enter_rhinos(tab, "Salvadora")
     var left = fields(tab)
     if each(false, true) {
       world.close(["Salvadora"])
@@ -241,7 +226,7 @@ test "one whose water hole has closed or gone meanwhile still comes back" {
       left[2] = ""
     }
 
-    tab = reopened_after(tab, 48h)
+    tab = reopened_after(tab, 48h, "/log/new")
     expect fields(tab) == left
     tab.type("Water hole", "Goas")
     tab.click("Log it")
@@ -254,7 +239,7 @@ test "one whose species has been deleted comes back without it, and isn't logged
   play(() => {
     world = roomy_world()
     var tab = open_form(world)
-    enter_rhinos(tab)
+    enter_rhinos(tab, "Salvadora")
     left = fields(tab)
     tab.close()
     world.warden.send(Server.species.delete(world.rhino_id))
@@ -281,7 +266,7 @@ test "one that's dated tomorrow is refused today, and is logged so when it comes
     tab.click("Log it")
     expect tab.is_visible("That's still in the future, by Namibian time.")
 
-    tab = reopened_after(tab, 25h)
+    tab = reopened_after(tab, 25h, "/log/new")
     expect tab.value("Day") == "2027-03-02" and tab.value("Time in Namibia") == "11:00"
     expect days_ago(tab).is_empty()
     tab.click("Log it")
@@ -297,7 +282,7 @@ test "correcting another sighting, unsent or arrived, neither shows it nor chang
     log_on(tab, "Elephant", 4, "Goas")
     wait(1s)
     tab.click("Log a sighting")
-    enter_rhinos(tab)
+    enter_rhinos(tab, "Salvadora")
     left = fields(tab)
     expect left[2..5] == ["{world.id_of("Salvadora")}", "2027-03-01", "11:00"]
 
@@ -347,22 +332,22 @@ test "whatever is entered comes back after any absence, until it's logged or can
   steps: Steps,
 ) {
   set_time_limit(5m)
-  follow([Step.enter(first)] + steps + [Step.leave(:closed_overnight)])
+  expect_typing_to_come_back([Step.enter(first)] + steps + [Step.leave(:closed_overnight)])
 }
 
 test "that's so for each entry" {
   set_time_limit(2m)
   numbers = List.filled_by(entries.size, i => EntryNumber.of(i) else never)
-  follow(numbers.flat_map(number => [Step.enter(number), :leave(:reload)]))
+  expect_typing_to_come_back(numbers.flat_map(number => [Step.enter(number), :leave(:reload)]))
 }
 
 test "and for each absence, before and after each ending" {
   set_time_limit(2m)
   (ending, absence) = (Step.end(each(Ending.all)), Step.leave(each(Absence.all)))
-  follow([:enter(13), absence, ending, absence, :enter(0), absence])
+  expect_typing_to_come_back([:enter(13), absence, ending, absence, :enter(0), absence])
 }
 
-fn follow(steps: [Step]) {
+fn expect_typing_to_come_back(steps: [Step]) {
   play(() => {
     var tab = open_form(roomy_world())
     var left: List<Text>? = none
@@ -403,8 +388,8 @@ fn back_from(tab: BrowserTab, absence: Absence) -> BrowserTab {
       tab.click("Log")
       tab.back()
     }
-    :closed_overnight => return reopened_after(tab, 20h)
-    :closed_for_days => return reopened_after(tab, 72h)
+    :closed_overnight => return reopened_after(tab, 20h, "/log/new")
+    :closed_for_days => return reopened_after(tab, 72h, "/log/new")
   }
 
   tab
@@ -416,7 +401,7 @@ fn end(tab: BrowserTab, ending: Ending) {
   if ending is :cancel {
     tab.click("Cancel")
   } else {
-    enter_rhinos(tab)
+    enter_rhinos(tab, "Salvadora")
     tab.type("Day", "2027-03-01")
     tab.type("Time in Namibia", "06:15")
     tab.click(if ending is :log_it { "Log it" } else { "Log and add another" })

@@ -1,11 +1,10 @@
 // How a warden moves a water hole, through the page.
 import test_tabs { BrowserTab, css, open_tab }
 import server/scenarios { wait }
-import ./field_scenes { in_the_field }
 import ./main { play }
 import ./moves { holes_in }
-import ./outbox_scenes { log_on, unsent }
 import ./people { invited }
+import ./phone { in_the_field, log_on, unsent }
 import ./places
 import ./world { World, roomy_world }
 

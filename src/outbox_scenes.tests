@@ -1,54 +1,15 @@
 // How what's logged on a phone reaches the log.
 import calls { Seen }
-import test_tabs { BrowserTab, css, open_tab }
-import extra/data_table { Query }
+import test_tabs { css, open_tab }
 import server/scenarios { kill, start, wait }
-import ./field_scenes { in_the_field }
 import ./log
 import ./main { play }
+import ./phone { counts_in_log, in_the_field, log_on, on_the_phone, reopened_after, unsent }
 import ./sightings { Entry, at }
 import ./visitors { public_places }
-import ./world { World, roomy_world }
+import ./world { roomy_world }
 
 with scenarios, test_tabs
-
-// Starts and ends on the log's screen.
-pub fn log_on(tab: BrowserTab, species: Str, animals: Int, hole: Str, seen_on: Str = "2027-03-01") {
-  wait(1s)
-  tab.click("Log a sighting")
-  tab.type("Day", seen_on)
-  tab.type("Time in Namibia", "06:15")
-  tab.type("Species", species)
-  tab.type("How many", "{animals}")
-  tab.type("Water hole", hole)
-  tab.click("Log it")
-  expect tab.address() == "/log"
-}
-
-pub fn unsent(tab: BrowserTab) -> List<Text> { tab.texts(css(".unsent li b")) }
-
-// Stet's own messages, as when it says that typing or a change was lost.
-pub fn notices(tab: BrowserTab) -> List<Text> { tab.texts(css("#notices > *")) }
-
-// All that the app has stored for whoever is signed in. A test can't see the typing that's kept.
-pub fn on_the_phone(tab: BrowserTab) -> Text {
-  var texts = ""
-  for area in [test_tabs.TabStorageArea.unsent, :local, :session, :device, :tab] {
-    for key in tab.stored_keys(area) { texts.add(tab.stored(area, key) else "") }
-  }
-
-  texts
-}
-
-pub fn counts_in_log(world: World) -> List<Int> {
-  world.warden.send(Server.log.lines(Query { sort: "animals" })).rows.map(it => it.animals)
-}
-
-pub fn close_for(tab: BrowserTab, time: Duration) -> BrowserTab {
-  tab.close()
-  wait(time)
-  open_tab("/log", browser: "phone")
-}
 
 test "a patrol that's logged with no signal arrives by itself, in order and as typed" {
   play(() => {
@@ -75,7 +36,7 @@ test "a patrol that's logged with no signal arrives by itself, in order and as t
     tab.press("enter")
     expect tab.address() == "/log"
 
-    tab = close_for(tab, 1m)
+    tab = reopened_after(tab, 1m, "/log")
     expect tab.texts(css(".unsent h2")) == ["Not sent yet 3"]
     expect unsent(tab) == ["Black rhino × 2", "Elephant × 7", "Elephant × 3"]
     expect world.queue().is_empty() and on_the_phone(tab).contains("Ear notch")
@@ -200,7 +161,7 @@ test "those past a ranger's limit stay with the reason, until Send now" {
     wait(5s)
     for id in ids[..2] { world.release(id, "Goas") }
 
-    tab = close_for(tab, 1m)
+    tab = reopened_after(tab, 1m, "/log")
     wait(15s)
     reason = "Refused: You have 1,000 unreleased sightings. Ask a warden to review them."
     expect unsent(tab) == ["Elephant × 3", "Elephant × 4"]
@@ -242,7 +203,7 @@ test "rhinos that arrive after the rains hide in the drought, and the older has 
     var tab = in_the_field(world, "/log")
     world.close(["Koinachas", "Twee Palms"])
     log_on(tab, "Black rhino", 1, "Chudop")
-    tab = close_for(tab, 24h)
+    tab = reopened_after(tab, 24h, "/log")
     log_on(tab, "Black rhino", 2, "Chudop", seen_on: "2027-03-02")
     tab.close()
     wait(72h)

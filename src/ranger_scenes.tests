@@ -1,23 +1,16 @@
 // What a ranger does, through the page.
 import calls { Seen }
-import test_tabs { BrowserTab, css, open_blank_tab }
+import test_tabs { css, open_blank_tab }
 import server/scenarios { wait }
 import ./log { log_one_of_each }
 import ./main { play }
 import ./people { invited }
+import ./phone { enter_rhinos }
 import ./world { roomy_world, small_world }
 import ./releases
 import ./places
 
 with scenarios, test_tabs
-
-fn fill_in_rhino(tab: BrowserTab) {
-  tab.type("Species", "Black rhino")
-  tab.type("Water hole", "Chudop")
-  tab.type("How many", "2")
-  tab.type("Story for visitors", "A cow and her calf.")
-  tab.type("Field notes", "Ear notch 17.")
-}
 
 test "a ranger abroad logs a sighting in Namibian time, and sees what visitors will" {
   play(() => {
@@ -30,7 +23,7 @@ test "a ranger abroad logs a sighting in Namibian time, and sees what visitors w
     tab.click("Log a sighting")
     expect tab.value("Day") == "2027-03-01" and tab.value("Time in Namibia").starts_with("11:0")
 
-    fill_in_rhino(tab)
+    enter_rhinos(tab, "Chudop")
     expect tab.texts(css(".preview .location")) == ["East region, among 4 water holes"]
     expect tab.is_visible("Once released, it's public from Mar 16, 2027.")
     tab.type("Time in Namibia", "06:15")
@@ -47,7 +40,7 @@ test "a ranger is shown the location that a late sighting will be given" {
     world.reopen(["Koinachas"])
     wait(24h)
     tab = world.ranger.open_tab("/log/new")
-    fill_in_rhino(tab)
+    enter_rhinos(tab, "Chudop")
     expect tab.texts(css(".preview .location")) == ["Namutoni area, among 3 water holes"]
     tab.type("Day", "2027-03-01")
     expect tab.texts(css(".preview .location")) == ["East region, among 7 water holes"]
@@ -111,7 +104,7 @@ test "a closed water hole is offered up to the day it closed, and to a sighting 
 test "a day that hasn't come is explained, and what was typed stays" {
   play(() => {
     tab = small_world().ranger.open_tab("/log/new")
-    fill_in_rhino(tab)
+    enter_rhinos(tab, "Chudop")
     tab.type("Day", "2027-03-02")
     tab.click("Log it")
     expect tab.is_visible("That's still in the future, by Namibian time.")
@@ -123,7 +116,7 @@ test "a sighting is logged once, whatever the network does" {
   play(() => {
     world = small_world()
     tab = world.ranger.open_tab("/log/new")
-    fill_in_rhino(tab)
+    enter_rhinos(tab, "Chudop")
     tab.set_network(each(:lost_request(1), :lost_reply(1), :repeat(5s)))
     tab.click("Log it")
     wait(45s)

@@ -1,26 +1,18 @@
 // Whose unsent sightings are shown and sent, on a phone that several people use.
 import test_server
-import test_tabs { BrowserTab, css, open_tab }
+import test_tabs { BrowserTab, open_tab }
 import server/scenarios { checkpoint, wait }
-import ./account { mailed_code, sign_in_by_form, signed_in }
-import ./field_scenes { in_the_field }
+import ./account { mailed_code, signed_in }
 import ./main { play }
-import ./outbox_scenes { close_for, counts_in_log, log_on, on_the_phone, unsent }
 import ./people { invited }
-import ./world { World, roomy_world }
+import ./phone {
+  counts_in_log, end_session, in_the_field, log_on, on_the_phone, reopened_after, sign_in_as,
+  unsent,
+}
+import ./world { roomy_world }
 import ./species
 
 with scenarios, test_tabs
-
-pub fn end_session(world: World) {
-  expect world.ranger.post("/_calls/sign_out", "").status() == 204
-}
-
-pub fn sign_in_as(tab: BrowserTab, name: Str) {
-  if not tab.is_visible("Password") { tab.visit("/sign-in") }
-  sign_in_by_form(tab, name, "a-password")
-  wait(15s)
-}
 
 fn shows_nothing_unsent(tab: BrowserTab) -> Bool {
   not tab.screen().contains("Not sent yet") and not tab.screen().contains("Elephant × ")
@@ -40,10 +32,10 @@ test "when a session ends, what's unsent waits for its own ranger" {
       "ended" => end_session(world)
       "ended while closed" => {
         end_session(world)
-        tab = close_for(tab, 1h)
+        tab = reopened_after(tab, 1h, "/log")
       }
       else => {
-        tab = close_for(tab, 24h * 31)
+        tab = reopened_after(tab, 24h * 31, "/log")
         world.warden = signed_in("warden")
       }
     }

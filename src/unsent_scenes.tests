@@ -1,9 +1,10 @@
 // How a ranger corrects or discards what's still on their phone.
-import test_tabs { BrowserTab, css, open_tab }
+import test_tabs { css, open_tab }
 import server/scenarios { wait }
-import ./field_scenes { in_the_field }
 import ./main { play }
-import ./outbox_scenes { close_for, counts_in_log, log_on, on_the_phone, unsent }
+import ./phone {
+  correct, counts_in_log, discard, in_the_field, log_on, on_the_phone, reopened_after, unsent,
+}
 import ./world { roomy_world }
 import ./species
 
@@ -13,18 +14,6 @@ const not_corrected =
   "A sighting that you corrected had already arrived, so your change wasn't made."
 
 const not_discarded = "A sighting that you discarded had already arrived, so it wasn't removed."
-
-fn correct(tab: BrowserTab, title: Str, field: Str, typed: Str) {
-  wait(1s)
-  tab.click("Correct {title}")
-  tab.type(field, typed)
-  tab.click("Save")
-}
-
-fn discard(tab: BrowserTab, title: Str) {
-  wait(1s)
-  for button in ["Discard {title}", "Discard it"] { tab.click(button) }
-}
 
 test "only the corrected sighting arrives, and not the discarded one" {
   play(() => {
@@ -61,10 +50,10 @@ test "a ranger is told that a change wasn't made, if the sighting had in fact ar
       discard(tab, "Elephant × 4")
     }
 
-    if each(false, true) { tab = close_for(tab, 1h) }
+    if each(false, true) { tab = reopened_after(tab, 1h, "/log") }
     tab.set_network(:ok)
     wait(45s)
-    tab = close_for(tab, 1m)
+    tab = reopened_after(tab, 1m, "/log")
     expect counts_in_log(world) == [4] and unsent(tab).is_empty() and tab.is_visible(message)
     expect tab.stored_keys(:unsent).all(key => tab.stored(:unsent, key)?.contains("Goas") == false)
 
@@ -103,7 +92,7 @@ test "a try that's still on its way can't bring a discarded sighting, or an olde
     tab.set_network(:late_request(2m))
     log_on(tab, "Elephant", 4, "Goas")
     tab.set_network(:offline)
-    tab = close_for(tab, 1s)
+    tab = reopened_after(tab, 1s, "/log")
     is_correcting = each(false, true)
     if is_correcting {
       correct(tab, "Elephant × 4", "How many", "5")
