@@ -4,7 +4,6 @@ import server/scenarios { becomes_true, wait }
 import ../share/wildlife { Species }
 import ./main { play }
 import ./people { invited }
-import ./places
 import ./sightings { Entry }
 import ./species
 import ./visitors { public_places }
@@ -213,18 +212,11 @@ test "a location that narrows as the warden reads isn't published by their next 
 type Meddling = add_hole | close_holes | reopen_hole | delete_area | lower_minimum | raise_minimum
 
 fn meddle(world: World, meddling: Meddling) {
-  warden = copy world.warden
   match meddling {
-    :add_hole => _ = warden.send(Server.places.add(world.id_of("Andoni"), "Aroe"))
-    :close_holes => {
-      for name in ["Koinachas", "Kalkheuwel", "Tsumcor"] {
-        warden.send(Server.places.set_closed(world.id_of(name), true))
-      }
-    }
-    :reopen_hole => warden.send(Server.places.set_closed(world.id_of("Jakkalswater"), false))
-    :delete_area => {
-      for name in ["Tsumcor", "Andoni"] { warden.send(Server.places.delete(world.id_of(name))) }
-    }
+    :add_hole => world.list("Aroe", "Andoni")
+    :close_holes => world.close(["Koinachas", "Kalkheuwel", "Tsumcor"])
+    :reopen_hole => world.reopen(["Jakkalswater"])
+    :delete_area => for place in ["Tsumcor", "Andoni"] { world.delete(place) }
     :lower_minimum => world.set_rhino_minimum(1)
     :raise_minimum => world.set_rhino_minimum(5)
   }
@@ -236,7 +228,7 @@ test "whatever another warden changes, a press publishes the location that was r
   play(() => {
     world = small_world()
     world.set_rhino_minimum(2)
-    world.warden.send(Server.places.set_closed(world.id_of("Jakkalswater"), true))
+    world.close(["Jakkalswater"])
     _ = world.log(world.old_rhino_at(hole))
     tab = world.warden.open_tab("/review")
     first_read = chosen_place(world, tab)

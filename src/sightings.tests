@@ -4,7 +4,8 @@ import ../share/park { park_of, with_closed }
 import ./log
 import ./main { play }
 import ./people { invited }
-import ./world { small_world }
+import ./releases { Pending }
+import ./world { roomy_world, small_world }
 import ./places
 
 with scenarios
@@ -73,6 +74,7 @@ test "a sighting needs a listed species, a listed water hole and a time that has
 
     for (mistake, message) in mistakes {
       expect world.log(mistake) fails e and e.message == message
+      expect world.ranger.send(Server.sightings.add(mistake)) fails e and e.message == message
     }
 
     _ = world.log(Entry { ..good, time: at(11, 10) })
@@ -118,6 +120,23 @@ test "a correction can't put a sighting at a water hole after it closed" {
 
 test "a water hole that an earlier version closed takes no sighting" (seen_on: Date) {
   expect accepting.check_was_open(with_closed(park_of([[2]]), [111]), Map(), 111, seen_on) fails _
+}
+
+test "an earlier page's sighting is fixed, refused and released just as a phone's is" {
+  play(() => {
+    world = roomy_world()
+    world.close(["Koinachas"])
+    entry = world.rhino_at("Chudop")
+    ids = [world.ranger.send(Server.sightings.add(entry)), world.log(entry)]
+    queue = world.queue()
+    expect queue[0] == Pending { ..queue[1], id: ids[0] } and world.offered(ids[0]) == "East"
+    world.release(ids[0], "East")
+
+    world.close(["Chudop"])
+    wait(24h)
+    too_late = Server.sightings.add(Entry { ..entry, day: day("2027-03-02") })
+    expect world.ranger.send(too_late) fails e and e.message == chudop_is_closed
+  })
 }
 
 test "a sighting is logged once, even if it's sent again after the server is killed" {

@@ -3,11 +3,13 @@
 //     West   Dolomite: Klippan, Rateldraf, Duineveld     Otjovasandu: Renostervlei, Jakkalswater
 //     East   Namutoni: Chudop, Koinachas, Kalkheuwel     Andoni: Tsumcor
 import calls { Edit, Seen }
+import uuid
 import server/scenarios { TestClient }
 import ../share/calendar { day }
 import ../share/park { Park, Place, PlaceName }
 import ../share/wildlife { Minimum, Species }
 import ./account { signed_in }
+import ./deliveries
 import ./log
 import ./people { invited }
 import ./places
@@ -15,7 +17,13 @@ import ./releases { Pending }
 import ./sightings { Entry, at }
 import ./species { elephant, rhino }
 
-pub data World { warden: TestClient, ranger: TestClient, rhino_id: Int, elephant_id: Int }
+pub data World {
+  warden: TestClient,
+  ranger: TestClient,
+  ranger_id: Text,
+  rhino_id: Int,
+  elephant_id: Int,
+}
 
 // A rhino is delayed 14 days and hides among 3 water holes. An elephant isn't protected.
 pub fn small_world() -> World {
@@ -41,7 +49,8 @@ pub fn roomy_world() -> World {
 fn with_animals(warden: TestClient) -> World {
   rhino_id = warden.send(Server.species.add(rhino))
   elephant_id = warden.send(Server.species.add(elephant))
-  World { warden, ranger: invited("Ndapewa").0, rhino_id, elephant_id }
+  (ranger, ranger_id) = invited("Ndapewa")
+  World { warden, ranger, ranger_id, rhino_id, elephant_id }
 }
 
 pub fn World.park(self) -> Park { @warden.send(Server.places.map()) }
@@ -101,7 +110,13 @@ pub fn World.elephant_at(self, hole: Str) -> Entry {
   Entry { ..@rhino_at(hole), species_id: @elephant_id, animals: 1, story: "", notes: "" }
 }
 
-pub fn World.log(self, entry: Entry) -> Text { @ranger.send(Server.sightings.add(entry)) }
+// Sends a sighting as the ranger's phone does, and returns its id.
+pub fn World.log(self, entry: Entry) -> Text {
+  key = uuid.v4(Random.bytes(16))
+  receipt = @ranger.send(Server.deliveries.deliver(key, 0, entry, ranger_id: @ranger_id))
+  :arrived(id, _) = receipt else panic("a new key hasn't been discarded")
+  id
+}
 
 pub fn World.correct(self, id: Text, change: fn(Entry) -> Entry) {
   saved = copy @ranger.send(Server.log.detail(id)).sighting
