@@ -1,6 +1,6 @@
-// A rhino is seen at each of the small park's water holes, and a warden then does whatever is
-// drawn. After each step, a poacher who knows all of that reads the real server's reports. The
-// number of animals in each says where it's really from.
+// This poacher rules out the water holes that are closed today, and reads the real server's reports
+// again after each thing that a warden does. For one who knows which were dry on a report's own
+// day, see poacher_with_diary.tests.
 import server/scenarios { anonymous, kill, start }
 import ../share/blur { blur }
 import ../share/park { Park, Place, with_closed }
