@@ -4,13 +4,13 @@
 import calls { Seen }
 import time { Date }
 import server/scenarios { wait }
-import ../share/blur { blur }
 import ../share/calendar { day }
-import ../share/park { Park, Place, PlaceName, with_closed }
+import ../share/park { Place, PlaceName }
 import ./main { play }
+import ./offer_model { Rhino, fixed_on_arrival, follow_moves }
 import ./releases
 import ./sightings { Entry }
-import ./world { World, fixed_after_move, roomy_world }
+import ./world { World, roomy_world }
 
 with scenarios
 
@@ -86,61 +86,66 @@ fn watch(
     for step in before_logging { take_step(world, step, edit diary) }
 
     seen_on = diary.today.plus_days(-days_ago) else never
-    map = world.park()
-    var rhinos = map.sites.filter(site => site.is_open_hole()).map(site => Rhino {
-      id: world.log(Entry { ..world.rhino_at(site.name), day: seen_on }),
-      hole_id: site.place.id(),
-      fixed: diary.fixed_on_arrival(map, site.place, seen_on),
-    })
-
+    var rhinos = log_at_every_open_hole(world, diary, seen_on)
     (logged, at_first) = (rhinos.size, copy diary)
-    for step in before_release {
-      was = world.park()
-      take_step(world, step, edit diary)
-      latest = world.park()
-      rhinos.retain(it => latest.site(it.hole_id) is not none)
-      for site in was.sites {
-        to = latest.place(site.place.id()) else continue
-        if to != site.place {
-          for edit rhino in rhinos { rhino.fixed = fixed_after_move(rhino.fixed, site.place, to) }
-        }
-      }
-    }
+    keep_waiting(world, before_release, edit rhinos, edit diary)
+    reported = rhinos.map(it => release_as_offered(world, it))
 
-    var reported = List<Place>()
-    for rhino in rhinos {
-      seen = world.seen(rhino.id)
-      world.warden.send(Server.releases.release(seen, seen.value.narrowest.id(), ""))
-      reported.push(seen.value.narrowest)
-    }
+    // They're hidden by what the poacher knew when they were logged, and by what they know now.
+    expect_hidden_from(at_first, rhinos, reported, seen_on, deleted: logged - rhinos.size)
+    expect_hidden_from(diary, rhinos, reported, seen_on)
 
-    // That's so by what the poacher knew when they were logged, and by what they know now.
-    for (known, deleted) in [(at_first, logged - rhinos.size), (copy diary, 0)] {
-      for place in reported {
-        var suspects = deleted
-        for i, rhino in rhinos {
-          suspects += Int(reported[i] == place and not known.dry.has((rhino.hole_id, seen_on)))
-        }
-
-        expect suspects >= known.minimum or known.minimum == 1 or place is :park
-      }
-    }
-
-    // Each is the wider of what its fixed location gives and what a new arrival would, and no more.
-    now = world.park()
-    for i, rhino in rhinos {
-      afresh = diary.fixed_on_arrival(now, now.place(rhino.hole_id) else never, seen_on)
-      offers = [rhino.fixed, afresh].map(it => blur(now, it, diary.minimum) else never)
-      expect reported[i] == offers.min_by(it => it.outward().size)
-    }
+    (map, dry) = (world.park(), diary.dry_since(seen_on))
+    expect reported == rhinos.map(it => it.offer(map, dry, diary.minimum))
   })
 }
 
-data Rhino { id: Text, hole_id: Int, fixed: Place }
+fn Diary.dry_since(self, first: Date) -> List<Int> {
+  @dry.filter(it => it.1 >= first).map(it => it.0)
+}
 
-fn Diary.fixed_on_arrival(self, map: Park, hole: Place, seen_on: Date) -> Place {
-  dry_since = @dry.filter(it => it.1 >= seen_on).map(it => it.0)
-  if @minimum == 1 { hole } else { blur(with_closed(map, dry_since), hole, @minimum) else :park }
+fn log_at_every_open_hole(world: World, diary: Diary, seen_on: Date) -> List<Rhino> {
+  map = world.park()
+  map.sites.filter(site => site.is_open_hole()).map(site => Rhino {
+    id: world.log(Entry { ..world.rhino_at(site.name), day: seen_on }),
+    hole_id: site.place.id(),
+    fixed: fixed_on_arrival(map, diary.dry_since(seen_on), site.place, diary.minimum),
+  })
+}
+
+// A rhino whose water hole is deleted goes with it.
+fn keep_waiting(world: World, steps: [Step], edit rhinos: List<Rhino>, edit diary: Diary) {
+  for step in steps {
+    was = world.park()
+    take_step(world, step, edit diary)
+    latest = world.park()
+    rhinos.retain(it => latest.site(it.hole_id) is not none)
+    follow_moves(edit rhinos, was, latest)
+  }
+}
+
+fn release_as_offered(world: World, rhino: Rhino) -> Place {
+  seen = world.seen(rhino.id)
+  world.warden.send(Server.releases.release(seen, seen.value.narrowest.id(), ""))
+  seen.value.narrowest
+}
+
+// `reported` has each rhino's location. Any of the `deleted` water holes might have given it too.
+fn expect_hidden_from(
+  known: Diary,
+  rhinos: [Rhino],
+  reported: [Place],
+  seen_on: Date,
+  deleted: Int = 0,
+) {
+  for place in reported {
+    var suspects = deleted
+    for i, rhino in rhinos {
+      suspects += Int(reported[i] == place and not known.dry.has((rhino.hole_id, seen_on)))
+    }
+
+    expect suspects >= known.minimum or known.minimum == 1 or place is :park
+  }
 }
 
 // A step that would leave the park too small, or is for a water hole that has gone, is passed over.

@@ -2,15 +2,15 @@
 // again after each thing that a warden does. For one who knows which were dry on a report's own
 // day, see poacher_with_diary.tests.
 import server/scenarios { anonymous, kill, start }
-import ../share/blur { blur }
-import ../share/park { Park, Place, with_closed }
+import ../share/park { Park, Place, Site }
 import ./main { play }
+import ./offer_model { Rhino, fixed_on_arrival, follow_moves }
 import ./places
 import ./releases
 import ./search { Search }
 import ./sightings { Entry }
 import ./visitors
-import ./world { World, fixed_after_move, small_world }
+import ./world { World, small_world }
 
 with scenarios
 
@@ -70,7 +70,7 @@ test "and when one that was closed before a common animal was logged is moved, o
   watch(1, [:move(each(0, 1), each(1, 2)), :set_minimum(2)], [], drought: [0])
 }
 
-// The water holes in `drought` are closed before anything is logged.
+// A rhino is seen at each of the small park's water holes, once those in `drought` have closed.
 fn watch(
   logged_with: SmallMinimum,
   before_release: [Step],
@@ -79,62 +79,82 @@ fn watch(
 ) {
   play(() => {
     world = small_world()
-    world.set_rhino_minimum(logged_with)
-    holes = world.park().sites.filter(site => site.is_hole())
+    var minimum: SmallMinimum = logged_with
+    world.set_rhino_minimum(minimum)
+    holes = holes_of(world.park())
     world.close(drought.map(at => holes[at].name[..]))
-    first_map = world.park()
-    var ids = List<Text>(), minimum: SmallMinimum = logged_with
-    for at, site in holes {
-      ids.push(world.log(Entry { ..world.old_rhino_at(site.name), animals: at + 1 }))
-    }
 
-    var fixed = holes.map(site => {
-      if logged_with == 1 { return site.place }
-      blur(first_map, site.place, logged_with) else panic("no minimum is too large")
-    })
-
-    var dried_up = drought.map(at => holes[at].place.id())
-    for step in before_release {
-      was = world.park()
-      take_step(world, step, edit minimum, is_released: false)
-      for i, site in world.park().sites {
-        if site.is_closed { dried_up.push(site.place.id()) }
-        from = was.sites[i].place
-        if from != site.place {
-          fixed = fixed.map(it => fixed_after_move(it, from, site.place))
-        }
-      }
-    }
-
-    park = world.park()
-    for at, id in ids {
-      hole = park.place(holes[at].place.id()) else never
-      afresh = if minimum == 1 {
-        hole
-      } else {
-        blur(with_closed(park, dried_up), hole, minimum) else :park
-      }
-
-      offers = [fixed[at], afresh].map(it => blur(park, it, minimum) else never)
-      narrowest = offers.min_by(it => it.outward().size) else never
-      expect world.seen(id).value.narrowest == narrowest
-      world.warden.send(Server.releases.release(world.seen(id), narrowest.id(), ""))
-    }
-
-    var earlier = checked_places(park, minimum)
-    for step in after_release {
-      take_step(world, step, edit minimum)
-      latest = checked_places(world.park(), minimum)
-      for at, place in earlier { expect place.outward().has(latest[at]) }
-      earlier = latest
-    }
+    var rhinos = log_at_every_hole(world, minimum)
+    dried_up = keep_waiting(world, before_release, edit rhinos, edit minimum)
+    release_as_modelled(world, rhinos, dried_up, minimum)
+    read_after_each(world, after_release, edit minimum)
   })
+}
+
+fn holes_of(park: Park) -> List<Site> { park.sites.filter(site => site.is_hole()) }
+
+fn closed_ids(park: Park) -> List<Int> {
+  park.sites.filter(site => site.is_closed).map(site => site.place.id())
+}
+
+// The number of animals in each sighting says where its report is really from.
+fn log_at_every_hole(world: World, minimum: SmallMinimum) -> List<Rhino> {
+  map = world.park()
+  var rhinos = List<Rhino>()
+  for at, site in holes_of(map) {
+    rhinos.push(Rhino {
+      id: world.log(Entry { ..world.old_rhino_at(site.name), animals: at + 1 }),
+      hole_id: site.place.id(),
+      fixed: fixed_on_arrival(map, closed_ids(map), site.place, minimum),
+    })
+  }
+
+  rhinos
+}
+
+// Returns the ids of the water holes that have been closed at any time.
+fn keep_waiting(
+  world: World,
+  steps: [Step],
+  edit rhinos: List<Rhino>,
+  edit minimum: SmallMinimum,
+) -> List<Int> {
+  var dried_up = closed_ids(world.park())
+  for step in steps {
+    was = world.park()
+    take_step(world, step, edit minimum, is_released: false)
+    latest = world.park()
+    dried_up += closed_ids(latest)
+    follow_moves(edit rhinos, was, latest)
+  }
+
+  dried_up
+}
+
+fn release_as_modelled(world: World, rhinos: [Rhino], dried_up: [Int], minimum: SmallMinimum) {
+  map = world.park()
+  for rhino in rhinos {
+    (seen, offer) = (world.seen(rhino.id), rhino.offer(map, dried_up, minimum))
+    expect seen.value.narrowest == offer
+    world.warden.send(Server.releases.release(seen, offer.id(), ""))
+  }
+}
+
+// Each report has to hide its rhino at every reading, and none may narrow between two.
+fn read_after_each(world: World, steps: [Step], edit minimum: SmallMinimum) {
+  var earlier = checked_places(world.park(), minimum)
+  for step in steps {
+    take_step(world, step, edit minimum)
+    latest = checked_places(world.park(), minimum)
+    for at, place in earlier { expect place.outward().has(latest[at]) }
+    earlier = latest
+  }
 }
 
 // A step has to be accepted, unless it would leave the park too small, or moves a water hole to its
 // own area or from under a report.
 fn take_step(world: World, step: Step, edit minimum: SmallMinimum, is_released: Bool = true) {
-  holes = world.park().sites.filter(site => site.is_hole())
+  holes = holes_of(world.park())
   open = holes.count(site => not site.is_closed)
   match step {
     :close(at) => {
@@ -162,7 +182,7 @@ fn take_step(world: World, step: Step, edit minimum: SmallMinimum, is_released: 
 
 // Returns where each water hole's rhino is published.
 fn checked_places(park: Park, minimum: Int) -> List<Place> {
-  holes = park.sites.filter(site => site.is_hole())
+  holes = holes_of(park)
   reports = anonymous().send(Server.visitors.browse(Search {})).reports.sorted_by(it => it.animals)
   expect reports.map(it => it.animals) == [1, 2, 3, 4, 5, 6, 7, 8, 9]
   for at, report in reports {

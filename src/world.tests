@@ -6,7 +6,7 @@ import calls { Edit, Seen }
 import uuid
 import server/scenarios { TestClient }
 import ../share/calendar { day }
-import ../share/park { Park, Place, PlaceName }
+import ../share/park { Park, PlaceName }
 import ../share/wildlife { Minimum, Species }
 import ./account { signed_in }
 import ./deliveries
@@ -153,18 +153,6 @@ pub fn World.offered(self, id: Text) -> Text {
 pub fn World.release(self, id: Str, place: Str) {
   seen = @seen(id)
   @warden.send(Server.releases.release(seen, @id_of(place), seen.value.entry.story))
-}
-
-// What NOTES.md says that a move makes of a fixed location, apart from the code that does it.
-pub fn fixed_after_move(fixed: Place, from: Place, to: Place) -> Place {
-  if fixed == from { return to }
-  shared = from.outward().first_where(it => to.outward().has(it)) else never
-  sides = [from, to].flat_map(hole => hole.outward().filter(it => it.parent() == shared))
-  if fixed.kind() != "water hole" and fixed.outward().any(it => sides.has(it)) {
-    shared
-  } else {
-    fixed
-  }
 }
 
 fn add_area(warden: TestClient, region_id: Int, name: PlaceName, holes: [PlaceName]) {
