@@ -117,7 +117,7 @@ pub proof fn an_offer_leaves_enough_water(
   spec history = earlier + [Event.blurring(latest)]
   prove every hole: Place {
     if hole is :hole(_, _, _) {
-      blur.published(history, hole)
+      blur.location_after(history, hole)
         == fix_location(park, reopenings, fixed_after(arrival, moves, hole), day, minimum)
     }
   } by {
@@ -130,9 +130,9 @@ pub proof fn an_offer_leaves_enough_water(
     latest,
     as_it_was(seen_at, reopenings, day),
   )
-  spec refixed = blur.published(history, seen_at.place)
+  spec refixed = blur.location_after(history, seen_at.place)
   prove park.sites.count(site => {
-    had_water(site, reopenings, day) and blur.published(history, site.place) == refixed
+    had_water(site, reopenings, day) and blur.location_after(history, site.place) == refixed
   }) >= minimum
 }
 
@@ -155,7 +155,7 @@ spec fn history_of(arrival: Arrival, moves: [Move]) -> [Event] {
 
 proof fn follows_its_history(arrival: Arrival, moves: [Move], hole: Place) {
   claim if hole is :hole(_, _, _) {
-    fixed_after(arrival, moves, hole) == blur.published(history_of(arrival, moves), hole)
+    fixed_after(arrival, moves, hole) == blur.location_after(history_of(arrival, moves), hole)
   }
 
   if moves.last() is some(move) {

@@ -1,23 +1,24 @@
-// Proofs that a report still hides its animal after it has been widened, however the map and the
-// minimum have changed since it was released.
+// Proofs that a location still hides its animal after it has been widened, however the map and the
+// minimum have changed. That's so for a report, and fixing_proof.stet uses it for a waiting sighting.
 part of blur
 
-// The map and the species' minimum when a report was released, or when it was widened.
+// The map and the species' minimum that a location was blurred for, as when it was fixed, offered
+// or widened.
 pub data Occasion { park: Park, minimum: Minimum }
 
 // What may happen to a sighting's location. A move only touches it before its release.
 pub type Event = blurring(Occasion) | moving(Move)
 
-// Where a sighting is published after these events, if its water hole is now at `hole`.
-pub spec fn published(history: [Event], hole: Place) -> Place {
+// A sighting's location after these events, released or not, if its water hole is now at `hole`.
+pub spec fn location_after(history: [Event], hole: Place) -> Place {
   claim result.contains(hole)
 
   latest = history.last() else return hole
   earlier = history[..history.size - 1]
   match latest {
-    :blurring(occasion) => widened(occasion, published(earlier, hole))
+    :blurring(occasion) => widened(occasion, location_after(earlier, hole))
     :moving(move) => {
-      fixed = published(earlier, old_place(move, hole))
+      fixed = location_after(earlier, old_place(move, hole))
       if fixed is :hole(_, _, _) { hole } else { move.new_fixed_place(fixed) }
     }
   }
@@ -38,7 +39,7 @@ spec fn widened(occasion: Occasion, place: Place) -> Place {
 }
 
 // A poacher who knows the whole history tries each open water hole. Enough of them would have ended
-// up as the same report.
+// up with the same location.
 pub proof fn elimination_leaves_enough_after_widening(
   earlier: [Event],
   latest: Occasion,
@@ -51,34 +52,34 @@ pub proof fn elimination_leaves_enough_after_widening(
   require park.sites.has(seen_at) and seen_at.is_hole() and park.cover(:park) >= minimum
   require minimum > 1 or not seen_at.is_closed
 
-  spec reported = published(history, seen_at.place)
-  claim park.sites.count(site => site.is_open_hole() and published(history, site.place) == reported)
+  spec location = location_after(history, seen_at.place)
+  claim park.sites.count(site => site.is_open_hole() and location_after(history, site.place) == location)
     >= minimum
 
   if minimum == 1 { return }
   prove every hole: Place {
-    published(history, hole) == widened(latest, published(earlier, hole))
+    location_after(history, hole) == widened(latest, location_after(earlier, hole))
   }
 
-  if blur(park, seen_at.place, minimum) == reported {
-    // The water holes that would be released as this place today would all have been widened to it.
+  if blur(park, seen_at.place, minimum) == location {
+    // The water holes that would be blurred to this place today would all have been widened to it.
     elimination_leaves_enough(park, seen_at, minimum)
     prove every site in park.sites {
-      if site.is_open_hole() and blur(park, site.place, minimum) == reported {
-        published(history, site.place) == reported
+      if site.is_open_hole() and blur(park, site.place, minimum) == location {
+        location_after(history, site.place) == location
       }
     } by {
       stay_together(earlier, site.place, seen_at.place)
-      blurs_alike(latest, site.place, published(earlier, site.place))
+      blurs_alike(latest, site.place, location_after(earlier, site.place))
     }
   } else {
     // It's wider than it would be today, so the part that it came from is now large enough.
-    spec part = part_of(reported, seen_at.place)
-    blurs_alike(latest, seen_at.place, published(earlier, seen_at.place))
+    spec part = part_of(location, seen_at.place)
+    blurs_alike(latest, seen_at.place, location_after(earlier, seen_at.place))
     prove park.cover(part) >= minimum
     prove every site in park.sites {
       if site.is_open_hole() and part.contains(site.place) {
-        published(history, site.place) == reported
+        location_after(history, site.place) == location
       }
     } by {
       stay_together(history, seen_at.place, site.place)
@@ -91,9 +92,9 @@ proof fn stay_together(history: [Event], hole: Place, other: Place) {
   require hole is :hole(_, _, _) and other is :hole(_, _, _)
   require was_hidden_before_moves(history)
 
-  spec reported = published(history, hole)
-  claim if reported is :region(_) | :park and part_of(reported, hole).contains(other) {
-    published(history, other) == reported
+  spec location = location_after(history, hole)
+  claim if location is :region(_) | :park and part_of(location, hole).contains(other) {
+    location_after(history, other) == location
   }
 
   if history.is_empty() { return }
@@ -103,7 +104,7 @@ proof fn stay_together(history: [Event], hole: Place, other: Place) {
     :blurring(latest) => {
       stay_together(earlier, hole, other)
       stay_together(earlier, other, hole)
-      widen_together(latest, published(earlier, hole), published(earlier, other))
+      widen_together(latest, location_after(earlier, hole), location_after(earlier, other))
     }
     :moving(move) => {
       spec (was, other_was) = (old_place(move, hole), old_place(move, other))
@@ -118,7 +119,7 @@ proof fn stay_together(history: [Event], hole: Place, other: Place) {
 proof fn stays_blurred(history: [Event], hole: Place) {
   require history.first() is some(:blurring(first)) and first.minimum > 1
   require hole is :hole(_, _, _)
-  claim published(history, hole) is not :hole(_, _, _)
+  claim location_after(history, hole) is not :hole(_, _, _)
 
   if history.size > 1 {
     stays_blurred(history[..history.size - 1], hole)

@@ -10,7 +10,7 @@ import ../share/wildlife { Spoor }
 import ./access
 import ./access { Logged }
 import ./account
-import ./releases { Pending }
+import ./releases { ShownSighting }
 import ./reports { Wording }
 import ./search { SearchText }
 import ./state { State }
@@ -34,7 +34,7 @@ pub data Line {
 pub Line is fields.Fields
 
 // `report` is none until the sighting is released.
-pub data Detail { sighting: Pending, status: Status, report: Wording? }
+pub data Detail { sighting: ShownSighting, status: Status, report: Wording? }
 
 export query lines(user: User, db: State, now: Now, query: Query) -> ServerPage<Line> {
   ranger = access.ranger(user)
@@ -62,7 +62,7 @@ export query lines(user: User, db: State, now: Now, query: Query) -> ServerPage<
 export query detail(user: User, db: State, now: Now, id: Text) -> Detail {
   logged = access.sighting(db, access.ranger(user), id)
   Detail {
-    sighting: Pending.of(db, logged),
+    sighting: ShownSighting.of(db, logged),
     status: status_of(db, logged, calendar.today(now)),
     report: db.reports.get(id).map(report => Wording.of(report)),
   }

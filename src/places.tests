@@ -118,7 +118,7 @@ test "nor can one that was listed after the report, though an empty area can" {
 }
 
 // With the new area on the map, blurring this report again would widen it to the West.
-test "closing a water hole that's already closed moves no report" {
+test "closing a water hole that's already closed widens no report" {
   play(() => {
     world = small_world()
     world.set_rhino_minimum(2)

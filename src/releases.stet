@@ -15,22 +15,23 @@ import ./sightings { Entry }
 import ./state { State }
 import ./stories
 
-// All that the decision depends on. It's refused if any of this has changed since it was shown.
-pub data Pending {
+// A sighting as staff are shown it, released or not. It has all that a warden's decision depends
+// on, so that's refused if any of this has changed since.
+pub data ShownSighting {
   key id: Text,
   entry: Entry,
   ranger: Text,
   logged_on: Date,
   delay_days: DelayDays,
   minimum: Minimum,
-  starting_place: Place,  // This was fixed when the sighting arrived.
-  narrowest: Place,  // This changes with the map, and is published unless the warden widens it.
+  starting_place: Place,  // Its fixed location, which a move or a correction can change.
+  narrowest: Place,  // What a warden is offered today. A released one's report has its own place.
   held_because: Text?,
 }
 
-pub fn Pending.of(db: State, logged: Logged) -> Pending {
+pub fn ShownSighting.of(db: State, logged: Logged) -> ShownSighting {
   species = db.species_with_id(logged.sighting.species_id)
-  Pending {
+  ShownSighting {
     id: logged.id,
     entry: Entry.of(logged.sighting),
     ranger: account.name_of(db, logged.ranger_id),
@@ -46,17 +47,17 @@ pub fn Pending.of(db: State, logged: Logged) -> Pending {
 const shown_at_once = 20
 
 // The oldest of the sightings that are waiting for a decision. `log.to_do` counts them all.
-export query queue(staff: Staff, db: State) -> List<Pending> {
+export query queue(staff: Staff, db: State) -> List<ShownSighting> {
   unreleased = access.unreleased(db, access.warden(staff))
   waiting = unreleased.filter(it => it.sighting.held_because is none)
-  waiting[..min(waiting.size, shown_at_once)].map(it => Pending.of(db, it))
+  waiting[..min(waiting.size, shown_at_once)].map(it => ShownSighting.of(db, it))
 }
 
 // `place_id` is the location to publish, which may be wider than the species needs.
 export mutation release(
   staff: Staff,
   edit db: State,
-  seen: Seen<Pending>,
+  seen: Seen<ShownSighting>,
   place_id: Int,
   story: Story,
 ) {
@@ -73,13 +74,13 @@ export mutation release(
 }
 
 // Takes a sighting out of the queue, until it's corrected or a warden releases it after all.
-export mutation hold(staff: Staff, edit db: State, seen: Seen<Pending>, reason: Reason) {
+export mutation hold(staff: Staff, edit db: State, seen: Seen<ShownSighting>, reason: Reason) {
   Logged { id, ranger_id, sighting } = undecided(staff, db, seen)
   db.sightings.put(id, Private(ranger_id, Sighting { ..sighting, held_because: reason }))
 }
 
-fn undecided(staff: Staff, db: State, seen: Seen<Pending>) -> Logged {
+fn undecided(staff: Staff, db: State, seen: Seen<ShownSighting>) -> Logged {
   logged = access.sighting_to_change(db, access.warden(staff), seen.value.id)
-  seen.check_unchanged(Pending.of(db, logged))
+  seen.check_unchanged(ShownSighting.of(db, logged))
   logged
 }

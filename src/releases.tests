@@ -124,9 +124,11 @@ test "a sighting that an earlier version saved hides among the water of its own 
   var db = State { park: park_of([[3, 3]]) }
   db.species.put(1, rhino)
   logged = Logged { id: "old", ranger_id: "ann", sighting }
-  expect Pending.of(db, logged).narrowest == :area(1, 11)
+  expect ShownSighting.of(db, logged).narrowest == :area(1, 11)
   db.reopenings[112] = day("2027-03-01")
-  expect Pending.of(db, logged).narrowest == :region(1)
-  expect Pending.of(db, Logged { ..logged, sighting: db.with_fixed_place(sighting) }).narrowest
-    == :region(1)
+  expect ShownSighting.of(db, logged).narrowest == :region(1)
+  expect ShownSighting.of(db, Logged {
+    ..logged,
+    sighting: db.with_fixed_place(sighting),
+  }).narrowest == :region(1)
 }

@@ -4,7 +4,7 @@ import ../share/park { park_of, with_closed }
 import ./log
 import ./main { play }
 import ./people { invited }
-import ./releases { Pending }
+import ./releases { ShownSighting }
 import ./world { roomy_world, small_world }
 import ./places
 
@@ -129,7 +129,7 @@ test "an earlier page's sighting is fixed, refused and released just as a phone'
     entry = world.rhino_at("Chudop")
     ids = [world.ranger.send(Server.sightings.add(entry)), world.log(entry)]
     queue = world.queue()
-    expect queue[0] == Pending { ..queue[1], id: ids[0] } and world.offered(ids[0]) == "East"
+    expect queue[0] == ShownSighting { ..queue[1], id: ids[0] } and world.offered(ids[0]) == "East"
     world.release(ids[0], "East")
 
     world.close(["Chudop"])

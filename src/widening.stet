@@ -1,5 +1,5 @@
 // Reports are widened again when a minimum goes up or a water hole closes. This starts from each
-// report's public location, and not from its water hole, so which reports move gives nothing away.
+// report's public location, and not from its water hole, so which ones widen gives nothing away.
 import calls
 import ../share/blur { blur }
 import ../share/park { Place }
@@ -11,7 +11,7 @@ import ./state { State }
 pub fn widen_reports(edit db: State, only_species: Int?) {
   // A widening can't be undone, so each report goes just as far as `blur` takes it.
   claim if succeeds {
-    every key: Text { db.reports.row(key) == moved(old db, key, only_species) }
+    every key: Text { db.reports.row(key) == blurred_again(old db, key, only_species) }
   }
 
   claim if succeeds {
@@ -26,7 +26,7 @@ pub fn widen_reports(edit db: State, only_species: Int?) {
     invariant every key: Text {
       db.reports.row(key)
         == if ids[..done].has(key) {
-          moved(old db, key, only_species)
+          blurred_again(old db, key, only_species)
         } else {
           (old db).reports.row(key)
         }
@@ -50,7 +50,7 @@ fn is_chosen(report: Report, only_species: Int?) -> Bool {
 }
 
 // What is to become of the report with this id.
-spec fn moved(db: State, id: Text, only_species: Int?) -> Report? {
+spec fn blurred_again(db: State, id: Text, only_species: Int?) -> Report? {
   report = try db.reports.row(id)
   if only_species is some(chosen) and chosen != report.species_id { return report }
   Report { ..report, place: try db.blurred(report.species_id, report.place) }

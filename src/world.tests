@@ -13,7 +13,7 @@ import ./deliveries
 import ./log
 import ./people { invited }
 import ./places
-import ./releases { Pending }
+import ./releases { ShownSighting }
 import ./sightings { Entry, at }
 import ./species { elephant, rhino }
 
@@ -138,9 +138,9 @@ pub fn World.change_species(self, id: Int, change: fn(Species) -> Species) {
   _ = @warden.send(Server.species.change(id, Edit.of(saved, change(saved))))
 }
 
-pub fn World.queue(self) -> List<Pending> { @warden.send(Server.releases.queue()) }
+pub fn World.queue(self) -> List<ShownSighting> { @warden.send(Server.releases.queue()) }
 
-pub fn World.seen(self, id: Str) -> Seen<Pending> {
+pub fn World.seen(self, id: Str) -> Seen<ShownSighting> {
   Seen.of(@queue().first_where(it => it.id == id) else panic("it isn't in the queue"))
 }
 

@@ -3,13 +3,13 @@ import ../../share/fixing
 import ../../share/fixing { FixedFor }
 import ../../share/park { Park, Place }
 import ../../src/field { Kit }
-import ../../src/releases { Pending }
+import ../../src/releases { ShownSighting }
 import ../../src/sightings { Entry }
 import ./parts { PublicDay, ReportText, species_in }
 import ./spoor { Emblem }
 
 // `saved` is the sighting in the log that `entry` corrects, if there is one.
-pub view Preview(entry: Entry?, saved: Pending?, kit: Kit) {
+pub view Preview(entry: Entry?, saved: ShownSighting?, kit: Kit) {
   <section class="stack preview">
     <h2>"What visitors will see"</h2>
     if entry is some(it) and starting_place(kit.park, it, saved) is some(start) {
@@ -35,7 +35,7 @@ pub view Preview(entry: Entry?, saved: Pending?, kit: Kit) {
 }
 
 // The place that the server will blur it from, or none if its water hole isn't on the map.
-fn starting_place(park: Park, entry: Entry, saved: Pending?) -> Place? {
+fn starting_place(park: Park, entry: Entry, saved: ShownSighting?) -> Place? {
   typed = try fixed_for(park, entry)
   if saved is some(was) and fixed_for(park, was.entry) == typed { return was.starting_place }
   typed.hole

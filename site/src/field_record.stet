@@ -4,14 +4,14 @@ import locale
 import time
 import ../../share/park { Park }
 import ../../share/wildlife { Species }
-import ../../src/releases { Pending }
+import ../../src/releases { ShownSighting }
 import ./parts { clock_time }
 import ./spoor { Emblem }
 
 // A slip in the month or the year would make a delay seem to have passed.
 const suspicious_days = 7
 
-pub view FieldRecord(sighting: Pending, species: Species, park: Park) {
+pub view FieldRecord(sighting: ShownSighting, species: Species, park: Park) {
   live entry = sighting.entry
   live hole = park.place(@entry.hole_id) else :park
   live days_late = time.days_between(@entry.day, sighting.logged_on)

@@ -5,10 +5,10 @@ import widgets/toasts
 import ../../share/blur { blur }
 import ../../share/park { Park, Place }
 import ../../share/wildlife { Species }
-import ../../src/releases { Pending }
+import ../../src/releases { ShownSighting }
 import ./parts { PublicDay, holes, title_of }
 
-pub view ReleaseForm(sighting: Pending, species: Species, park: Park) {
+pub view ReleaseForm(sighting: ShownSighting, species: Species, park: Park) {
   live decision = calls.deciding_on(sighting)
   live hole = park.place(sighting.entry.hole_id) else :park
   live subject = "{species.name} at {park.name_of(@hole)}"
@@ -77,8 +77,8 @@ pub view WiderOptions(park: Park, narrowest: Place) {
   }
 }
 
-fn why_here(park: Park, hole: Place, sighting: Pending) -> Text {
-  Pending { starting_place, narrowest, minimum, .. } = sighting
+fn why_here(park: Park, hole: Place, sighting: ShownSighting) -> Text {
+  ShownSighting { starting_place, narrowest, minimum, .. } = sighting
   if blur(park, hole, minimum) is some(by_todays_map) and by_todays_map != narrowest {
     reason = if blur(park, starting_place, minimum) == narrowest {
       "this location was fixed when it arrived, for the water on that day and the minimum then, and it never narrows. Moving a water hole can widen it."

@@ -10,7 +10,7 @@ import ../../share/wildlife { Species }
 import ../../src/account
 import ../../src/log { Detail }
 import ../../src/places
-import ../../src/releases { Pending }
+import ../../src/releases { ShownSighting }
 import ../../src/reports { Wording }
 import ../../src/sightings
 import ../../src/species
@@ -79,7 +79,7 @@ fn explanation(detail: Detail) -> Text {
   }
 }
 
-view UnreleasedButtons(sighting: Pending) {
+view UnreleasedButtons(sighting: ShownSighting) {
   live decision = calls.deciding_on(sighting.entry)
 
   <button
