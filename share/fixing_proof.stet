@@ -2,21 +2,21 @@
 part of fixing
 
 // Whether this water hole has been open from the start of that day until now.
-spec fn had_water(site: Site, reopenings: Reopenings, day: Date) -> Bool {
-  site.is_open_hole() and if reopenings.get(site.place.id()) is some(last) { last < day }
+spec fn had_water(site: Site, openings: Openings, day: Date) -> Bool {
+  site.is_open_hole() and if openings.get(site.place.id()) is some(last) { last < day }
 }
 
 // Whether a rare animal's location covers enough of those, unless it's the whole park.
 pub spec fn has_enough_water(
   park: Park,
-  reopenings: Reopenings,
+  openings: Openings,
   place: Place,
   day: Date,
   minimum: Minimum,
 ) -> Bool {
   place is :park
     or minimum == 1
-    or park.sites.count(site => had_water(site, reopenings, day) and place.contains(site.place))
+    or park.sites.count(site => had_water(site, openings, day) and place.contains(site.place))
       >= minimum
 }
 
@@ -24,33 +24,33 @@ pub spec fn has_enough_water(
 // would have been given the same location, and so the same report whatever happens afterwards.
 pub proof fn elimination_leaves_enough_water(
   park: Park,
-  reopenings: Reopenings,
+  openings: Openings,
   seen_at: Site,
   day: Date,
   minimum: Minimum,
 ) {
   require park.sites.has(seen_at) and seen_at.is_hole() and minimum > 1
 
-  spec fixed = fix_location(park, reopenings, seen_at.place, day, minimum)
-  claim if park.sites.count(site => had_water(site, reopenings, day)) < minimum {
+  spec fixed = fix_location(park, openings, seen_at.place, day, minimum)
+  claim if park.sites.count(site => had_water(site, openings, day)) < minimum {
     fixed is :park
   } else {
     park.sites.count(site => {
-      had_water(site, reopenings, day)
-        and fix_location(park, reopenings, site.place, day, minimum) == fixed
+      had_water(site, openings, day)
+        and fix_location(park, openings, site.place, day, minimum) == fixed
     }) >= minimum
   }
 
-  spec then = without_rains_since(park, reopenings, day)
-  prove then.cover(:park) == park.sites.count(site => had_water(site, reopenings, day))
+  spec then = without_openings_since(park, openings, day)
+  prove then.cover(:park) == park.sites.count(site => had_water(site, openings, day))
   if then.cover(:park) < minimum { return }
 
-  prove then.sites.has(as_it_was(seen_at, reopenings, day))
-  blur.elimination_leaves_enough(then, as_it_was(seen_at, reopenings, day), minimum)
+  prove then.sites.has(as_it_was(seen_at, openings, day))
+  blur.elimination_leaves_enough(then, as_it_was(seen_at, openings, day), minimum)
   prove then.sites.count(site => site.is_open_hole() and blur(then, site.place, minimum) == fixed)
     >= minimum
   prove park.sites.count(site => {
-    had_water(site, reopenings, day) and blur(then, site.place, minimum) == fixed
+    had_water(site, openings, day) and blur(then, site.place, minimum) == fixed
   }) >= minimum
 }
 
@@ -58,7 +58,7 @@ pub proof fn elimination_leaves_enough_water(
 // what it would be offered if it arrived now.
 pub proof fn offers_the_wider(
   park: Park,
-  reopenings: Reopenings,
+  openings: Openings,
   hole: Place,
   fixed: Place,
   day: Date,
@@ -67,18 +67,18 @@ pub proof fn offers_the_wider(
   require hole is :hole(_, _, _) and fixed.contains(hole) and park.cover(:park) >= minimum
 
   spec waiting = blur(park, fixed, minimum) else :park
-  spec arriving = blur(park, fix_location(park, reopenings, hole, day, minimum), minimum) else :park
-  claim offer(park, reopenings, fixed, day, minimum)
+  spec arriving = blur(park, fix_location(park, openings, hole, day, minimum), minimum) else :park
+  claim offer(park, openings, fixed, day, minimum)
     == if waiting.contains(arriving) { waiting } else { arriving }
 }
 
 // The map and the species' minimum when a sighting arrived, and the day that it was for.
-pub data Arrival { park: Park, reopenings: Reopenings, day: Date, minimum: Minimum }
+pub data Arrival { park: Park, openings: Openings, day: Date, minimum: Minimum }
 
 // Where a sighting is fixed after these moves, if its water hole is now at `hole`.
 spec fn fixed_after(arrival: Arrival, moves: [Move], hole: Place) -> Place {
   move = moves.last()
-    else return fix_location(arrival.park, arrival.reopenings, hole, arrival.day, arrival.minimum)
+    else return fix_location(arrival.park, arrival.openings, hole, arrival.day, arrival.minimum)
   fixed = fixed_after(arrival, moves[..moves.size - 1], blur.old_place(move, hole))
   if fixed is :hole(_, _, _) { hole } else { move.new_fixed_place(fixed) }
 }
@@ -89,7 +89,7 @@ pub proof fn an_offer_leaves_enough_water(
   arrival: Arrival,
   moves: [Move],
   park: Park,
-  reopenings: Reopenings,
+  openings: Openings,
   seen_at: Site,
   minimum: Minimum,
 ) {
@@ -97,19 +97,18 @@ pub proof fn an_offer_leaves_enough_water(
   require park.cover(:park) >= minimum
 
   spec day = arrival.day
-  spec offered = offer(park, reopenings, fixed_after(arrival, moves, seen_at.place), day, minimum)
-  claim if park.sites.count(site => had_water(site, reopenings, day)) < minimum {
+  spec offered = offer(park, openings, fixed_after(arrival, moves, seen_at.place), day, minimum)
+  claim if park.sites.count(site => had_water(site, openings, day)) < minimum {
     offered is some(:park)
   } else {
     park.sites.count(site => {
-      had_water(site, reopenings, day)
-        and offer(park, reopenings, fixed_after(arrival, moves, site.place), day, minimum)
-          == offered
+      had_water(site, openings, day)
+        and offer(park, openings, fixed_after(arrival, moves, site.place), day, minimum) == offered
     }) >= minimum
   }
 
-  spec then = without_rains_since(park, reopenings, day)
-  prove then.cover(:park) == park.sites.count(site => had_water(site, reopenings, day))
+  spec then = without_openings_since(park, openings, day)
+  prove then.cover(:park) == park.sites.count(site => had_water(site, openings, day))
   if then.cover(:park) < minimum { return }
 
   spec earlier = history_of(arrival, moves)
@@ -118,21 +117,17 @@ pub proof fn an_offer_leaves_enough_water(
   prove every hole: Place {
     if hole is :hole(_, _, _) {
       blur.location_after(history, hole)
-        == fix_location(park, reopenings, fixed_after(arrival, moves, hole), day, minimum)
+        == fix_location(park, openings, fixed_after(arrival, moves, hole), day, minimum)
     }
   } by {
     follows_its_history(arrival, moves, hole)
   }
 
-  prove then.sites.has(as_it_was(seen_at, reopenings, day))
-  blur.elimination_leaves_enough_after_widening(
-    earlier,
-    latest,
-    as_it_was(seen_at, reopenings, day),
-  )
+  prove then.sites.has(as_it_was(seen_at, openings, day))
+  blur.elimination_leaves_enough_after_widening(earlier, latest, as_it_was(seen_at, openings, day))
   spec refixed = blur.location_after(history, seen_at.place)
   prove park.sites.count(site => {
-    had_water(site, reopenings, day) and blur.location_after(history, site.place) == refixed
+    had_water(site, openings, day) and blur.location_after(history, site.place) == refixed
   }) >= minimum
 }
 
@@ -149,7 +144,7 @@ spec fn history_of(arrival: Arrival, moves: [Move]) -> [Event] {
     return history_of(arrival, moves[..moves.size - 1]) + [Event.moving(move)]
   }
 
-  then = without_rains_since(arrival.park, arrival.reopenings, arrival.day)
+  then = without_openings_since(arrival.park, arrival.openings, arrival.day)
   [Event.blurring(Occasion { park: then, minimum: arrival.minimum })]
 }
 

@@ -1,5 +1,6 @@
 // Proofs that a location still hides its animal after it has been widened, however the map and the
-// minimum have changed. That's so for a report, and fixing_proof.stet uses it for a waiting sighting.
+// minimum have changed. That's so for a report, and fixing_proof.stet uses it for a waiting
+// sighting.
 part of blur
 
 // The map and the species' minimum that a location was blurred for, as when it was fixed, offered
@@ -53,8 +54,9 @@ pub proof fn elimination_leaves_enough_after_widening(
   require minimum > 1 or not seen_at.is_closed
 
   spec location = location_after(history, seen_at.place)
-  claim park.sites.count(site => site.is_open_hole() and location_after(history, site.place) == location)
-    >= minimum
+  claim park.sites.count(
+    site => site.is_open_hole() and location_after(history, site.place) == location
+  ) >= minimum
 
   if minimum == 1 { return }
   prove every hole: Place {

@@ -7,7 +7,8 @@ import ../share/wildlife { Minimum }
 // A sighting that's waiting, and the location that should be fixed for it.
 pub data Rhino { id: Text, hole_id: Int, fixed: Place }
 
-// `dry` has the ids of the water holes that have been dry or unlisted since the sighting's day began.
+// `dry` has the ids of the water holes that have been dry or unlisted since the sighting's day
+// began.
 pub fn fixed_on_arrival(map: Park, dry: [Int], hole: Place, minimum: Minimum) -> Place {
   if minimum == 1 { hole } else { blur(with_closed(map, dry), hole, minimum) else :park }
 }

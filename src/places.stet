@@ -4,7 +4,7 @@ import unicode
 import server/backend { Staff, Tx, User }
 import server/private_rows { Private }
 import ../share/calendar
-import ../share/fixing { Reopenings }
+import ../share/fixing { Openings }
 import ../share/moving { Move }
 import ../share/park { Park, Place, PlaceName, Site }
 import ./access
@@ -15,9 +15,9 @@ import ./widening
 export query map(_user: User?, db: State) -> Park by anyone { db.park }
 
 // For a tab that's still on an earlier release. The page now gets these from `field.kit`.
-export query reopenings(user: User, db: State) -> Reopenings {
+export query reopenings(user: User, db: State) -> Openings {
   _ = access.ranger(user)
-  db.reopenings
+  db.openings
 }
 
 // Adds a region to the park, an area to a region or a water hole to an area, and returns its id.
@@ -30,7 +30,7 @@ export mutation add(_: Staff, edit db: State, edit tx: Tx, parent_id: Int, name:
 
   // The first map isn't dated, or every sighting from before it was drawn would be the whole park.
   if place is :hole(_, _, _) and db.sightings.size() > 0 {
-    db.reopenings[id] = calendar.today(tx.now)
+    db.openings[id] = calendar.today(tx.now)
   }
 
   id
@@ -59,7 +59,7 @@ export mutation set_closed(_: Staff, edit db: State, edit tx: Tx, id: Int, is_cl
     check_every_species_can_hide(db)
     widening.widen_reports(edit db, none)
   } else {
-    db.reopenings[id] = calendar.today(tx.now)
+    db.openings[id] = calendar.today(tx.now)
   }
 }
 
@@ -140,7 +140,7 @@ export mutation delete(staff: Staff, edit db: State, id: Int) {
   }
 
   _ = db.park.sites.remove(at)
-  _ = db.reopenings.swap_remove(id)
+  _ = db.openings.swap_remove(id)
   _ = db.closings.swap_remove(id)
   check_every_species_can_hide(db)
 }

@@ -55,7 +55,7 @@ test "only staff are told when a water hole closed or reopened, for as long as i
     expect anonymous().send(Server.places.map()) == map
     expect world.ranger.send(Server.places.reopenings()).get(id) == day("2027-03-01")
     kit = world.ranger.send(Server.field.kit())
-    expect [kit.reopenings, kit.closings].all(it => it.get(id) == day("2027-03-01"))
+    expect [kit.openings, kit.closings].all(it => it.get(id) == day("2027-03-01"))
 
     (former, former_id) = invited("Tuli")
     world.warden.send(Server.people.set_role(former_id, :visitor))
@@ -67,6 +67,16 @@ test "only staff are told when a water hole closed or reopened, for as long as i
     world.warden.send(Server.places.delete(id))
     expect world.ranger.send(Server.places.reopenings()).size == 0
     expect world.ranger.send(Server.field.kit()).closings.size == 0
+  })
+}
+
+test "the kit has those days under the name that earlier pages read, and phones have stored" {
+  play(() => {
+    world = small_world()
+    world.close(["Chudop"])
+    world.reopen(["Chudop"])
+    reply = world.ranger.post_call(Server.field.kit())
+    expect reply.contains(`"reopenings":`) and not reply.contains(`"openings":`)
   })
 }
 

@@ -56,7 +56,7 @@ spec fn hides_each_release_in_its_day(before: State, after: State) -> Bool {
 
 pub spec fn State.has_enough_water(self, report: Report) -> Bool {
   @species.row(report.species_id) is some(species)
-    and fixing.has_enough_water(@park, @reopenings, report.place, report.day, species.minimum)
+    and fixing.has_enough_water(@park, @openings, report.place, report.day, species.minimum)
 }
 
 // A location is fixed when a sighting arrives, and afresh only for a new species, water hole or
@@ -77,7 +77,7 @@ spec fn fixes_each_location(before: State, after: State) -> Bool {
 pub spec fn State.is_freshly_fixed(self, seen: Sighting) -> Bool {
   @species.row(seen.species_id) is some(species)
     and seen.fixed_place
-      == fixing.fix_location(@park, @reopenings, seen.hole, seen.day, species.minimum)
+      == fixing.fix_location(@park, @openings, seen.hole, seen.day, species.minimum)
 }
 
 spec fn has_moved(before: Park, after: Park) -> Bool {
@@ -94,7 +94,7 @@ spec fn moves_faithfully(before: State, after: State) -> Bool {
         and id == same_id
         and after.park.sites[i] == Site { ..was, place: :hole(region, area, id) }
         and (every j, other in before.park.sites { j == i or after.park.sites[j] == other })
-        and after.reopenings == before.reopenings
+        and after.openings == before.openings
         and after.closings == before.closings
         and has_no_report_over(before, was.place)
         and takes_sightings_along(before, after, Move {
@@ -139,7 +139,7 @@ pub spec fn is_taken_along(before: State, after: State, id: Text, move: Move) ->
 spec fn dates_each_reopening(before: State, after: State, now: Moment) -> Bool {
   every site in after.park.sites {
     if is_dry(before.park, site.place) and is_wet(after.park, site.place) {
-      after.reopenings.get(site.place.id()) == calendar.today(now)
+      after.openings.get(site.place.id()) == calendar.today(now)
     }
   }
 }
@@ -150,16 +150,16 @@ spec fn dates_each_listing(before: State, after: State, now: Moment) -> Bool {
     if site.is_hole()
         and not before.park.sites.any(it => it.place == site.place)
         and not has_moved(before.park, after.park) {
-      after.reopenings.get(site.place.id()) == calendar.today(now)
+      after.openings.get(site.place.id()) == calendar.today(now)
     }
   }
 }
 
 // It keeps that date until it's reopened again, or taken off the map. Nothing else is dated.
-spec fn remembers_reopenings(before: State, after: State, now: Moment) -> Bool {
+spec fn remembers_openings(before: State, after: State, now: Moment) -> Bool {
   every id: Int {
-    if after.reopenings.get(id) != before.reopenings.get(id) {
-      after.reopenings.get(id) == calendar.today(now)
+    if after.openings.get(id) != before.openings.get(id) {
+      after.openings.get(id) == calendar.today(now)
           and (before.park.sites.any(site => site.place.id() == id and site.is_closed)
             or before.sightings.size() > 0
               and times_listed(after.park, id) > times_listed(before.park, id))

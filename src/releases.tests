@@ -125,7 +125,7 @@ test "a sighting that an earlier version saved hides among the water of its own 
   db.species.put(1, rhino)
   logged = Logged { id: "old", ranger_id: "ann", sighting }
   expect ShownSighting.of(db, logged).narrowest == :area(1, 11)
-  db.reopenings[112] = day("2027-03-01")
+  db.openings[112] = day("2027-03-01")
   expect ShownSighting.of(db, logged).narrowest == :region(1)
   expect ShownSighting.of(db, Logged {
     ..logged,

@@ -12,7 +12,7 @@ pub State is saved_state.Stored {
     State {
       names,
       park: _,
-      reopenings: _,
+      openings: _,
       closings: _,
       species: _,
       sightings,
@@ -91,7 +91,7 @@ pub State is saved_state.Stored {
       proved require dates_each_reopening(before, after, tx.now)
       proved require dates_each_listing(before, after, tx.now)
       proved require dates_each_closing(before, after, tx.now)
-      proved require remembers_reopenings(before, after, tx.now)
+      proved require remembers_openings(before, after, tx.now)
       proved require blurs_each_release(before, after)
       proved require hides_each_release_in_its_day(before, after)
       proved require follows_the_ground(before, after)
@@ -127,7 +127,7 @@ fn guard_reports(before: State, after: State, edit checks: saved_state.Checks) {
 // Whether the map and the species are as they were.
 fn State.has_same_ground(self, before: State) -> Bool {
   @park == before.park
-    and @reopenings == before.reopenings
+    and @openings == before.openings
     and @closings == before.closings
     and @species.all_changes(before.species, (_, _, _) => false)
 }

@@ -10,7 +10,7 @@ import server/store
 import ../share/accepting { Closings }
 import ../share/blur { blur }
 import ../share/calendar
-import ../share/fixing { Reopenings }
+import ../share/fixing { Openings }
 import ../share/moving { Move }
 import ../share/park { Park, Place, Site }
 import ../share/wildlife { Species }
@@ -33,7 +33,7 @@ pub type State {
   pub names: store.Table<Text, UserName> = store.Table(),
   pub park: Park = Park {},
   // Visitors aren't sent these two, since they say which water holes were dry.
-  pub reopenings: Reopenings = Map(),
+  pub openings: Openings = Map(),
   pub closings: Closings = Map(),
   pub species: store.Table<Int, Species> = store.Table(),
   pub last_public_id: Int = 0,
@@ -46,7 +46,7 @@ pub type State {
   pub receipts: store.Table<(Text, Text), Receipt> = store.Table(),
 }
 
-pub State is store.Tables
+pub State is store.Tables { openings as "reopenings" }
 
 // Returns an id for something that visitors see. One from `tx.new_id()` starts with a counter, so
 // it would tell them how many sightings had been logged.
@@ -63,14 +63,14 @@ pub fn State.species_with_id(self, id: Int) -> Species {
 // Returns the sighting with its location fixed afresh.
 pub fn State.with_fixed_place(self, sighting: Sighting) -> Sighting {
   minimum = @species_with_id(sighting.species_id).minimum
-  place = fixing.fix_location(@park, @reopenings, sighting.hole, sighting.day, minimum)
+  place = fixing.fix_location(@park, @openings, sighting.hole, sighting.day, minimum)
   Sighting { ..sighting, fixed_place: place }
 }
 
 // The narrowest location that a warden can release.
 pub fn State.offer_for(self, sighting: Sighting) -> Place {
   minimum = @species_with_id(sighting.species_id).minimum
-  fixing.offer(@park, @reopenings, sighting.starting_place(), sighting.day, minimum)
+  fixing.offer(@park, @openings, sighting.starting_place(), sighting.day, minimum)
     else panic("no minimum is more than the park's open water holes")
 }
 

@@ -49,8 +49,8 @@ test "only a warden changes the map or a species" {
   expect broken_by(:ranger, db => db.species.put(2, rhino)) == rule
   expect broken_by(:warden, db => { db.park = park_of([[4, 3], [3]]) }) is none
   expect broken_by(:ranger, db => { db.park = park_of([[4, 3], [3]]) }) == rule
-  expect broken_by(:warden, db => { db.reopenings[111] = sighting.day }) is none
-  expect broken_by(:ranger, db => { db.reopenings[111] = sighting.day }) == rule
+  expect broken_by(:warden, db => { db.openings[111] = sighting.day }) is none
+  expect broken_by(:ranger, db => { db.openings[111] = sighting.day }) == rule
   expect broken_by(:warden, db => { db.closings[111] = sighting.day }) is none
   expect broken_by(:ranger, db => { db.closings[111] = sighting.day }) == rule
 }

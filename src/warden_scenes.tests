@@ -96,7 +96,7 @@ test "a warden adds a species, and sees first where it will be reported" {
   })
 }
 
-test "a warden is warned before a change to a species moves its reports" {
+test "a warden is warned before a change to a species widens its reports" {
   play(() => {
     world = small_world()
     world.release(world.log(world.old_rhino_at("Chudop")), "East")

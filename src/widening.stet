@@ -11,7 +11,9 @@ import ./state { State }
 pub fn widen_reports(edit db: State, only_species: Int?) {
   // A widening can't be undone, so each report goes just as far as `blur` takes it.
   claim if succeeds {
-    every key: Text { db.reports.row(key) == blurred_again(old db, key, only_species) }
+    every key: Text {
+      db.reports.row(key) == blurred_again(old db, key, only_species)
+    }
   }
 
   claim if succeeds {

@@ -14,7 +14,7 @@ pub view Preview(entry: Entry?, saved: ShownSighting?, kit: Kit) {
     <h2>"What visitors will see"</h2>
     if entry is some(it) and starting_place(kit.park, it, saved) is some(start) {
       species = species_in(kit.listed, it.species_id)
-      place = fixing.offer(kit.park, kit.reopenings, start, it.day, species.minimum) else return
+      place = fixing.offer(kit.park, kit.openings, start, it.day, species.minimum) else return
       <div class="report">
         <Emblem spoor={species.spoor}/>
         <ReportText
