@@ -32,7 +32,6 @@ form footer > .alert { flex-basis: 100%; max-width: none; margin: 0 }
 .sign-in-again[open] { display: grid; gap: 1rem }
 .sign-in-again > .row { order: -1 }
 .sign-in-again::backdrop { background: var(--background) }
-fieldset[name=code] { display: contents }
 
 /* Species */
 .track { width: 1.4rem; height: 1.4rem; fill: currentColor }

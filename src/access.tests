@@ -5,7 +5,7 @@ import server/two_worlds
 import ../share/calendar { day }
 import ../share/park { PlaceName }
 import ../share/wildlife { Species }
-import ./account { joined, signed_in }
+import ./account { signed_in }
 import ./deliveries { numbered }
 import ./main { play }
 import ./people { invited }
@@ -51,7 +51,7 @@ test "only a warden can tell what a ranger's email address is" with scenarios {
 // This is called for each of two users, on one server. If the test can't make an export work, it
 // prints a line to add here, and a release waits for that.
 fn set_up_users(name: Str) -> Customer {
-  (user, signed_out, warden) = (joined(name), joined("old-{name}"), signed_in("warden"))
+  (user, signed_out, warden) = (invited(name).0, invited("old-{name}").0, signed_in("warden"))
   expect signed_out.post("/_calls/sign_out", "").status() == 204
   (leaver, leaver_id) = invited("left-{name}")
   entry = own_entry(warden, name)
