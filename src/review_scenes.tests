@@ -32,6 +32,22 @@ test "a new sighting reaches the warden's queue, with the locations that may be 
   })
 }
 
+test "a warden is told when no hiding is needed, and when a large enough area goes unnamed" {
+  play(() => {
+    world = small_world()
+    entries = [world.elephant_at("Klippan"), world.elephant_at("Chudop"), world.rhino_at("Klippan")]
+    for entry in entries { _ = world.log(entry) }
+    world.close(["Chudop"])
+    tab = world.warden.open_tab("/review")
+    expect world.queue().map(it => world.offered(it.id)) == ["Klippan", "Namutoni", "West"]
+    expect tab.texts(css("form small")) == [
+      "This species needn't be hidden.",
+      "This species needn't be hidden.",
+      "Dolomite area is large enough, but naming it would single out the smaller places nearby.",
+    ]
+  })
+}
+
 test "a warden is told why a location is wider than today's map would make it" {
   play(() => {
     world = roomy_world()

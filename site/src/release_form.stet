@@ -2,10 +2,10 @@
 import calls
 import widgets/dialog
 import widgets/toasts
-import ../../share/blur { blur }
 import ../../share/park { Park, Place }
 import ../../share/wildlife { Species }
 import ../../src/releases { ShownSighting }
+import ./offer_reason { OfferReason }
 import ./parts { PublicDay, holes, title_of }
 
 pub view ReleaseForm(sighting: ShownSighting, species: Species, park: Park) {
@@ -27,7 +27,7 @@ pub view ReleaseForm(sighting: ShownSighting, species: Species, park: Park) {
         <select name="place_id" value={sighting.narrowest.id()}>
           <WiderOptions park={park} narrowest={sighting.narrowest}/>
         </select>
-        <small>{why_here(park, @hole, sighting)}</small>
+        <small>{OfferReason.of(park, @hole, sighting).sentence(park)}</small>
       </label>
     </div>
     <div>
@@ -74,29 +74,5 @@ pub view WiderOptions(park: Park, narrowest: Place) {
       {title_of(park, place)}
       if place is not :hole(_, _, _) { " ({holes(park.cover(place))})" }
     </option>
-  }
-}
-
-fn why_here(park: Park, hole: Place, sighting: ShownSighting) -> Text {
-  ShownSighting { starting_place, narrowest, minimum, .. } = sighting
-  if blur(park, hole, minimum) is some(by_todays_map) and by_todays_map != narrowest {
-    reason = if blur(park, starting_place, minimum) == narrowest {
-      "this location was fixed when it arrived, for the water on that day and the minimum then, and it never narrows. Moving a water hole can widen it."
-    } else {
-      "it has to hide among the water of its own day, so a water hole that was listed or reopened on that day or later doesn't count."
-    }
-
-    return "Today's map alone would allow {title_of(park, by_todays_map)}. But {reason}"
-  }
-
-  large_enough = hole.outward().first_where(place => park.cover(place) >= minimum) else :park
-  if large_enough != narrowest {
-    return "{title_of(park, large_enough)} is large enough, but naming it would single out the smaller places nearby."
-  }
-
-  if minimum == 1 {
-    "This species needn't be hidden."
-  } else {
-    "It has to hide among {holes(minimum)}."
   }
 }
