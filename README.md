@@ -11,7 +11,7 @@ You need Stet, and Node 22.15 or later. This starts a server that keeps its data
 2. Under **Park**, add the region East, the area Halali inside it, and the water holes Goas, Nuamses and Salvadora inside that.
 3. Under **Animals**, choose **Add a species**. Add Black rhino, with a delay of 14 days and 3 water holes to hide among.
 4. Under **Log**, choose **Log a sighting**. Enter a Black rhino at Salvadora on 1 December 2026, so that its delay has passed, and choose **Log it**.
-5. Under **Review**, the rhino is offered as "Halali area (3 water holes)". Choose **Release**.
+5. Under **Review**, the rhino is offered as "Halali area (3 water holes)", with a warning about its old date. Choose **Release**.
 6. Choose **Sign out**, which makes you a visitor. The first screen has this report, with nothing to say which of the three it was:
 
        Black rhino × 1    Dec 1, 2026
