@@ -52,6 +52,10 @@ test "and when a water hole dries up and fills again before the release" {
   watch(each(1, 3), [:close(0), :reopen(0), :set_minimum(3)], [:close(5)])
 }
 
+test "and when one fills as its neighbor dries up, and a common animal then becomes rare" {
+  watch(1, [:close(1), :reopen(0), :set_minimum(2)], [], drought: [0])
+}
+
 test "and when the park has no water hole to spare" {
   watch(
     3,
